@@ -1,0 +1,51 @@
+// A density grid: for each node, how many poles are within the counting circle.
+import ./nodes
+import ./sphere { Circle, Direction }
+
+// `counts` is in the order of `nodes.all`.
+pub type Grid { pub readonly circle: Circle, pub readonly counts: List<Int> }
+  claim @counts.size == nodes.all.size
+  claim every count in @counts { count >= 0 }
+
+// How many of the poles belong in the count of the node at this index.
+pub spec fn share(circle: Circle, poles: [Direction], at: Int) -> Int {
+  node = nodes.all.get(at) else return 0
+  poles.count(pole => circle.covers(node.direction, pole))
+}
+
+pub fn Grid.new(circle: Circle) -> Grid {
+  claim identical(result.circle, circle)
+  claim every count in result.counts { count == 0 }
+
+  Grid { circle, counts: List.filled(nodes.all.size, 0) }
+}
+
+pub fn Grid.add(edit self, poles: [Direction]) {
+  claim identical(@circle, old @circle)
+  claim every at, count in @counts { count == (old @counts)[at] + share(@circle, poles, at) }
+
+  for at, node in nodes.all { @counts[at] += count_covered(@circle, node.direction, poles) }
+}
+
+// Takes back poles that were added. The same test of the same numbers gives the same answer, so
+// this is exact.
+pub fn Grid.remove(edit self, poles: [Direction]) {
+  proved require every at, count in @counts { count >= share(@circle, poles, at) }
+
+  claim identical(@circle, old @circle)
+  claim every at, count in @counts { count == (old @counts)[at] - share(@circle, poles, at) }
+
+  for at, node in nodes.all { @counts[at] -= count_covered(@circle, node.direction, poles) }
+}
+
+fn count_covered(circle: Circle, node: Direction, poles: [Direction]) -> Int {
+  poles.count(pole => circle.covers(node, pole))
+}
+
+// Only here for its claim: adding poles and then removing them leaves every count as it was.
+pub fn add_then_remove(edit grid: Grid, poles: [Direction]) {
+  claim grid.counts == old grid.counts
+
+  grid.add(poles)
+  grid.remove(poles)
+}
