@@ -1,0 +1,55 @@
+// What's known of the project's files, and what a fresh look at one of them does to the grids.
+import system { FsError }
+import ./sphere { Circle }
+import ./station { BadLine, Reading }
+import ./tally { Tally }
+
+pub type Problem = bad_lines(List<BadLine>) | unreadable(FsError)
+
+// What a look at one path found.
+pub type Finding = readings(List<Reading>) | problem(Problem) | no_station
+
+pub type Project { pub readonly tally: Tally, pub readonly problems: Map<Text, Problem> }
+
+pub fn Project.new(circle: Circle) -> Project { Project { tally: Tally(circle), problems: Map() } }
+
+// Returns whether this changed the station's readings or its problem.
+pub fn Project.record(edit self, name: Str, finding: Finding) -> Bool {
+  claim match finding {
+    :readings(readings) => @tally.stations.get(name) == readings and not @problems.has(name)
+    :problem(problem) => identical(@tally, old @tally) and @problems.get(name) == problem
+    :no_station => not @tally.stations.has(name) and not @problems.has(name)
+  }
+
+  // Nothing that happens to one file costs another station its readings.
+  claim every other: Text {
+    other == name or identical(@tally.stations.get(other), (old @tally).stations.get(other))
+  }
+
+  match finding {
+    :readings(readings) => {
+      had_problem = @problems.swap_remove(name) is not none
+      is_new = @tally.stations.get(name) != readings
+      if is_new { @tally.put(name, readings) }
+      is_new or had_problem
+    }
+    :problem(problem) => {
+      is_new = @problems.get(name) != problem
+      @problems[name] = problem
+      is_new
+    }
+    :no_station => {
+      was_known = @problems.swap_remove(name) is not none or @tally.stations.has(name)
+      @tally.remove(name)
+      was_known
+    }
+  }
+}
+
+// One message for each bad line, in the form that editors can jump to.
+pub fn Problem.messages(self, name: Str) -> List<Text> {
+  match self {
+    :bad_lines(lines) => lines.map(line => "{name}:{line.number}: {line.mistake.message}")
+    :unreadable(reason) => ["{name}: can't be read: {reason}"]
+  }
+}
