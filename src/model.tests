@@ -25,3 +25,19 @@ pub fn recount(readings: [Reading], kind: Kind, radius: F64) -> List<Int> {
     readings.count(plane => plane.kind == kind and angle_to_pole(node, plane) <= radius + 1e-9)
   })
 }
+
+pub fn file_text(readings: [FieldReading]) -> Text {
+  readings.map(each => "{each.kind.name} {each.strike.zero_pad(3)} {each.dip}\n").join("")
+}
+
+// What grids.csv should hold for these readings.
+pub fn csv(readings: [FieldReading], radius: F64) -> Text {
+  planes = readings.map(each => each.reading())
+  (bedding, joints) = (recount(planes, :bedding, radius), recount(planes, :joint, radius))
+  var text = "trend,plunge,bedding,joints\n"
+  for at, node in nodes.all {
+    text.add("{node.trend},{node.plunge},{bedding[at]},{joints[at]}\n")
+  }
+
+  text
+}

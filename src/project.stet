@@ -53,3 +53,15 @@ pub fn Problem.messages(self, name: Str) -> List<Text> {
     :unreadable(reason) => ["{name}: can't be read: {reason}"]
   }
 }
+
+pub fn Project.summary(self) -> Text {
+  stations = @tally.stations.size.with_noun("station", "stations")
+  beds = @tally.pole_count(:bedding).with_noun("bedding pole", "bedding poles")
+  joints = @tally.pole_count(:joint).with_noun("joint pole", "joint poles")
+  var summary = "{stations}, {beds}, {joints}"
+  if not @problems.is_empty() {
+    summary.add(", {@problems.size.with_noun("file needs", "files need")} attention")
+  }
+
+  summary
+}

@@ -1,0 +1,26 @@
+// What the program writes: the files in the output folder, and its messages.
+import io
+import printf
+import ./nodes
+import ./project { Problem, Project }
+import ./tally { Tally }
+
+// Both grids are in one file, so that a reader never gets them from different moments. It needn't
+// be durable, since every run writes it afresh.
+pub fn save(out: Path, project: Project) {
+  io.make_folders(out, durable: false)
+  io.save("{out}/grids.csv", grids_csv(project.tally), durable: false)
+}
+
+fn grids_csv(tally: Tally) -> Text {
+  var csv = "trend,plunge,bedding,joints\n"
+  for at, node in nodes.all {
+    csv.add("{node.trend},{node.plunge},{tally.bedding.counts[at]},{tally.joints.counts[at]}\n")
+  }
+
+  csv
+}
+
+pub fn report_problem(name: Str, problem: Problem) {
+  for message in problem.messages(printf.replace_control_chars(name)) { io.print_error(message) }
+}
