@@ -10,6 +10,15 @@ pub fn is_station_name(path: Str) -> Bool {
   path.lower_ascii().ends_with(".txt") and not is_hidden(path)
 }
 
+// Whether `test` holds for a path, or for a folder above it, up to the project folder "".
+pub fn any_enclosing(path: Str, test: fn(Str) -> Bool) -> Bool {
+  for at, byte in path.bytes {
+    if byte == '/' and test(path[..at]) { return true }
+  }
+
+  test(path) or test("")
+}
+
 // Looks at each of these paths in the project, and at all that's below those that are folders. The
 // path "" is the project folder, and a problem with that one is a failure.
 pub fn look_at(top: Path, take names: List<Text>) -> Map<Text, Finding> {

@@ -1,0 +1,61 @@
+// Decides when to look at a path that has changed.
+//
+// A save takes several steps. An editor may empty the file and then fill it, or move it aside and
+// write a new one. A look in between would take the station for empty or deleted, and if the new
+// version then had a typo, its earlier readings would be gone. So each path has to settle first.
+import system
+import unix { Change }
+import ./survey
+
+const settle_time = 250ms
+
+// This is for a file whose writer hasn't closed it. It can't be forever, since some never do.
+const open_file_time = 2s
+
+// A file that never stops changing is still looked at this often.
+const longest_wait = 5s
+
+type Wait { since: MonotonicTime, until: MonotonicTime }
+pub type Pending { waits: Map<Text, Wait> }
+
+pub fn Pending.new() -> Pending { Pending { waits: Map() } }
+pub fn Pending.is_empty(self) -> Bool { @waits.is_empty() }
+
+// Whether a later look will take in this path, by itself or as part of a folder.
+pub fn Pending.covers(self, name: Str) -> Bool {
+  survey.any_enclosing(name, path => @waits.has(path))
+}
+
+pub fn Pending.notice(edit self, change: Change, now: MonotonicTime) {
+  name = system.decode_file_name(change.name)
+  if change.kind is :events_lost {
+    @put_off("", now, settle_time)
+  } else if change.is_folder or name == "" {
+    @put_off(name, now, settle_time)
+  } else if survey.is_station_name(name) {
+    match change.kind {
+      :created | :written => @put_off(name, now, open_file_time)
+      :closed_after_write | :moved_here | :moved_away | :removed => @put_off(name, now, settle_time)
+      // These don't say whether a writer has finished, so they leave its wait as it is.
+      :metadata_changed | :unreadable | :watch_ended | :events_lost => {
+        if not @waits.has(name) { @put_off(name, now, settle_time) }
+      }
+    }
+  }
+}
+
+fn Pending.put_off(edit self, name: Str, now: MonotonicTime, delay: Duration) {
+  since = @waits.get(name)?.since else now
+  @waits[name] = Wait { since, until: min(now + delay, since + longest_wait) }
+}
+
+// Removes and returns the paths that have settled.
+pub fn Pending.take_due(edit self, now: MonotonicTime) -> Set<Text> {
+  var due = Set<Text>()
+  for name, wait in @waits {
+    if wait.until <= now { due.add(name) }
+  }
+
+  for name in due { _ = @waits.swap_remove(name) }
+  due
+}
