@@ -1,16 +1,19 @@
-// stereonet PROJECT --out FOLDER [--radius DEGREES]
+// stereonet PROJECT --out FOLDER [--radius DEGREES] [--once]
 import cli
 import io
+import sockets
 import ./output
 import ./project { Project }
 import ./sphere { Circle, Radius }
 import ./survey
+import ./watcher
 
 // Keeps density grids of the poles in a mapping project's station files.
 data Options {
   project: cli.File,  // the folder of station files
   out: cli.File,      // the folder to write to
   radius: Radius?,    // of the counting circle, which otherwise covers 1% of the net
+  once: Bool,         // count the files and exit, without watching them
 }
 
 Options is cli.Cli {
@@ -26,10 +29,28 @@ fn count_once(top: Path, out: Path, circle: Circle) -> u8 {
   if project.problems.is_empty() { 0 } else { 1 }
 }
 
+fn run(options: Options) -> u8 {
+  (top, out) = (options.project.path(), options.out.path())
+  circle = Circle(options.radius else sphere.one_percent_radius)
+
+  // This comes first, so that a mistyped project leaves no output folder behind.
+  _ = io.Folder.open_to_read(top)
+  io.make_folders(out)
+  _lock = io.lock("{out}/", 0s) catch io.Error { reason: :busy, .. } {
+    return io.report(2, "stereonet: another copy is writing to {options.out}")
+  }
+
+  if options.once { return count_once(top, out, circle) }
+  watcher.run(top, out, circle)
+  0
+}
+
 fn main() -> u8 {
   options = cli.read<Options>("stereonet") catch e { return cli.report(e) }
-  circle = Circle(options.radius else sphere.one_percent_radius)
-  count_once(options.project.path(), options.out.path(), circle) catch e {
-    io.report(2, "stereonet: {e}")
-  }
+  (exit_code, received) = sockets.until_signal([:int, :term, :hup], 5s, () => {
+    run(options) catch e { io.report(2, "stereonet: {e}") }
+  })
+
+  if received is some(signal) { Signals.exit_with_signal(signal) }
+  exit_code
 }

@@ -1,6 +1,10 @@
 // These tests run the real main on a simulated machine.
 import file_details
-import server/scenarios { CommandResult, main_host, read_file, run_command }
+import io
+import tasks
+import server/scenarios {
+  CommandResult, HostProcess, main_host, read_file, run_command, start_command,
+}
 import ./model { FieldReading }
 
 const bed = FieldReading { kind: :bedding, strike: 45, dip: 30 }
@@ -18,18 +22,18 @@ test "station files are counted throughout the tree, and other files aren't" wit
     ("p/.old/c.txt", "bedding 2 2\n"),
   ]
   with_files(files, () => {
-    expect run_command("p --out o --radius 10")
+    expect run_command("p --out o --radius 10 --once")
       == CommandResult { stdout: "2 stations, 2 bedding poles, 1 joint pole\n" }
     expect read_file("o/grids.csv") == model.csv([bed, joint, bed], 10.0)
 
-    expect run_command("p --out o").exit_code == 0
+    expect run_command("p --out o --once").exit_code == 0
     expect read_file("o/grids.csv") == model.csv([bed, joint, bed], 0.99.acos().to_degrees())
   })
 }
 
 test "a broken file is reported by line, and the others are counted" with scenarios {
   with_files([("p/a.txt", "bedding 045 30\n"), ("p/n/b.txt", "joint 1 2\njoint 1 95\nx")], () => {
-    expect run_command("p --out o --radius 10") == CommandResult {
+    expect run_command("p --out o --radius 10 --once") == CommandResult {
       exit_code: 1,
       stdout: "1 station, 1 bedding pole, 0 joint poles, 1 file needs attention\n",
       stderr: """
@@ -52,7 +56,7 @@ test "what can't be read is reported, and a link isn't followed" with scenarios 
       file_details.chmod("p/n", 0)
     })
 
-    result = run_command("p --out o --radius 10")
+    result = run_command("p --out o --radius 10 --once")
     expect result.exit_code == 1
     expect result.stderr.lines() == [
       "b.txt: can't be read: access is denied",
@@ -72,5 +76,135 @@ test "a run that can't start exits with 2" with scenarios {
     for radius in ["0", "90.1", "-1", "nan"] {
       expect run_command("p --out o --radius={radius}").exit_code == 2
     }
+  })
+}
+
+// Runs a scene beside a watcher, whose project starts with one bed in p/a.txt.
+fn with_watcher(scene: fn(HostProcess)) {
+  with_files([("p/a.txt", "bedding 045 30\n")], () => {
+    watcher = start_command("p --out o --radius 10")
+    expect_grids([bed])
+    scene(watcher)
+  })
+}
+
+// Does what a geologist would, on the watcher's machine.
+fn act(steps: fn()) { main_host().run_function(steps) }
+
+fn pause(time: Duration) { _ = tasks.sleep(time) }
+
+// Checks what the output shows after one second.
+fn expect_grids(readings: [FieldReading]) {
+  pause(1s)
+  expect read_file("o/grids.csv") == model.csv(readings, 10.0)
+}
+
+test "files are followed as they're added, edited, renamed and deleted" with scenarios {
+  with_watcher(watcher => {
+    act(() => io.make_folders("p/north/day 2"))
+    act(() => io.save("p/north/day 2/b.txt", "joint 120 85"))
+    expect_grids([bed, joint])
+    act(() => io.save("p/a.txt", "joint 120 85"))
+    expect_grids([joint, joint])
+    act(() => io.rename("p/north", "p/south"))
+    expect_grids([joint, joint])
+    act(() => io.rename("p/a.txt", "p/a.old"))
+    expect_grids([joint])
+    act(() => io.remove_tree("p/south"))
+    expect_grids([])
+
+    // The rename never showed the station twice, or not at all.
+    expect watcher.stdout().lines() == [
+      "1 station, 1 bedding pole, 0 joint poles",
+      "2 stations, 1 bedding pole, 1 joint pole",
+      "2 stations, 0 bedding poles, 2 joint poles",
+      "2 stations, 0 bedding poles, 2 joint poles",
+      "1 station, 0 bedding poles, 1 joint pole",
+      "0 stations, 0 bedding poles, 0 joint poles",
+    ]
+  })
+}
+
+type Editor = replaces | overwrites_slowly | moves_aside | deletes_first
+
+fn save_as(editor: Editor, path: Path, text: Str) {
+  match editor {
+    :replaces => return io.save(path, text)
+    :overwrites_slowly => {}
+    :moves_aside => io.rename(path, "{path}~")
+    :deletes_first => io.remove(path)
+  }
+
+  pause(150ms)
+  file = io.open_to_write(path)
+  file.resize(0)
+  pause(1s)
+  file.add(text)
+  file.close()  // The simulated disk would report the close of a dropped file late.
+}
+
+test "a typo is reported once and keeps the earlier readings, however it's saved" with scenarios {
+  editor = each(Editor.all)
+  with_watcher(watcher => {
+    act(() => save_as(editor, "p/a.txt", "joint 120 85\njoint 120 850\n"))
+    expect_grids([bed])
+    pause(2m)
+    expect watcher.stderr() == "a.txt:2: the dip must be a number from 0 to 90\n"
+    act(() => save_as(editor, "p/a.txt", "joint 120 85\njoint 120 85\n"))
+    expect_grids([joint, joint])
+  })
+}
+
+test "an edit that's never reported is found within about a minute" with scenarios {
+  with_watcher(_ => {
+    main_host().edit_disk(disk => { disk.files["p/a.txt"] = copy "joint 120 85".bytes })
+    expect_grids([bed])
+    pause(1m)
+    expect_grids([joint])
+  })
+}
+
+test "a folder that can't be read for a while keeps its readings" with scenarios {
+  with_watcher(watcher => {
+    act(() => io.make_folders("p/n"))
+    act(() => io.save("p/n/b.txt", "joint 120 85"))
+    expect_grids([bed, joint])
+    act(() => file_details.chmod("p/n", 0))
+    expect_grids([bed, joint])
+    expect watcher.stderr().contains("n: can't be read: access is denied")
+    act(() => file_details.chmod("p/n", 0o755))
+    expect_grids([bed, joint])
+    expect watcher.stdout().ends_with("2 stations, 1 bedding pole, 1 joint pole\n")
+  })
+}
+
+test "the output catches up once it can be written again" with scenarios {
+  with_watcher(watcher => {
+    act(() => file_details.chmod("o", 0o555))
+    act(() => io.save("p/a.txt", "joint 120 85"))
+    pause(10s)
+    expect_grids([bed])
+    expect watcher.stderr().lines().size == 1
+    act(() => file_details.chmod("o", 0o755))
+    pause(1s)
+    expect_grids([joint])
+  })
+}
+
+test "a second copy is refused, and a signal stops the first" with scenarios {
+  with_watcher(watcher => {
+    expect run_command("p --out o --once")
+      == CommandResult { exit_code: 2, stderr: "stereonet: another copy is writing to o\n" }
+    watcher.signal(:term)
+    expect watcher.wait_for_exit(1s) == 143
+    expect watcher.stderr() == ""
+  })
+}
+
+test "the watch ends with 2 if the project folder is moved away" with scenarios {
+  with_watcher(watcher => {
+    act(() => io.rename("p", "q"))
+    expect watcher.wait_for_exit(1s) == 2
+    expect watcher.stderr() == "stereonet: \"p\": no such file or folder\n"
   })
 }

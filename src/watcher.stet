@@ -1,0 +1,114 @@
+// The event loop, which follows the project folder and keeps the output current.
+import file_watch { TreeWatch }
+import io
+import tasks
+import unix { Change }
+import ./output
+import ./pending { Pending }
+import ./project { Project }
+import ./sphere { Circle }
+import ./survey
+
+// While paths are settling, changes are gathered for this long at a time. So both halves of a
+// rename, or the files of one copy, reach the output together.
+const round_time = 100ms
+
+// Linux doesn't report every edit, such as one from another machine or through a hard link.
+const reread_interval = 1m
+
+type Watcher {
+  top: Path,
+  out: Path,
+  watch: TreeWatch,
+  project: Project,
+  pending: Pending,
+  is_saved: Bool = false,
+  // Kept so that a failure that lasts is reported once.
+  save_failure: io.Error? = none,
+}
+
+// Runs until the task is canceled, or the project folder can no longer be watched.
+pub fn run(top: Path, out: Path, circle: Circle) {
+  // The watch begins before the first look, so that no edit can fall between the two.
+  watch = file_watch.watch_tree_filtered(top, [], is_skipped)
+  var watcher = Watcher { top, out, watch, project: Project(circle), pending: Pending() }
+
+  // Canceling the task also makes its file calls fail, which isn't worth reporting.
+  watcher.follow() catch e {
+    if not tasks.is_canceled() { fail e }
+  }
+}
+
+fn is_skipped(path: [u8], is_folder: Bool) -> Bool { is_folder and survey.is_hidden(path) }
+
+fn Watcher.follow(edit self) {
+  @refresh(Set.of([""]))
+  var next_reread = Clock.monotonic() + reread_interval
+  while not tasks.is_canceled() {
+    if not @is_saved { @save() }
+    if @pending.is_empty() {
+      wake_in = if @is_saved { next_reread - Clock.monotonic() } else { 1s }
+      _ = tasks.limit_waits(wake_in, () => @receive())
+    }
+
+    if Clock.monotonic() >= next_reread {
+      @watch.rescan()
+      next_reread = Clock.monotonic() + reread_interval
+    }
+
+    @receive_for(round_time)
+    due = @pending.take_due(Clock.monotonic())
+    if not due.is_empty() { @refresh(due) }
+  }
+}
+
+// Waits for some changes. Returns false if the wait was ended first.
+fn Watcher.receive(edit self) -> Bool {
+  changes = @watch.next_skipping(is_skipped) else return false
+  now = Clock.monotonic()
+  for change in changes { @notice(change, now) }
+  true
+}
+
+fn Watcher.receive_for(edit self, time: Duration) {
+  tasks.limit_waits(time, () => {
+    while @receive() {}
+  })
+}
+
+fn Watcher.notice(edit self, change: Change, now: MonotonicTime) {
+  if change.kind is :watch_ended { fail io.error(@top, :missing) }
+  @pending.notice(change, now)
+}
+
+// Brings the project up to date with these paths, and with all that's below them.
+fn Watcher.refresh(edit self, paths: Set<Text>) {
+  // A listing can't show the files that have gone from a folder, so those are asked for by name.
+  known = @project.tally.stations.keys() + @project.problems.keys()
+  known_below = known.filter(name => survey.any_enclosing(name, path => paths.has(path)))
+  findings = survey.look_at(@top, known_below + paths.keys())
+
+  // A file that changed while it was being read may have been caught halfway through a save. It
+  // will be read again, so what was found this time is dropped.
+  @receive_for(10ms)
+  for name, finding in findings {
+    if not @pending.covers(name) and @project.record(name, finding) {
+      @is_saved = false
+      if finding is :problem(problem) { output.report_problem(name, problem) }
+    }
+  }
+}
+
+// A full disk doesn't stop the watch, which would lose the earlier readings of broken files.
+fn Watcher.save(edit self) {
+  output.save(@out, @project) catch e {
+    if e.reason is :canceled { fail e }
+    if @save_failure != e { io.print_error("stereonet: {e}; trying again") }
+    @save_failure = e
+    return
+  }
+
+  @is_saved = true
+  @save_failure = none
+  Console.print(@project.summary())
+}
