@@ -22,7 +22,7 @@ Options is cli.Cli {
 
 fn count_once(top: Path, out: Path, circle: Circle) -> u8 {
   var project = Project(circle)
-  for name, finding in survey.look_at(top, [""]) { _ = project.record(name, finding) }
+  for name, found in survey.look_at(top, [""]) { _ = project.record(name, found.finding) }
   for name, problem in project.problems { output.report_problem(name, problem) }
   output.save(out, project)
   Console.print(project.summary())

@@ -208,3 +208,74 @@ test "the watch ends with 2 if the project folder is moved away" with scenarios 
     expect watcher.stderr() == "stereonet: \"p\": no such file or folder\n"
   })
 }
+
+test "a broken file takes its earlier readings along when it's moved" with scenarios {
+  time_between = each(0s, 200ms, 1s)
+  with_watcher(watcher => {
+    act(() => io.save("p/a.txt", "oops"))
+    pause(time_between)
+    act(() => io.rename("p/a.txt", "p/b.txt"))
+    expect_grids([bed])
+    act(() => {
+      io.make_folders("p/north", durable: false)
+      io.rename("p/b.txt", "p/north/b.txt")
+    })
+
+    expect_grids([bed])
+    act(() => io.save("p/north/b.txt", "still wrong"))
+    pause(time_between)
+    act(() => io.rename("p/north", "p/south"))
+    expect_grids([bed])
+    expect watcher.stderr().ends_with("south/b.txt:1: expected \"bedding\" or \"joint\"\n")
+    act(() => io.remove("p/south/b.txt"))
+    expect_grids([])
+  })
+}
+
+test "a file that's renamed and then broken keeps its readings" with scenarios {
+  time_between = each(0s, 200ms, 1s)
+  with_watcher(_ => {
+    act(() => io.rename("p/a.txt", "p/b.txt"))
+    pause(time_between)
+    act(() => io.save("p/b.txt", "oops"))
+    expect_grids([bed])
+  })
+}
+
+test "a broken file that's moved over another replaces that one's readings" with scenarios {
+  with_watcher(_ => {
+    act(() => io.save("p/b.txt", "joint 120 85"))
+    act(() => io.save("p/a.txt", "oops"))
+    expect_grids([bed, joint])
+    act(() => io.rename("p/a.txt", "p/b.txt"))
+    expect_grids([bed])
+  })
+}
+
+test "two broken files that swap names keep their own readings" with scenarios {
+  spare_name = each("spare", "spare.txt")
+  with_watcher(_ => {
+    act(() => io.save("p/b.txt", "joint 120 85"))
+    expect_grids([bed, joint])
+    act(() => io.save("p/a.txt", "oops"))
+    act(() => io.save("p/b.txt", "oops"))
+    expect_grids([bed, joint])
+    act(() => {
+      io.rename("p/a.txt", "p/{spare_name}")
+      io.rename("p/b.txt", "p/a.txt")
+      io.rename("p/{spare_name}", "p/b.txt")
+    })
+
+    expect_grids([bed, joint])
+    act(() => io.remove("p/a.txt"))
+    expect_grids([bed])
+  })
+}
+
+test "a new broken file doesn't get the readings of a deleted one" with scenarios {
+  with_watcher(_ => {
+    act(() => io.remove("p/a.txt"))
+    act(() => io.save("p/b.txt", "oops"))
+    expect_grids([])
+  })
+}

@@ -29,9 +29,7 @@ pub fn Project.record(edit self, name: Str, finding: Finding) -> Bool {
   match finding {
     :readings(readings) => {
       had_problem = @problems.swap_remove(name) is not none
-      is_new = @tally.stations.get(name) != readings
-      if is_new { @tally.put(name, readings) }
-      is_new or had_problem
+      @set_readings(name, readings) or had_problem
     }
     :problem(problem) => {
       is_new = @problems.get(name) != problem
@@ -44,6 +42,13 @@ pub fn Project.record(edit self, name: Str, finding: Finding) -> Bool {
       was_known
     }
   }
+}
+
+// Returns whether they differ from the readings that the station had. Its problem, if any, stays.
+pub fn Project.set_readings(edit self, name: Str, readings: List<Reading>) -> Bool {
+  is_new = @tally.stations.get(name) != readings
+  if is_new { @tally.put(name, readings) }
+  is_new
 }
 
 // One message for each bad line, in the form that editors can jump to.

@@ -1,5 +1,6 @@
 // Reads the project folder.
 import io
+import system
 import ./project { Finding }
 import ./station
 
@@ -19,31 +20,42 @@ pub fn any_enclosing(path: Str, test: fn(Str) -> Bool) -> Bool {
   test(path) or test("")
 }
 
+// `stat` is none if there's nothing at the path, or it can't be reached.
+pub data Found { finding: Finding, stat: io.Stat? }
+
 // Looks at each of these paths in the project, and at all that's below those that are folders. The
 // path "" is the project folder, and a problem with that one is a failure.
-pub fn look_at(top: Path, take names: List<Text>) -> Map<Text, Finding> {
+pub fn look_at(top: Path, take names: List<Text>) -> Map<Text, Found> {
   folder = io.Folder.open_to_read(top)
-  var findings = Map<Text, Finding>()
+  var found = Map<Text, Found>()
   while names.pop() is some(name) {
-    if findings.has(name) { continue }
-    findings[name] = look(folder, name, edit names) catch e {
-      if name == "" or e.reason is :canceled { fail e }
-
-      // With :link, a link has taken the place of a folder above it, and links aren't followed.
-      if e.reason is :missing | :not_folder | :link {
-        :no_station
+    if found.has(name) { continue }
+    var stat: io.Stat? = none
+    finding = {
+      stat = folder.stat(name)
+      if stat is some(entry) {
+        look(folder, name, entry.kind, edit names)
       } else {
-        :problem(:unreadable(e.reason))
+        Finding.no_station
       }
+    } catch e {
+      if name == "" or e.reason is :canceled { fail e }
+      finding_for(e.reason)
     }
+
+    found[name] = Found { finding, stat }
   }
 
-  findings
+  found
 }
 
-fn look(folder: io.Folder, name: Str, edit to_visit: List<Text>) -> Finding {
-  stat = folder.stat(name) else return :no_station
-  if stat.kind is :folder {
+// With :link, a link has taken the place of a folder above the path, and links aren't followed.
+fn finding_for(reason: system.FsError) -> Finding {
+  if reason is :missing | :not_folder | :link { :no_station } else { :problem(:unreadable(reason)) }
+}
+
+fn look(folder: io.Folder, name: Str, kind: system.FileKind, edit to_visit: List<Text>) -> Finding {
+  if kind is :folder {
     for entry in reverse folder.list(name) {
       path: Text = if name == "" { entry.name } else { "{name}/{entry.name}" }
       is_wanted = if entry.stat.kind is :folder {
@@ -59,7 +71,7 @@ fn look(folder: io.Folder, name: Str, edit to_visit: List<Text>) -> Finding {
   }
 
   if not is_station_name(name) { return :no_station }
-  if stat.kind is :link { return :problem(:unreadable(:link)) }
+  if kind is :link { return :problem(:unreadable(:link)) }
   match station.parse(folder.read(name)) {
     :readings(readings) => :readings(readings)
     :bad_lines(lines) => :problem(:bad_lines(lines))

@@ -6,6 +6,7 @@ import unix { Change }
 import ./output
 import ./pending { Pending }
 import ./project { Project }
+import ./renames { Renames }
 import ./sphere { Circle }
 import ./survey
 
@@ -21,7 +22,8 @@ type Watcher {
   out: Path,
   watch: TreeWatch,
   project: Project,
-  pending: Pending,
+  pending: Pending = Pending(),
+  renames: Renames = Renames(),
   is_saved: Bool = false,
   // Kept so that a failure that lasts is reported once.
   save_failure: io.Error? = none,
@@ -31,7 +33,7 @@ type Watcher {
 pub fn run(top: Path, out: Path, circle: Circle) {
   // The watch begins before the first look, so that no edit can fall between the two.
   watch = file_watch.watch_tree_filtered(top, [], is_skipped)
-  var watcher = Watcher { top, out, watch, project: Project(circle), pending: Pending() }
+  var watcher = Watcher { top, out, watch, project: Project(circle) }
 
   // Canceling the task also makes its file calls fail, which isn't worth reporting.
   watcher.follow() catch e {
@@ -79,6 +81,7 @@ fn Watcher.receive_for(edit self, time: Duration) {
 fn Watcher.notice(edit self, change: Change, now: MonotonicTime) {
   if change.kind is :watch_ended { fail io.error(@top, :missing) }
   @pending.notice(change, now)
+  @renames.notice(change, @project.tally)
 }
 
 // Brings the project up to date with these paths, and with all that's below them.
@@ -91,11 +94,21 @@ fn Watcher.refresh(edit self, paths: Set<Text>) {
   // A file that changed while it was being read may have been caught halfway through a save. It
   // will be read again, so what was found this time is dropped.
   @receive_for(10ms)
-  for name, finding in findings {
-    if not @pending.covers(name) and @project.record(name, finding) {
-      @is_saved = false
-      if finding is :problem(problem) { output.report_problem(name, problem) }
-    }
+  for name, found in findings {
+    if not @pending.covers(name) { @record(name, found) }
+  }
+
+  if @pending.is_empty() { @renames.forget_finished() }
+}
+
+fn Watcher.record(edit self, name: Str, found: survey.Found) {
+  if @renames.brought_by(name, found, @project.tally) is some(readings) {
+    if @project.set_readings(name, readings) { @is_saved = false }
+  }
+
+  if @project.record(name, found.finding) {
+    @is_saved = false
+    if found.finding is :problem(problem) { output.report_problem(name, problem) }
   }
 }
 
