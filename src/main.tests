@@ -279,3 +279,89 @@ test "a new broken file doesn't get the readings of a deleted one" with scenario
     expect_grids([])
   })
 }
+
+type Slot = a | b | c
+type Gap = at_once | as_it_settles | later
+type Edit = write(Slot, Editor, FieldReading) | rename(Slot, Slot) | remove(Slot) | rename_folder
+type Edits = List<(Edit, Gap)> where it.size <= 8
+
+// One geologist's folder, and what each of its files says.
+type Notebook { owner: Text, moves: Int = 0, files: Map<Slot, FieldReading> = Map() }
+
+fn Notebook.folder(self) -> Path { "p/{@owner}{@moves}" }
+fn Notebook.path(self, slot: Slot) -> Path { "{@folder()}/{slot.name}.txt" }
+
+fn Notebook.apply(edit self, step: Edit) {
+  match step {
+    :write(slot, editor, reading) => {
+      save_as(
+        if @files.has(slot) { editor } else { :replaces },
+        @path(slot),
+        model.file_text([reading]),
+      )
+      @files[slot] = reading
+    }
+    :rename(from, to) => if @files.swap_remove(from) is some(reading) {
+      io.rename(@path(from), @path(to))
+      @files[to] = reading
+    }
+    :remove(slot) => if @files.swap_remove(slot) is not none { io.remove(@path(slot)) }
+    :rename_folder => {
+      from = @folder()
+      @moves += 1
+      io.rename(from, @folder())
+    }
+  }
+}
+
+// Makes the edits in a new folder, and returns the readings that its files end up with.
+fn edit_notebook(owner: Str, edits: Edits) -> List<FieldReading> {
+  var notebook = Notebook { owner }
+  io.make_folders(notebook.folder())
+  for (step, gap) in edits {
+    notebook.apply(step)
+    pause(match gap {
+      :at_once => 0s
+      :as_it_settles => 300ms
+      :later => 1s
+    })
+  }
+
+  notebook.files.values()
+}
+
+test "while two geologists edit at once, the grids end up as a recount of their files" (
+  anns: Edits,
+  bobs: Edits,
+) with scenarios {
+  with_watcher(watcher => {
+    (ann, bob) = main_host().run_function(() => {
+      tasks.all(() => edit_notebook("ann", anns), () => edit_notebook("bob", bobs))
+    })
+
+    expect_grids([bed] + ann + bob)
+    expect watcher.stderr() == "" and watcher.exit_code() is none
+    expect read_file("p/a.txt") == "bedding 045 30\n"
+  })
+}
+
+test "a save that begins while the watcher is busy reading doesn't cost its readings"
+    with scenarios {
+  with_watcher(_ => {
+    // Both files are read in one round, which hangs at slow.txt until a.txt has been emptied.
+    act(() => io.save("p/a.txt", "bedding 045 30  # checked"))
+    act(() => io.save("p/slow.txt", ""))
+    main_host().set_disk_fault(:stalled("p/slow.txt"))
+    pause(1s)
+    act(() => {
+      file = io.open_to_write("p/a.txt")
+      file.resize(0)
+      main_host().set_disk_fault(:ok)
+      pause(1500ms)
+      file.add("oops")
+      file.close()
+    })
+
+    expect_grids([bed])
+  })
+}
