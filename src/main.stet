@@ -24,7 +24,7 @@ fn count_once(top: Path, out: Path, circle: Circle) -> u8 {
   var project = Project(circle)
   for name, found in survey.look_at(top, [""]) { _ = project.record(name, found.finding) }
   for name, problem in project.problems { output.report_problem(name, problem) }
-  output.save(out, project)
+  output.save(out, project, :not_watching)
   Console.print(project.summary())
   if project.problems.is_empty() { 0 } else { 1 }
 }

@@ -191,12 +191,19 @@ test "the output catches up once it can be written again" with scenarios {
   })
 }
 
+fn page_is_live() -> Bool {
+  html = read_file("o/stereonet.html") else panic("there's no page")
+  not html.contains("isn't being watched")
+}
+
 test "a second copy is refused, and a signal stops the first" with scenarios {
   with_watcher(watcher => {
     expect run_command("p --out o --once")
       == CommandResult { exit_code: 2, stderr: "stereonet: another copy is writing to o\n" }
+    expect page_is_live()
     watcher.signal(:term)
-    expect watcher.wait_for_exit(1s) == 143
+    expect watcher.wait_for_exit(1s) == 143 and not page_is_live()
+    expect_grids([bed])
     expect watcher.stderr() == ""
   })
 }
@@ -204,7 +211,7 @@ test "a second copy is refused, and a signal stops the first" with scenarios {
 test "the watch ends with 2 if the project folder is moved away" with scenarios {
   with_watcher(watcher => {
     act(() => io.rename("p", "q"))
-    expect watcher.wait_for_exit(1s) == 2
+    expect watcher.wait_for_exit(1s) == 2 and not page_is_live()
     expect watcher.stderr() == "stereonet: \"p\": no such file or folder\n"
   })
 }

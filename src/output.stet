@@ -2,14 +2,17 @@
 import io
 import printf
 import ./nodes
+import ./page
 import ./project { Problem, Project }
 import ./tally { Tally }
 
-// Both grids are in one file, so that a reader never gets them from different moments. It needn't
-// be durable, since every run writes it afresh.
-pub fn save(out: Path, project: Project) {
+// Both grids are in one file, so that a reader never gets them from different moments. The files
+// needn't be durable, since every run writes them afresh.
+pub fn save(out: Path, project: Project, status: page.Status) {
   io.make_folders(out, durable: false)
   io.save("{out}/grids.csv", grids_csv(project.tally), durable: false)
+  html = page.render(project, status, Clock.now())
+  io.save("{out}/stereonet.html", html.text(), durable: false)
 }
 
 fn grids_csv(tally: Tally) -> Text {

@@ -24,6 +24,7 @@ type Watcher {
   project: Project,
   pending: Pending = Pending(),
   renames: Renames = Renames(),
+  has_counted: Bool = false,
   is_saved: Bool = false,
   // Kept so that a failure that lasts is reported once.
   save_failure: io.Error? = none,
@@ -37,14 +38,20 @@ pub fn run(top: Path, out: Path, circle: Circle) {
 
   // Canceling the task also makes its file calls fail, which isn't worth reporting.
   watcher.follow() catch e {
-    if not tasks.is_canceled() { fail e }
+    if not tasks.is_canceled() {
+      watcher.mark_stopped()
+      fail e
+    }
   }
+
+  watcher.mark_stopped()
 }
 
 fn is_skipped(path: [u8], is_folder: Bool) -> Bool { is_folder and survey.is_hidden(path) }
 
 fn Watcher.follow(edit self) {
   @refresh(Set.of([""]))
+  @has_counted = not tasks.is_canceled()
   var next_reread = Clock.monotonic() + reread_interval
   while not tasks.is_canceled() {
     if not @is_saved { @save() }
@@ -114,7 +121,7 @@ fn Watcher.record(edit self, name: Str, found: survey.Found) {
 
 // A full disk doesn't stop the watch, which would lose the earlier readings of broken files.
 fn Watcher.save(edit self) {
-  output.save(@out, @project) catch e {
+  output.save(@out, @project, :watching) catch e {
     if e.reason is :canceled { fail e }
     if @save_failure != e { io.print_error("stereonet: {e}; trying again") }
     @save_failure = e
@@ -124,4 +131,12 @@ fn Watcher.save(edit self) {
   @is_saved = true
   @save_failure = none
   Console.print(@project.summary())
+}
+
+// The page stays on the lead's screen, so it has to say that it's no longer live.
+fn Watcher.mark_stopped(self) {
+  if not @has_counted { return }
+  as_cleanup(() => {
+    output.save(@out, @project, :not_watching) catch e { io.print_error("stereonet: {e}") }
+  })
 }

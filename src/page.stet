@@ -1,0 +1,60 @@
+// The page for the lead's screen. It reloads itself, so it needs no server.
+import markup
+import time
+import ./grid { Grid }
+import ./plot
+import ./project { Project }
+
+pub type Status = watching | not_watching
+
+const style: Html = embed "style.html"
+
+// Any text file may be dropped into the project, and it mustn't bury the others' problems.
+const messages_per_file = 5
+
+pub fn render(project: Project, status: Status, now: Moment) -> Html {
+  notice: Html = match status {
+    :watching => ""
+    :not_watching =>
+      "<p class='warning'>The folder isn't being watched, so later edits aren't shown.</p>"
+  }
+
+  """
+    <!doctype html>
+    <html lang="en">
+    <meta charset="utf-8">
+    <meta http-equiv="refresh" content="2">
+    <meta name="viewport" content="width=device-width">
+    <title>Stereonet</title>
+    {style}
+    <h1>{project.summary()}</h1>
+    <p>Poles within {project.tally.bedding.circle.radius.round_to(3)}° of each node. Lower hemisphere,
+    equal area. Updated {time.format(Moment.from_seconds(now.seconds()))}.</p>
+    {notice}
+    <main>
+    {figure("Poles to bedding", project.tally.bedding)}
+    {figure("Poles to joints", project.tally.joints)}
+    </main>
+    {problems(project)}
+    </html>
+    """
+}
+
+fn figure(title: Str, grid: Grid) -> Html { "<figure><h2>{title}</h2>{plot.draw(grid)}</figure>" }
+
+fn problems(project: Project) -> List<Html> {
+  var sections = List<Html>()
+  for name in project.problems.keys().sorted() {
+    messages = project.problems[name].messages(name)
+    var lines = List<Html>()
+    for message in messages.first_items(messages_per_file) { lines.push("{message}<br>") }
+    if messages.size > lines.size { lines.push("and {messages.size - lines.size} more<br>") }
+    if project.tally.stations.has(name) {
+      lines.push("<i>Its earlier readings are still counted.</i>")
+    }
+
+    sections.push("<p class='warning'>{lines}</p>\n")
+  }
+
+  sections
+}
