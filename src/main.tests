@@ -372,3 +372,12 @@ test "a save that begins while the watcher is busy reading doesn't cost its read
     expect_grids([bed])
   })
 }
+
+test "the periodic reread doesn't catch a file halfway through a save" with scenarios {
+  head_start = 100ms * each(0..18)
+  with_watcher(_ => {
+    pause(59s - head_start)
+    act(() => save_as(:overwrites_slowly, "p/a.txt", "oops"))
+    expect_grids([bed])
+  })
+}

@@ -1,0 +1,53 @@
+#!/bin/sh
+# A day's edits, with real files, real inotify and real signals.
+set -eu
+. "$(dirname "$0")/helpers.sh"
+
+mkdir p
+printf 'bedding 045 30\njoint 120/85\n' > p/a.txt
+start_watcher p/net  # The output may be inside the project.
+wait_for last_said '1 station, 1 bedding pole, 1 joint pole'
+grep -qx '312,60,1,0' p/net/grids.csv
+
+mkdir -p 'p/north/day 2'
+echo 'joint 200 70' > "p/north/day 2/$(printf 'caf\351').txt"
+echo 'bedding 050 35' >> p/a.txt
+expect_recount
+sed -i 's/120/130/' p/a.txt
+expect_recount
+
+# A typo keeps the earlier readings, even when the file is then moved to a brand-new folder.
+cp p/net/grids.csv before
+printf 'bedding 045 30\njoint 130 850\n' > p/a.txt
+wait_for grep -qx 'a.txt:2: the dip must be a number from 0 to 90' complained
+kill -STOP $watcher
+mkdir p/done
+mv p/a.txt p/done/
+kill -CONT $watcher
+wait_for grep -q 'done/a.txt:2: the dip' p/net/stereonet.html
+cmp before p/net/grids.csv
+echo 'joint 130 85' > p/done/a.txt
+expect_recount
+
+# A writer that never closes its file, and a hard link, which is reported without any write.
+exec 3> p/logger.txt
+echo 'bedding 300 10' >&3
+ln p/done/a.txt p/linked.txt
+expect_recount
+exec 3>&-
+
+mv p/north outside
+expect_recount
+mv outside p/south
+expect_recount
+rm -r p/south
+ln -s done p/south
+expect_recount
+
+kill -TERM $watcher
+expect_watcher_exit 143
+
+start_watcher net
+expect_recount
+rm -r p
+expect_watcher_exit 2
