@@ -12,3 +12,19 @@
 4. Counts are never negative.
 5. A typo never costs me readings: I'm told its line, and my station's earlier readings stay in place.
 6. The program never changes my station files.
+
+## Other rules
+- A pole exactly on the circle's edge is counted. So that rounding can't decide this, the edge is a billionth of a degree wide.
+- A radius is above 0 and at most 90°. Below 2°, a pole can fall between nodes and be counted at none.
+- Hidden files and folders are ignored. `.txt`, `bedding` and `joint` may be in any case.
+- Symbolic links aren't followed. A link, pipe or device with a station's name is reported.
+- A file with any bad line gives no new readings, even from its good lines. An empty file is a station with no readings.
+- A file or folder that can't be read is reported, and keeps its earlier readings as a broken file does.
+- A broken file's earlier readings follow it when it's renamed or moved within the project, and go when it's deleted.
+- A file is read once it has been left alone for 250 ms, or for 2 s if its writer still has it open, and within about 5 s if it never stops changing. So one that's missing for longer than that during a save counts as deleted, and one that's left half written counts as it stands.
+- The whole project is read again each minute, since Linux doesn't report some edits, such as those made from another machine on a network share.
+- A problem is reported when it appears or changes, and not at every look. The page shows each file's first five bad lines.
+- If the output can't be written, the watch goes on, says so once and tries again every second.
+- Only one copy may write to an output folder. That folder may be inside the project.
+- The watch ends if the project folder is moved or removed. When it ends, by that or by a signal that it can catch, the page says that it's no longer live.
+- Each net's colors are scaled to its own highest count.
