@@ -6,6 +6,7 @@ import server/scenarios {
   CommandResult, HostProcess, main_host, read_file, run_command, start_command,
 }
 import ./model { FieldReading }
+import ./notebook { Edit, Editor, Gap, pause, rename, save_as }
 
 const bed = FieldReading { kind: :bedding, strike: 45, dip: 30 }
 const joint = FieldReading { kind: :joint, strike: 120, dip: 85 }
@@ -91,8 +92,6 @@ fn with_watcher(scene: fn(HostProcess)) {
 // Does what a geologist would, on the watcher's machine.
 fn act(steps: fn()) { main_host().run_function(steps) }
 
-fn pause(time: Duration) { _ = tasks.sleep(time) }
-
 // Checks what the output shows after one second.
 fn expect_grids(readings: [FieldReading]) {
   pause(1s)
@@ -125,24 +124,6 @@ test "files are followed as they're added, edited, renamed and deleted" with sce
   })
 }
 
-type Editor = replaces | overwrites_slowly | moves_aside | deletes_first
-
-fn save_as(editor: Editor, path: Path, text: Str) {
-  match editor {
-    :replaces => return io.save(path, text)
-    :overwrites_slowly => {}
-    :moves_aside => io.rename(path, "{path}~")
-    :deletes_first => io.remove(path)
-  }
-
-  pause(150ms)
-  file = io.open_to_write(path)
-  file.resize(0)
-  pause(1s)
-  file.add(text)
-  file.close()  // The simulated disk would report the close of a dropped file late.
-}
-
 test "a typo is reported once and keeps the earlier readings, however it's saved" with scenarios {
   editor = each(Editor.all)
   with_watcher(watcher => {
@@ -152,6 +133,14 @@ test "a typo is reported once and keeps the earlier readings, however it's saved
     expect watcher.stderr() == "a.txt:2: the dip must be a number from 0 to 90\n"
     act(() => save_as(editor, "p/a.txt", "joint 120 85\njoint 120 85\n"))
     expect_grids([joint, joint])
+  })
+}
+
+test "a typo that's saved again and again keeps the earlier readings" with scenarios {
+  editor = each(Editor.all)
+  with_watcher(_ => {
+    for _ in 0..6 { act(() => save_as(editor, "p/a.txt", "oops")) }
+    expect_grids([bed])
   })
 }
 
@@ -287,55 +276,50 @@ test "a new broken file doesn't get the readings of a deleted one" with scenario
   })
 }
 
-type Slot = a | b | c
-type Gap = at_once | as_it_settles | later
-type Edit = write(Slot, Editor, FieldReading) | rename(Slot, Slot) | remove(Slot) | rename_folder
-type Edits = List<(Edit, Gap)> where it.size <= 8
-
-// One geologist's folder, and what each of its files says.
-type Notebook { owner: Text, moves: Int = 0, files: Map<Slot, FieldReading> = Map() }
-
-fn Notebook.folder(self) -> Path { "p/{@owner}{@moves}" }
-fn Notebook.path(self, slot: Slot) -> Path { "{@folder()}/{slot.name}.txt" }
-
-fn Notebook.apply(edit self, step: Edit) {
-  match step {
-    :write(slot, editor, reading) => {
-      save_as(
-        if @files.has(slot) { editor } else { :replaces },
-        @path(slot),
-        model.file_text([reading]),
-      )
-      @files[slot] = reading
-    }
-    :rename(from, to) => if @files.swap_remove(from) is some(reading) {
-      io.rename(@path(from), @path(to))
-      @files[to] = reading
-    }
-    :remove(slot) => if @files.swap_remove(slot) is not none { io.remove(@path(slot)) }
-    :rename_folder => {
-      from = @folder()
-      @moves += 1
-      io.rename(from, @folder())
-    }
-  }
-}
-
-// Makes the edits in a new folder, and returns the readings that its files end up with.
-fn edit_notebook(owner: Str, edits: Edits) -> List<FieldReading> {
-  var notebook = Notebook { owner }
-  io.make_folders(notebook.folder())
-  for (step, gap) in edits {
-    notebook.apply(step)
-    pause(match gap {
-      :at_once => 0s
-      :as_it_settles => 300ms
-      :later => 1s
+test "a deleted station's readings don't come back while the project is busy" with scenarios {
+  with_watcher(_ => {
+    act(() => io.make_folders("p/n"))
+    act(() => rename("p/a.txt", "p/n/a.txt"))
+    expect_grids([bed])
+    act(() => {
+      busy = io.open_to_write("p/busy.txt")
+      io.remove("p/n/a.txt")
+      rename("p/n", "p/s")
+      pause(1s)
+      io.save("p/s/a.txt", "oops")
+      busy.close()
     })
-  }
 
-  notebook.files.values()
+    expect_grids([])
+  })
 }
+
+test "a fresh typo keeps its readings through a name that isn't a station's" with scenarios {
+  with_watcher(_ => {
+    act(() => {
+      save_as(:replaces, "p/a.txt", "oops")
+      rename("p/a.txt", "p/spare")
+      rename("p/spare", "p/b.txt")
+    })
+
+    expect_grids([bed])
+  })
+}
+
+test "a folder that can't be read keeps its readings when it's renamed" with scenarios {
+  locked = each("north", "north/day 2")
+  with_watcher(_ => {
+    act(() => io.make_folders("p/north/day 2"))
+    act(() => io.save("p/north/day 2/b.txt", "joint 120 85"))
+    expect_grids([bed, joint])
+    act(() => file_details.chmod(notebook.in_project(locked), 0))
+    expect_grids([bed, joint])
+    act(() => rename("p/north", "p/south"))
+    expect_grids([bed, joint])
+  })
+}
+
+type Edits = List<(Edit, Gap)> where it.size <= 8
 
 test "while two geologists edit at once, the grids end up as a recount of their files" (
   anns: Edits,
@@ -343,12 +327,19 @@ test "while two geologists edit at once, the grids end up as a recount of their 
 ) with scenarios {
   with_watcher(watcher => {
     (ann, bob) = main_host().run_function(() => {
-      tasks.all(() => edit_notebook("ann", anns), () => edit_notebook("bob", bobs))
+      tasks.all(() => notebook.work("ann", anns), () => notebook.work("bob", bobs))
     })
 
-    expect_grids([bed] + ann + bob)
-    expect watcher.stderr() == "" and watcher.exit_code() is none
+    expect_grids([bed] + ann.readings() + bob.readings())
+    expect watcher.exit_code() is none
     expect read_file("p/a.txt") == "bedding 045 30\n"
+
+    // Each typo that's left was reported, and nothing but typos ever was.
+    reports = watcher.stderr().lines()
+    expect (ann.reports() + bob.reports()).all(report => reports.has(report))
+    expect reports.all(report => report.ends_with(notebook.typo_message))
+    expect reports.is_empty() or ann.has_made_typo or bob.has_made_typo
+    expect ann.is_intact() and bob.is_intact()
   })
 }
 

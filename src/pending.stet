@@ -12,10 +12,13 @@ const settle_time = 250ms
 // This is for a file whose writer hasn't closed it. It can't be forever, since some never do.
 const open_file_time = 2s
 
-// A file that never stops changing is still looked at this often.
+// A file that never stops changing is still looked at this often, though between two saves unless
+// one save takes this long by itself.
 const longest_wait = 5s
 
-type Wait { since: MonotonicTime, until: MonotonicTime }
+// `save_began` is none when the file is whole, as far as Linux has said.
+type Wait { since: MonotonicTime, save_began: MonotonicTime?, until: MonotonicTime }
+
 pub type Pending { waits: Map<Text, Wait> }
 
 pub fn Pending.new() -> Pending { Pending { waits: Map() } }
@@ -29,24 +32,32 @@ pub fn Pending.covers(self, name: Str) -> Bool {
 pub fn Pending.notice(edit self, change: Change, now: MonotonicTime) {
   name = system.decode_file_name(change.name)
   if change.kind is :events_lost {
-    @put_off("", now, settle_time)
+    @let_settle("", now)
   } else if change.is_folder or name == "" {
-    @put_off(name, now, settle_time)
+    @let_settle(name, now)
   } else if survey.is_station_name(name) {
     match change.kind {
-      :created | :written => @put_off(name, now, open_file_time)
-      :closed_after_write | :moved_here | :moved_away | :removed => @put_off(name, now, settle_time)
+      :created | :written => @await_save(name, now, open_file_time)
+      :moved_away | :removed => @await_save(name, now, settle_time)
+      :closed_after_write | :moved_here => @let_settle(name, now)
       // These don't say whether a writer has finished, so they leave its wait as it is.
       :metadata_changed | :unreadable | :watch_ended | :events_lost => {
-        if not @waits.has(name) { @put_off(name, now, settle_time) }
+        if not @waits.has(name) { @let_settle(name, now) }
       }
     }
   }
 }
 
-fn Pending.put_off(edit self, name: Str, now: MonotonicTime, delay: Duration) {
+fn Pending.let_settle(edit self, name: Str, now: MonotonicTime) {
   since = @waits.get(name)?.since else now
-  @waits[name] = Wait { since, until: min(now + delay, since + longest_wait) }
+  until = min(now + settle_time, since + longest_wait)
+  @waits[name] = Wait { since, save_began: none, until }
+}
+
+fn Pending.await_save(edit self, name: Str, now: MonotonicTime, delay: Duration) {
+  since = @waits.get(name)?.since else now
+  save_began = @waits.get(name)?.save_began else now
+  @waits[name] = Wait { since, save_began, until: min(now + delay, save_began + longest_wait) }
 }
 
 // Removes and returns the paths that have settled.

@@ -30,6 +30,18 @@ test "a file that keeps changing holds up no other, and is due in the end" {
   expect pending.take_due(start + 5s).keys() == ["busy.txt"]
 }
 
+test "a file that's saved over and over is due between two saves, and not during one" {
+  var pending = Pending(), start = Clock.monotonic()
+  for tick in 0..25 {
+    pending.see(:closed_after_write, "a.txt", start + 200ms * tick)
+  }
+
+  pending.see(each(:moved_away, :removed, :written), "a.txt", start + 4950ms)
+  expect pending.take_due(start + 5100ms).is_empty()
+  pending.see(:closed_after_write, "a.txt", start + 5100ms)
+  expect pending.take_due(start + 5100ms).keys() == ["a.txt"]
+}
+
 test "other files are ignored" {
   var pending = Pending()
   pending.see(:closed_after_write, each("photo.jpg", ".a.txt.swp", "a.txt~"), Clock.monotonic())

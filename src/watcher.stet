@@ -94,7 +94,7 @@ fn Watcher.notice(edit self, change: Change, now: MonotonicTime) {
 // Brings the project up to date with these paths, and with all that's below them.
 fn Watcher.refresh(edit self, paths: Set<Text>) {
   // A listing can't show the files that have gone from a folder, so those are asked for by name.
-  known = @project.tally.stations.keys() + @project.problems.keys()
+  known = @project.tally.stations.keys() + @project.problems.keys() + @renames.new_names()
   known_below = known.filter(name => survey.any_enclosing(name, path => paths.has(path)))
   findings = survey.look_at(@top, known_below + paths.keys())
 
@@ -105,7 +105,7 @@ fn Watcher.refresh(edit self, paths: Set<Text>) {
     if not @pending.covers(name) { @record(name, found) }
   }
 
-  if @pending.is_empty() { @renames.forget_finished() }
+  @renames.forget_settled(@pending)
 }
 
 fn Watcher.record(edit self, name: Str, found: survey.Found) {

@@ -1,0 +1,160 @@
+// A geologist who makes drawn edits in a folder, and a plain model of what they should count as.
+import io
+import tasks
+import server/scenarios { read_file }
+import ./model { FieldReading }
+
+pub fn pause(time: Duration) { _ = tasks.sleep(time) }
+
+pub type Editor = replaces | overwrites | overwrites_slowly | moves_aside | deletes_first
+
+// Nothing is synced here or below, since the watcher could catch up during a sync.
+pub fn save_as(editor: Editor, path: Path, text: Str) {
+  match editor {
+    :replaces => return io.save(path, text, durable: false)
+    :overwrites | :overwrites_slowly => {}
+    :moves_aside => rename(path, "{path}~")
+    :deletes_first => io.remove(path, durable: false)
+  }
+
+  is_slow = editor is not :overwrites
+  if is_slow { pause(150ms) }
+  file = io.open_to_write(path, durable: false)
+  file.resize(0)
+  if is_slow { pause(1s) }
+  file.add(text)
+  file.close()  // The simulated disk would report the close of a dropped file late.
+}
+
+pub fn rename(from: Path, to: Path) { io.rename(from, to, durable: false) }
+
+pub type Slot = a | b | c
+
+pub type Edit =
+  | write(Slot, Editor, FieldReading)
+  | typo(Slot, Editor)
+  | rename(Slot, Slot)
+  | remove(Slot)
+  | rename_folder
+
+pub table Gap   | time: Duration {
+  at_once       | 0s
+  soon          | 30ms
+  as_it_settles | 300ms
+  later         | 1s
+}
+
+const typo_text = "bedding 045 3o\n"
+pub const typo_message = ":1: the dip must be a number from 0 to 90"
+
+// `counts_as` is the reading in the file's last good version.
+data File { text: Text, counts_as: FieldReading? }
+
+pub type Notebook {
+  owner: Text,
+  folder: Text,
+  folders_made: Int = 0,
+  files: Map<Slot, File> = Map(),
+  // These were only just given a good version, or emptied. What a typo there should keep would
+  // depend on whether the watcher had looked yet, so a typo waits until it has.
+  unsettled: Set<Slot> = Set(),
+  // Whether a folder has just been made or renamed, so that Linux reports nothing in it yet.
+  is_unwatched: Bool = false,
+  pub readonly has_made_typo: Bool = false,
+}
+
+// Makes a folder with two good stations, and then makes the edits in it.
+pub fn work(owner: Str, edits: [(Edit, Gap)]) -> Notebook {
+  var notebook = Notebook { owner, folder: owner }
+  io.make_folders(in_project(owner))
+  notebook.apply(:write(:a, :replaces, FieldReading { kind: :bedding, strike: 10, dip: 20 }))
+  notebook.apply(:write(:b, :replaces, FieldReading { kind: :joint, strike: 200, dip: 70 }))
+  notebook.wait(:later)
+  for (step, gap) in edits {
+    notebook.apply(step)
+    notebook.wait(gap)
+  }
+
+  notebook
+}
+
+pub fn Notebook.readings(self) -> List<FieldReading> {
+  @files.filter_map((_, file) => file.counts_as)
+}
+
+// What the watcher should have said about the files that are broken now.
+pub fn Notebook.reports(self) -> List<Text> {
+  broken = @files.keys().filter(slot => @files[slot].text == typo_text)
+  broken.map(slot => "{@name(slot)}{typo_message}")
+}
+
+// Whether each file still holds what the geologist wrote.
+pub fn Notebook.is_intact(self) -> Bool {
+  @files.all((slot, file) => read_file("p/{@name(slot)}") == file.text)
+}
+
+pub fn in_project(name: Str) -> Path {
+  top: Path = "p"
+  top.inside(name) else panic("{name} is outside the project")
+}
+
+fn Notebook.name(self, slot: Slot) -> Text { "{@folder}/{@owner}-{slot.name}.txt" }
+fn Notebook.path(self, slot: Slot) -> Path { in_project(@name(slot)) }
+
+fn Notebook.wait(edit self, gap: Gap) {
+  if gap is :at_once { return }
+  pause(gap.time)
+  @is_unwatched = false
+  if gap is :later { @unsettled.clear() }
+}
+
+fn Notebook.apply(edit self, step: Edit) {
+  if @is_unwatched { @wait(:soon) }
+  match step {
+    :write(slot, editor, reading) => {
+      @save(slot, editor, File { text: model.file_text([reading]), counts_as: reading })
+      @unsettled.add(slot)
+    }
+    :typo(slot, editor) => {
+      if @unsettled.has(slot) { @wait(:later) }
+      @save(slot, editor, File { text: typo_text, counts_as: @files.get(slot)?.counts_as })
+      @has_made_typo = true
+    }
+    :rename(from, to) => if from != to { @rename(from, to) }
+    :remove(slot) => if @files.swap_remove(slot) is not none {
+      io.remove(@path(slot), durable: false)
+      @unsettled.add(slot)
+    }
+    :rename_folder => {
+      from = in_project(@folder)
+      @folder = @new_folder_name()
+      rename(from, in_project(@folder))
+    }
+  }
+}
+
+fn Notebook.save(edit self, slot: Slot, editor: Editor, file: File) {
+  save_as(if @files.has(slot) { editor } else { :replaces }, @path(slot), file.text)
+  @files[slot] = file
+}
+
+fn Notebook.rename(edit self, from: Slot, to: Slot) {
+  var file = @files.swap_remove(from) else return
+
+  // A file that was never good is a typo in the station that it replaces.
+  if file.counts_as is none {
+    if @unsettled.has(to) { @wait(:later) }
+    file.counts_as = @files.get(to)?.counts_as
+  }
+
+  rename(@path(from), @path(to))
+  @files[to] = file
+  if @unsettled.has(from) { @unsettled.add(to) } else { _ = @unsettled.swap_remove(to) }
+  @unsettled.add(from)
+}
+
+fn Notebook.new_folder_name(edit self) -> Text {
+  @folders_made += 1
+  @is_unwatched = true
+  "{@owner}{@folders_made}"
+}
