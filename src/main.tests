@@ -319,6 +319,150 @@ test "a folder that can't be read keeps its readings when it's renamed" with sce
   })
 }
 
+// Makes p/x appear, where Linux reports nothing until the watcher has caught up.
+type NewFolder = made | renamed
+
+// Takes these steps with no pause after p/x has appeared. Before that, p/b.txt holds a joint.
+fn with_unwatched_folder(steps: fn(), check: fn(HostProcess)) {
+  how = each(NewFolder.all)
+  with_watcher(watcher => {
+    act(() => io.make_folders("p/n"))
+    act(() => io.save("p/b.txt", "joint 120 85"))
+    expect_grids([bed, joint])
+    act(() => {
+      match how {
+        :made => io.make_folders("p/x", durable: false)
+        :renamed => rename("p/n", "p/x")
+      }
+
+      steps()
+    })
+
+    check(watcher)
+  })
+}
+
+test "a typo keeps its readings when the file is at once moved to a new folder" with scenarios {
+  (editor, name) = (each(Editor.all), each("a.txt", "c.txt"))
+  with_watcher(watcher => {
+    act(() => {
+      save_as(editor, "p/a.txt", "bedding 045 3o")
+      io.make_folders("p/x", durable: false)
+      rename("p/a.txt", "p/x/{name}")
+    })
+
+    expect_grids([bed])
+    expect watcher.stderr() == "x/{name}:1: the dip must be a number from 0 to 90\n"
+    act(() => io.save("p/x/{name}", "joint 120 85"))
+    expect_grids([joint])
+  })
+}
+
+test "so does a typo that's made just after the move" with scenarios {
+  editor = each(Editor.all)
+  with_unwatched_folder(
+    () => {
+      rename("p/a.txt", "p/x/a.txt")
+      save_as(editor, "p/x/a.txt", "oops")
+    },
+    _ => expect_grids([bed, joint]),
+  )
+}
+
+test "so does one that only passes through the new folder" with scenarios {
+  (editor, name) = (each(Editor.replaces, :overwrites), each("a.txt", "c.txt"))
+  with_unwatched_folder(
+    () => {
+      rename("p/a.txt", "p/x/a.txt")
+      save_as(editor, "p/x/a.txt", "oops")
+      rename("p/x/a.txt", "p/{name}")
+    },
+    _ => expect_grids([bed, joint]),
+  )
+}
+
+test "two fresh typos that move together keep their own readings" with scenarios {
+  (editor, one, other) = each((Editor.replaces, "a", "b"), (Editor.overwrites, "d", "c"))
+  with_unwatched_folder(
+    () => {
+      save_as(editor, "p/a.txt", "oops")
+      save_as(editor, "p/b.txt", "oops")
+      rename("p/b.txt", "p/x/{other}.txt")
+      rename("p/a.txt", "p/x/{one}.txt")
+    },
+    _ => {
+      expect_grids([bed, joint])
+      act(() => io.remove("p/x/{one}.txt"))
+      expect_grids([joint])
+    },
+  )
+}
+
+test "a new broken file there gets nothing from one that's moved in or deleted" with scenarios {
+  with_unwatched_folder(
+    () => {
+      rename("p/a.txt", "p/x/c.txt")
+      io.remove("p/b.txt", durable: false)
+      save_as(:replaces, "p/x/b.txt", "oops")
+    },
+    _ => expect_grids([bed]),
+  )
+}
+
+test "a file that leaves the project takes its readings away" with scenarios {
+  with_unwatched_folder(
+    () => {
+      rename("p/a.txt", "a.txt")
+      save_as(:replaces, "p/c.txt", "oops")
+      pause(30ms)
+      save_as(:replaces, "p/x/d.txt", "oops")
+    },
+    _ => expect_grids([joint]),
+  )
+}
+
+test "a broken folder that's brought in gets nothing from one that left before it" with scenarios {
+  with_watcher(_ => {
+    act(() => {
+      io.make_folders("incoming")
+      io.save("incoming/a.txt", "oops")
+      rename("p/a.txt", "a.txt")
+      rename("incoming", "p/incoming")
+    })
+
+    expect_grids([])
+  })
+}
+
+test "a fresh typo keeps its readings when it's renamed just after its folder" with scenarios {
+  editor = each(Editor.all)
+  with_watcher(_ => {
+    act(() => io.make_folders("p/n"))
+    act(() => rename("p/a.txt", "p/n/a.txt"))
+    expect_grids([bed])
+    act(() => {
+      save_as(editor, "p/n/a.txt", "oops")
+      rename("p/n", "p/s")
+      rename("p/s/a.txt", "p/s/b.txt")
+    })
+
+    expect_grids([bed])
+  })
+}
+
+test "a file that was never good replaces a station that has only just moved" with scenarios {
+  with_unwatched_folder(
+    () => {
+      save_as(:replaces, "p/c.txt", "oops")
+      rename("p/a.txt", "p/x/a.txt")
+      rename("p/c.txt", "p/x/c.txt")
+      pause(30ms)
+      rename("p/x/c.txt", "p/x/a.txt")
+    },
+    _ => expect_grids([bed, joint]),
+  )
+}
+
 type Edits = List<(Edit, Gap)> where it.size <= 8
 
 test "while two geologists edit at once, the grids end up as a recount of their files" (
@@ -358,6 +502,23 @@ test "a save that begins while the watcher is busy reading doesn't cost its read
       pause(1500ms)
       file.add("oops")
       file.close()
+    })
+
+    expect_grids([bed])
+  })
+}
+
+test "a move that comes while the watcher is busy reading keeps its readings" with scenarios {
+  with_watcher(_ => {
+    // The look at a.txt comes after the move, which is queued behind other changes.
+    act(() => io.save("p/a.txt", "oops"))
+    act(() => io.save("p/slow.txt", ""))
+    main_host().set_disk_fault(:stalled("p/slow.txt"))
+    pause(1s)
+    act(() => {
+      for number in 0..50 { io.make_folders("p/{number}", durable: false) }
+      rename("p/a.txt", "p/b.txt")
+      main_host().set_disk_fault(:ok)
     })
 
     expect_grids([bed])

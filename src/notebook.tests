@@ -35,7 +35,9 @@ pub type Edit =
   | typo(Slot, Editor)
   | rename(Slot, Slot)
   | remove(Slot)
+  | move_to_new_folder(Slot)
   | rename_folder
+  | move_folder_to_new_folder
 
 pub table Gap   | time: Duration {
   at_once       | 0s
@@ -55,6 +57,8 @@ pub type Notebook {
   folder: Text,
   folders_made: Int = 0,
   files: Map<Slot, File> = Map(),
+  // Where each slot's file is, below `folder`.
+  subfolders: Map<Slot, Text> = Map(),
   // These were only just given a good version, or emptied. What a typo there should keep would
   // depend on whether the watcher had looked yet, so a typo waits until it has.
   unsettled: Set<Slot> = Set(),
@@ -98,7 +102,10 @@ pub fn in_project(name: Str) -> Path {
   top.inside(name) else panic("{name} is outside the project")
 }
 
-fn Notebook.name(self, slot: Slot) -> Text { "{@folder}/{@owner}-{slot.name}.txt" }
+fn Notebook.name(self, slot: Slot) -> Text {
+  "{@folder}/{@subfolders.get(slot) else ""}{@owner}-{slot.name}.txt"
+}
+
 fn Notebook.path(self, slot: Slot) -> Path { in_project(@name(slot)) }
 
 fn Notebook.wait(edit self, gap: Gap) {
@@ -109,7 +116,16 @@ fn Notebook.wait(edit self, gap: Gap) {
 }
 
 fn Notebook.apply(edit self, step: Edit) {
-  if @is_unwatched { @wait(:soon) }
+  // Where Linux reports nothing, a new name looks just like one file deleted and another made, so
+  // no program could follow any mix of those. They wait until the folder is watched. Fixed cases
+  // try them without waiting.
+  changes_names = match step {
+    :rename(_, _) | :remove(_) => true
+    :write(slot, _, _) | :typo(slot, _) => not @files.has(slot)
+    :move_to_new_folder(_) | :rename_folder | :move_folder_to_new_folder => false
+  }
+
+  if changes_names and @is_unwatched { @wait(:soon) }
   match step {
     :write(slot, editor, reading) => {
       @save(slot, editor, File { text: model.file_text([reading]), counts_as: reading })
@@ -125,12 +141,25 @@ fn Notebook.apply(edit self, step: Edit) {
       io.remove(@path(slot), durable: false)
       @unsettled.add(slot)
     }
-    :rename_folder => {
-      from = in_project(@folder)
-      @folder = @new_folder_name()
-      rename(from, in_project(@folder))
+    :move_to_new_folder(slot) => if @files.has(slot) {
+      from = @path(slot)
+      subfolder = @new_folder_name()
+      io.make_folders(in_project("{@folder}/{subfolder}"), durable: false)
+      @subfolders[slot] = "{subfolder}/"
+      rename(from, @path(slot))
+    }
+    :rename_folder => @move_folder(@new_folder_name())
+    :move_folder_to_new_folder => {
+      parent = @new_folder_name()
+      io.make_folders(in_project(parent), durable: false)
+      @move_folder("{parent}/{@owner}")
     }
   }
+}
+
+fn Notebook.move_folder(edit self, to: Str) {
+  rename(in_project(@folder), in_project(to))
+  @folder = to
 }
 
 fn Notebook.save(edit self, slot: Slot, editor: Editor, file: File) {

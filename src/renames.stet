@@ -1,67 +1,155 @@
 // Finds the earlier readings of a file that has a problem, when they were kept under another name.
 //
-// There are two ways, and each covers the other's gap. A file that was already seen with its
-// problem is known by its Stat, which a move doesn't change. That works when Linux reports no
-// rename, as for a move into a folder that was made a moment ago. A file that was also edited since
-// the last look has a new Stat, and is followed by the reported rename. An inode alone would be no
-// good, since editors free and reuse them at every save.
+// There are three ways, and each covers the others' gaps. A file that was already seen with its
+// problem is known by its Stat, which a move doesn't change. One that was also edited since the
+// last look has a new Stat, and is followed by the reported rename. But Linux reports nothing in a
+// folder that was made or renamed a moment ago, so the files that vanish then are matched with
+// those that turn up.
 import io
 import system
 import unix { Change }
 import ./pending { Pending }
 import ./station { Reading }
-import ./survey
+import ./strays { Arrival, Stray }
+import ./survey { Found }
 import ./tally { Tally }
 
+// What a file was at the last look. A file that's new since then has no readings and no Stat.
+data Past { readings: List<Reading>? = none, stat: io.Stat? = none, turned_up: TurnedUp? = none }
+
+// How a file first appeared, if it may be a stray.
+data TurnedUp { name: Text, was_moved: Bool }
+
+// The first half of a rename, with each file that it took.
+data Departure { from: Text, files: Map<Text, Past>, may_be_unreported: Bool }
+
 pub type Renames {
-  // The old name in each rename whose second half hasn't come yet, by its `move_id`.
-  moved_away: Map<Int, Text>,
-  by_new_name: Map<Text, List<Reading>>,
-  // Names whose files have gone since the last look. Each keeps its readings until the next one,
-  // since this may be the first half of a save.
-  emptied: Set<Text>,
-  by_stat: Map<io.Stat, List<Reading>>,
+  // Every station file at its last look, with its Stat if it could be reached.
+  seen: Map<Text, io.Stat?> = Map(),
+  // The files that have been made or renamed since then.
+  by_new_name: Map<Text, Past> = Map(),
+  // Names whose files have gone since then. Each keeps its readings until the next look, since this
+  // may be the first half of a save.
+  emptied: Set<Text> = Set(),
+  // Each rename whose second half hasn't come, by its `move_id`.
+  moved_away: Map<Int, Departure> = Map(),
+  // Folders that were made or renamed, and haven't settled yet.
+  new_folders: Set<Text> = Set(),
+  // The files of a renamed folder that haven't been listed under their new names.
+  unlisted: Map<Text, Past> = Map(),
+  strays: List<Stray> = [],
+  by_stat: Map<io.Stat, List<Reading>> = Map(),
   // The Stat of each file that has a problem now.
-  stats: Map<Text, io.Stat>,
+  stats: Map<Text, io.Stat> = Map(),
 }
 
-pub fn Renames.new() -> Renames {
-  Renames { moved_away: Map(), by_new_name: Map(), emptied: Set(), by_stat: Map(), stats: Map() }
+pub fn Renames.new() -> Renames { Renames {} }
+
+fn Renames.past(self, name: Str, tally: Tally) -> Past? {
+  if @by_new_name.get(name) is some(past) { return past }
+  Past { readings: tally.stations.get(name), stat: try @seen.get(name) }
 }
 
 pub fn Renames.notice(edit self, change: Change, tally: Tally) {
   name = system.decode_file_name(change.name)
-  if change.kind is :moved_away { @moved_away[change.move_id] = name }
-  if not change.is_folder {
-    if change.kind is :moved_away | :removed { @emptied.add(name) }
-    if change.kind is :moved_here | :created { @fill(name) }
-  }
-
-  if change.kind is :moved_here and @moved_away.swap_remove(change.move_id) is some(from) {
-    if change.is_folder { @move_folder(from, name, tally) } else { @carry(from, name, tally) }
+  if change.is_folder {
+    @notice_folder(change, name, tally)
+  } else {
+    @notice_file(change, name, tally)
   }
 }
 
-// Readings are carried through other names too, as in a swap, but only a station's name keeps them
-// for its next file.
-fn Renames.fill(edit self, name: Str) {
+fn Renames.notice_folder(edit self, change: Change, name: Str, tally: Tally) {
+  prefix = "{name}/"
+  if change.kind is :created | :moved_here { @new_folders.add(name) }
+  if change.kind is :moved_away {
+    below = (@seen.keys() + @by_new_name.keys()).filter(file => file.starts_with(prefix))
+    @depart(change.move_id, name, Set.of(below).keys(), tally)
+  } else if change.kind is :moved_here and @moved_away.swap_remove(change.move_id) is some(left) {
+    @give_up_on_unlisted()
+    for old_name, past in left.files {
+      new_name = name + old_name[left.from.size..]
+      @by_new_name[new_name] = Past { ..past, turned_up: none }
+      @emptied.add(new_name)
+      @unlisted[new_name] = past
+    }
+  } else if change.kind is :unreadable {
+    // It can't be listed, so its files are taken to be there.
+    for file in @unlisted.keys() {
+      if file.starts_with(prefix) { @list(file, tally) }
+    }
+  }
+}
+
+fn Renames.notice_file(edit self, change: Change, name: Str, tally: Tally) {
+  match change.kind {
+    :moved_away => @depart(change.move_id, name, [name], tally)
+    :removed => @emptied.add(name)
+    :created if change.was_listed => @list(name, tally)
+    :created => @fill(name, none, tally)
+    :moved_here => if @moved_away.swap_remove(change.move_id) is some(left) {
+      past = left.files.get(left.from)
+
+      // A name can wait for only one stray, so the file that's replaced has to find its own now.
+      if past?.turned_up is not none and @by_new_name.get(name)?.turned_up is not none {
+        @find_strays(Map())
+      }
+
+      // An editor may have moved it aside, to write the next version under the old name.
+      if past is some(kept) and not survey.is_station_name(name) { @by_new_name[left.from] = kept }
+      @fill(name, past, tally)
+    } else {
+      turned_up = if @new_folders.is_empty() { none } else { TurnedUp { name, was_moved: true } }
+      @fill(name, Past { turned_up }, tally)
+    }
+    :written | :closed_after_write | :metadata_changed | :unreadable | :watch_ended
+      | :events_lost => {}
+  }
+}
+
+fn Renames.depart(edit self, move_id: Int, from: Str, names: [Text], tally: Tally) {
+  var files = Map<Text, Past>()
+  for name in names {
+    if not @emptied.has(name) and @past(name, tally) is some(past) {
+      if past.turned_up is not none { @by_new_name[name] = Past { ..past, turned_up: none } }
+      files[name] = past
+    }
+
+    @emptied.add(name)
+  }
+
+  @moved_away[move_id] = Departure { from, files, may_be_unreported: not @new_folders.is_empty() }
+}
+
+// Notes a file that was found in a new folder. The same one may be listed twice.
+fn Renames.list(edit self, name: Str, tally: Tally) {
+  if @unlisted.swap_remove(name) is some(past) {
+    @fill(name, past, tally)
+  } else if survey.is_station_name(name) and not @is_occupied(name) {
+    @fill(name, Past { turned_up: TurnedUp { name, was_moved: true } }, tally)
+  }
+}
+
+fn Renames.is_occupied(self, name: Str) -> Bool {
+  (@seen.has(name) or @by_new_name.has(name)) and not @emptied.has(name)
+}
+
+// Notes that a file has taken this name. Unless it brings readings, it's a save of the station
+// that had the name, and keeps those. Other names only pass readings on, as in a swap.
+fn Renames.fill(edit self, name: Str, brought: Past?, tally: Tally) {
+  was_occupied = @is_occupied(name)
   _ = @emptied.swap_remove(name)
-  if not survey.is_station_name(name) { _ = @by_new_name.swap_remove(name) }
-}
+  var past = brought else Past {}
+  if past.readings is none and survey.is_station_name(name) {
+    before = @past(name, tally) else Past {}
+    past = Past { ..before, turned_up: past.turned_up else before.turned_up }
 
-fn Renames.move_folder(edit self, from: Str, to: Str, tally: Tally) {
-  for known in Set.of(tally.stations.keys() + @by_new_name.keys()) {
-    rest = known.strip_prefix("{from}/") else continue
-    moved = "{to}/{rest}"
-    @carry(known, moved, tally)
-    if @emptied.has(known) { @emptied.add(moved) } else { _ = @emptied.swap_remove(moved) }
-    @emptied.add(known)
+    // This may be the second half of a save whose first half wasn't reported.
+    is_unsure = not was_occupied and survey.any_enclosing(name, path => @new_folders.has(path))
+    if is_unsure and past.turned_up is none { past.turned_up = TurnedUp { name, was_moved: false } }
   }
-}
 
-fn Renames.carry(edit self, from: Str, to: Str, tally: Tally) {
-  readings = @by_new_name.get(from) else tally.stations.get(from) else return
-  @by_new_name[to] = readings
+  @by_new_name[name] = past
 }
 
 // The stations that renames have led to, which a listing can't show if their folder is unreadable.
@@ -69,16 +157,62 @@ pub fn Renames.new_names(self) -> List<Text> {
   @by_new_name.keys().filter(name => survey.is_station_name(name) and not @emptied.has(name))
 }
 
+// Call this with all of a look's findings, before any is recorded.
+pub fn Renames.find_strays(edit self, findings: Map<Text, Found>) {
+  @give_up_on_unlisted()
+  for move_id in @moved_away.keys() {
+    if @moved_away[move_id].may_be_unreported and @moved_away.swap_remove(move_id) is some(left) {
+      add_strays(edit @strays, left.files)
+    }
+  }
+
+  if @strays.is_empty() { return }
+  arrivals = @by_new_name.filter_map((name, past) => {
+    turned_up = try past.turned_up
+    if not survey.is_station_name(name) { return none }
+    found = findings.get(name)
+    Arrival {
+      name,
+      first_name: turned_up.name,
+      stat: if found is some(look) { look.stat } else { none },
+      is_broken: found?.finding is some(:problem(_)),
+      was_moved: turned_up.was_moved,
+    }
+  })
+
+  for (arrival, stray) in strays.pair_up(edit @strays, arrivals) {
+    edit past = @by_new_name[arrival.name]
+    past.turned_up = none
+    if stray.readings is not none { past = Past { readings: stray.readings, stat: stray.stat } }
+  }
+}
+
+fn Renames.give_up_on_unlisted(edit self) {
+  add_strays(edit @strays, @unlisted)
+  @unlisted.clear()
+}
+
+// A file that had only just turned up is left out, since its first departure still stands for it.
+fn add_strays(edit all: List<Stray>, files: Map<Text, Past>) {
+  for name, past in files {
+    is_lost_already = past.readings is none and past.turned_up?.was_moved == true
+    if survey.is_station_name(name) and not is_lost_already {
+      all.push(Stray { name, stat: past.stat, readings: past.readings })
+    }
+  }
+}
+
 // Call this for each finding before it's recorded. Returns the readings that the file brought with
 // it, if it has a problem and so can't speak for itself.
-pub fn Renames.brought_by(
-  edit self,
-  name: Str,
-  found: survey.Found,
-  tally: Tally,
-) -> List<Reading>? {
-  carried = @by_new_name.swap_remove(name)
+pub fn Renames.brought_by(edit self, name: Str, found: Found, tally: Tally) -> List<Reading>? {
+  carried = @by_new_name.get(name)?.readings
   _ = @stats.swap_remove(name)
+  if found.finding is :no_station or not survey.is_station_name(name) {
+    _ = @seen.swap_remove(name)
+  } else {
+    @seen[name] = found.stat
+  }
+
   if found.finding is not :problem(_) { return none }
   stat = found.stat else return carried
   brought = @by_stat.get(stat) else carried
@@ -95,6 +229,11 @@ pub fn Renames.brought_by(
 pub fn Renames.forget_settled(edit self, pending: Pending) {
   @by_new_name.retain((name, _) => may_change(name, pending))
   @emptied.retain(name => may_change(name, pending))
+  @new_folders.retain(name => pending.covers(name))
+  if @new_folders.is_empty() and @by_new_name.all((_, past) => past.turned_up is none) {
+    @strays.clear()
+  }
+
   if not pending.is_empty() { return }
 
   // No file is between two names now.

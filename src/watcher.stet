@@ -96,15 +96,14 @@ fn Watcher.refresh(edit self, paths: Set<Text>) {
   // A listing can't show the files that have gone from a folder, so those are asked for by name.
   known = @project.tally.stations.keys() + @project.problems.keys() + @renames.new_names()
   known_below = known.filter(name => survey.any_enclosing(name, path => paths.has(path)))
-  findings = survey.look_at(@top, known_below + paths.keys())
+  var findings = survey.look_at(@top, known_below + paths.keys())
 
   // A file that changed while it was being read may have been caught halfway through a save. It
   // will be read again, so what was found this time is dropped.
   @receive_for(10ms)
-  for name, found in findings {
-    if not @pending.covers(name) { @record(name, found) }
-  }
-
+  findings.retain((name, _) => not @pending.covers(name))
+  @renames.find_strays(findings)
+  for name, found in findings { @record(name, found) }
   @renames.forget_settled(@pending)
 }
 

@@ -29,6 +29,27 @@ cmp before p/net/grids.csv
 echo 'joint 130 85' > p/done/a.txt
 expect_recount
 
+# So does a typo that's moved before the watcher has seen it, whether or not it's a new inode.
+cp p/net/grids.csv before
+cp p/done/a.txt good
+kill -STOP $watcher
+echo 'bedding 045 3o' > p/done/a.txt
+mkdir p/x
+mv p/done/a.txt p/x/
+kill -CONT $watcher
+wait_for grep -q 'x/a.txt:1: the dip' p/net/stereonet.html
+cmp before p/net/grids.csv
+kill -STOP $watcher
+sed -i 's/045/o45/' p/x/a.txt
+mv p/x p/y
+mv p/y/a.txt p/y/b.txt
+kill -CONT $watcher
+wait_for grep -q 'y/b.txt:1: the strike' p/net/stereonet.html
+cmp before p/net/grids.csv
+rm -r p/y
+mv good p/done/a.txt
+expect_recount
+
 # A writer that never closes its file, and a hard link, which is reported without any write.
 exec 3> p/logger.txt
 echo 'bedding 300 10' >&3

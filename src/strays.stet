@@ -1,0 +1,70 @@
+// Works out which file became which, when Linux didn't report the move.
+import io
+import ./station { Reading }
+
+// A file that has gone from `name`, as it was at the last look.
+pub data Stray { name: Text, stat: io.Stat?, readings: List<Reading>? }
+
+// A file that may be a stray. It turned up as `first_name`, and is at `name` now. Its `stat` is
+// none until it has been looked at. Unless it's known to have been moved, a mere guess won't do.
+pub data Arrival { name: Text, first_name: Text, stat: io.Stat?, is_broken: Bool, was_moved: Bool }
+
+type Search { strays: List<Stray>, arrivals: List<Arrival>, pairs: List<(Arrival, Stray)> = [] }
+
+// Takes out each stray that it finds among the arrivals. The surest signs go first.
+pub fn pair_up(edit strays: List<Stray>, take arrivals: List<Arrival>) -> List<(Arrival, Stray)> {
+  var search = Search { strays: replace(edit strays, []), arrivals }
+
+  // A move changes nothing in a Stat.
+  search.pair_by(stray => stray.stat, arrival => arrival.stat)
+
+  // A save may change all of it, but most moves keep the file's name, and those of its folders.
+  depth = search.arrivals.map(arrival => arrival.first_name.count("/")).max() else 0
+  for folders in reverse 0..=depth {
+    search.pair_by(stray => ending(stray.name, folders), each => ending(each.first_name, folders))
+  }
+
+  // A save in place keeps the inode. This comes late, since a freed inode is soon used again.
+  search.arrivals.retain(arrival => arrival.was_moved)
+  search.pair_by(stray => inode(stray.stat), arrival => inode(arrival.stat))
+
+  // A file that was both replaced and renamed shows no sign. But if every stray that's left can be
+  // a broken arrival, then pairing them in any order keeps the right readings in the grids.
+  search.arrivals.retain(arrival => arrival.is_broken)
+  if search.strays.size <= search.arrivals.size { search.pair_by(_ => some(true), _ => some(true)) }
+
+  strays = take search.strays
+  take search.pairs
+}
+
+// Pairs those whose keys are equal, in order.
+fn Search.pair_by<K: Key + Copy + Owned>(
+  edit self,
+  stray_key: fn(Stray) -> K?,
+  arrival_key: fn(Arrival) -> K?,
+) {
+  var waiting = Map<K, List<Int>>()
+  for at, arrival in reverse @arrivals {
+    if arrival_key(arrival) is some(key) { waiting.get_or_insert(key, []).push(at) }
+  }
+
+  var paired = Set<Text>()
+  for stray in replace(edit @strays, []) {
+    if stray_key(stray) is some(key) and waiting.get_or_insert(key, []).pop() is some(at) {
+      paired.add(@arrivals[at].name)
+      @pairs.push((@arrivals[at], stray))
+    } else {
+      @strays.push(stray)
+    }
+  }
+
+  @arrivals.retain(arrival => not paired.has(arrival.name))
+}
+
+// The file's own name, with this many of the folders above it.
+fn ending(path: Str, folders: Int) -> Text? {
+  parts = path.split('/').list()
+  if folders < parts.size { parts.last_items(folders + 1).join("/") } else { none }
+}
+
+fn inode(stat: io.Stat?) -> (Int, Int)? { stat.map(each => (each.device, each.inode)) }
