@@ -2,7 +2,7 @@
 
 ## Open questions
 - **What is a full recount while a file is broken?** SPEC.md asks both that the grids match the current files, and that a file that can't be parsed keeps its earlier readings. Here a broken file counts as the last good version that this run has read. That version isn't saved, so a file that's already broken when the program starts is reported, and counts for nothing until it's mended.
-- **Whose readings does a broken file have, when Linux didn't say where it came from?** Linux reports nothing in a folder for a moment after it's made or renamed. A file that turns up there is matched with those that vanished then: by being unchanged, else by its name, else by its inode. Failing those, if no more files vanished than broken ones turned up, they're paired in order. That leans toward keeping readings, so a station that leaves in that moment can be taken for a new broken file, until that's mended. If more vanished, a file that was both replaced and renamed counts for nothing until then.
+- **Whose readings does a broken file have, when Linux didn't say where it came from?** Linux reports nothing in a folder for a moment after it's made or renamed. A file that turns up there is matched with those that vanished then: by being unchanged, else by its name, else by its inode. Failing those, if no more files vanished than broken ones turned up, they're paired in order. That leans toward keeping readings, so a station that leaves in that moment can be taken for a new broken file, until that's mended. If more vanished, a file that was both replaced and renamed counts for nothing until then. Where Linux reports nothing at all, as for edits from another machine, a file that was edited and moved since the last look is only known by its name, since an inode is soon reused.
 - **Is a pole a line or an arrow?** Here it's a line, as is usual on a stereonet, so the angle to a node is at most 90°, and a circle that crosses the rim goes on at the opposite side. Otherwise 000/90 and 180/90, which are one plane, would be counted at different nodes.
 - **Which strike convention do the geologists use?** SPEC.md gives no file format. Here strikes follow the right-hand rule, and a dip with a direction, such as `30SE`, is reported as a mistake and never guessed at.
 

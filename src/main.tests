@@ -153,6 +153,21 @@ test "an edit that's never reported is found within about a minute" with scenari
   })
 }
 
+test "a typo and a move that are never reported keep the readings if the name stays"
+    with scenarios {
+  name = each("a.txt", "b.txt")
+  with_watcher(watcher => {
+    main_host().edit_disk(disk => {
+      _ = disk.files.swap_remove("p/a.txt")
+      disk.files["p/north/{name}"] = copy "oops".bytes
+    })
+
+    pause(1m)
+    expect_grids(if name == "a.txt" { [bed] } else { [] })
+    expect watcher.stderr() == "north/{name}:1: expected \"bedding\" or \"joint\"\n"
+  })
+}
+
 test "a folder that can't be read for a while keeps its readings" with scenarios {
   with_watcher(watcher => {
     act(() => io.make_folders("p/n"))

@@ -187,6 +187,33 @@ pub fn Renames.find_strays(edit self, findings: Map<Text, Found>) {
   }
 }
 
+// Linux says nothing at all of a move from another machine, or when its queue overflows. Such a
+// file may have vanished a minute before another was made, so it takes a name to link the two.
+pub fn Renames.find_silent_moves(edit self, findings: Map<Text, Found>, tally: Tally) {
+  var vanished = List<Stray>(), arrivals = List<Arrival>()
+  for name, found in findings {
+    if found.finding is :no_station {
+      if @is_occupied(name) and @past(name, tally) is some(past) {
+        vanished.push(Stray { name, stat: past.stat, readings: past.readings })
+      }
+    } else if not @seen.has(name) and not @by_new_name.has(name) {
+      is_broken = found.finding is :problem(_)
+      arrivals.push(Arrival {
+        name,
+        first_name: name,
+        stat: found.stat,
+        is_broken,
+        was_moved: false,
+      })
+    }
+  }
+
+  if vanished.is_empty() { return }
+  for (arrival, stray) in strays.pair_up(edit vanished, arrivals) {
+    @by_new_name[arrival.name] = Past { readings: stray.readings, stat: stray.stat }
+  }
+}
+
 fn Renames.give_up_on_unlisted(edit self) {
   add_strays(edit @strays, @unlisted)
   @unlisted.clear()

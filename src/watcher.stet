@@ -103,6 +103,7 @@ fn Watcher.refresh(edit self, paths: Set<Text>) {
   @receive_for(10ms)
   findings.retain((name, _) => not @pending.covers(name))
   @renames.find_strays(findings)
+  @renames.find_silent_moves(findings, @project.tally)
   for name, found in findings { @record(name, found) }
   @renames.forget_settled(@pending)
 }
