@@ -11,7 +11,12 @@ pub type Finding = readings(List<Reading>) | problem(Problem) | no_station
 
 pub type Project { pub readonly tally: Tally, pub readonly problems: Map<Text, Problem> }
 
-pub fn Project.new(circle: Circle) -> Project { Project { tally: Tally(circle), problems: Map() } }
+pub fn Project.new(circle: Circle) -> Project {
+  claim identical(result.tally.circle(), circle)
+  claim result.tally.stations.is_empty() and result.problems.is_empty()
+
+  Project { tally: Tally(circle), problems: Map() }
+}
 
 // Returns whether this changed the station's readings or its problem.
 pub fn Project.record(edit self, name: Str, finding: Finding) -> Bool {
@@ -26,6 +31,19 @@ pub fn Project.record(edit self, name: Str, finding: Finding) -> Bool {
     other == name or identical(@tally.stations.get(other), (old @tally).stations.get(other))
   }
 
+  claim every other: Text {
+    other == name or @problems.get(other) == (old @problems).get(other)
+  }
+
+  claim identical(@tally.circle(), (old @tally).circle())
+
+  // The output is only written again after a true, so a false has to mean that nothing changed.
+  claim result or identical(self, old self)
+  claim result
+    == (@tally.stations.get(name) != (old @tally).stations.get(name)
+      or @problems.get(name) != (old @problems).get(name))
+
+  proof maps_go_by_entries()
   match finding {
     :readings(readings) => {
       had_problem = @problems.swap_remove(name) is not none
@@ -46,6 +64,16 @@ pub fn Project.record(edit self, name: Str, finding: Finding) -> Bool {
 
 // Returns whether they differ from the readings that the station had. Its problem, if any, stays.
 pub fn Project.set_readings(edit self, name: Str, readings: List<Reading>) -> Bool {
+  claim @tally.stations.get(name) == readings
+  claim every other: Text {
+    other == name or identical(@tally.stations.get(other), (old @tally).stations.get(other))
+  }
+
+  claim identical(@problems, old @problems)
+  claim identical(@tally.circle(), (old @tally).circle())
+  claim result == ((old @tally).stations.get(name) != readings)
+  claim result or identical(self, old self)
+
   is_new = @tally.stations.get(name) != readings
   if is_new { @tally.put(name, readings) }
   is_new

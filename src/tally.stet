@@ -10,6 +10,7 @@ pub type Tally {
   pub readonly bedding: Grid,
   pub readonly joints: Grid,
 }
+  claim identical(@bedding.circle, @joints.circle)
   claim every at, count in @bedding.counts {
     count == @stations.values().sum(readings => recount(readings, :bedding, @bedding.circle, at))
   }
@@ -25,15 +26,19 @@ spec fn recount(readings: [Reading], kind: Kind, circle: Circle, at: Int) -> Int
   })
 }
 
+// The circle that both grids count with.
+pub spec fn Tally.circle(self) -> Circle { @bedding.circle }
+
 pub fn Tally.new(circle: Circle) -> Tally {
   claim result.stations.is_empty()
-  claim identical(result.bedding.circle, circle) and identical(result.joints.circle, circle)
+  claim identical(result.circle(), circle)
 
   Tally { stations: Map(), bedding: Grid(circle), joints: Grid(circle) }
 }
 
 // Gives a station these readings, in place of any that it had.
 pub fn Tally.put(edit self, name: Str, take readings: List<Reading>) {
+  claim identical(@circle(), (old self).circle())
   claim @stations.get(name) is some(kept) and identical(kept, old readings)
   claim every other: Text {
     other == name or identical(@stations.get(other), (old @stations).get(other))
@@ -47,6 +52,8 @@ pub fn Tally.put(edit self, name: Str, take readings: List<Reading>) {
 
 // Removes a station, if there's one of this name.
 pub fn Tally.remove(edit self, name: Str) {
+  claim identical(@circle(), (old self).circle())
+  claim (old @stations).has(name) or identical(self, old self)
   claim not @stations.has(name)
   claim every other: Text {
     other == name or identical(@stations.get(other), (old @stations).get(other))
