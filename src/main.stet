@@ -30,6 +30,11 @@ fn count_once(top: Path, out: Path, circle: Circle) -> u8 {
 }
 
 fn run(options: Options) -> u8 {
+  // Whatever is written out was counted with the circle that was asked for.
+  claim before output.save(_, project, _) {
+    identical(project.tally.circle(), Circle(options.radius else sphere.one_percent_radius))
+  }
+
   (top, out) = (options.project.path(), options.out.path())
   circle = Circle(options.radius else sphere.one_percent_radius)
 

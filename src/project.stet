@@ -43,7 +43,6 @@ pub fn Project.record(edit self, name: Str, finding: Finding) -> Bool {
     == (@tally.stations.get(name) != (old @tally).stations.get(name)
       or @problems.get(name) != (old @problems).get(name))
 
-  proof maps_go_by_entries()
   match finding {
     :readings(readings) => {
       had_problem = @problems.swap_remove(name) is not none
@@ -51,7 +50,7 @@ pub fn Project.record(edit self, name: Str, finding: Finding) -> Bool {
     }
     :problem(problem) => {
       is_new = @problems.get(name) != problem
-      @problems[name] = problem
+      if is_new { @problems[name] = problem }
       is_new
     }
     :no_station => {

@@ -45,17 +45,34 @@ pub type Renames {
 
 pub fn Renames.new() -> Renames { Renames {} }
 
+// The readings that a typo under this name would keep, going by the changes noticed so far.
+pub spec fn Renames.earlier(self, name: Str, tally: Tally) -> List<Reading>? {
+  @by_new_name.get(name)?.readings else tally.stations.get(name)
+}
+
+// The readings that this very file had, if it was already seen with a problem and is unchanged.
+pub spec fn Renames.recalled(self, found: Found) -> List<Reading>? { @by_stat.get(try found.stat) }
+
 fn Renames.past(self, name: Str, tally: Tally) -> Past? {
   if @by_new_name.get(name) is some(past) { return past }
   Past { readings: tally.stations.get(name), stat: try @seen.get(name) }
 }
 
 pub fn Renames.notice(edit self, change: Change, tally: Tally) {
-  name = system.decode_file_name(change.name)
+  // Making, writing, deleting or moving aside a file changes no station's earlier readings.
+  claim if not change.is_folder and not change.was_listed and change.kind is not :moved_here {
+    every name: Text {
+      if survey.is_station_name(name) {
+        identical(@earlier(name, tally), (old self).earlier(name, tally))
+      }
+    }
+  }
+
+  path = system.decode_file_name(change.name)
   if change.is_folder {
-    @notice_folder(change, name, tally)
+    @notice_folder(change, path, tally)
   } else {
-    @notice_file(change, name, tally)
+    @notice_file(change, path, tally)
   }
 }
 
@@ -108,6 +125,10 @@ fn Renames.notice_file(edit self, change: Change, name: Str, tally: Tally) {
 }
 
 fn Renames.depart(edit self, move_id: Int, from: Str, names: [Text], tally: Tally) {
+  claim every other: Text {
+    identical(@earlier(other, tally), (old self).earlier(other, tally))
+  }
+
   var files = Map<Text, Past>()
   for name in names {
     if not @emptied.has(name) and @past(name, tally) is some(past) {
@@ -137,6 +158,14 @@ fn Renames.is_occupied(self, name: Str) -> Bool {
 // Notes that a file has taken this name. Unless it brings readings, it's a save of the station
 // that had the name, and keeps those. Other names only pass readings on, as in a swap.
 fn Renames.fill(edit self, name: Str, brought: Past?, tally: Tally) {
+  claim if survey.is_station_name(name) {
+    identical(@earlier(name, tally), brought?.readings else (old self).earlier(name, tally))
+  }
+
+  claim every other: Text {
+    other == name or identical(@earlier(other, tally), (old self).earlier(other, tally))
+  }
+
   was_occupied = @is_occupied(name)
   _ = @emptied.swap_remove(name)
   var past = brought else Past {}
@@ -232,6 +261,15 @@ fn add_strays(edit all: List<Stray>, files: Map<Text, Past>) {
 // Call this for each finding before it's recorded. Returns the readings that the file brought with
 // it, if it has a problem and so can't speak for itself.
 pub fn Renames.brought_by(edit self, name: Str, found: Found, tally: Tally) -> List<Reading>? {
+  claim if found.finding is :problem(_) {
+    identical(
+      result else tally.stations.get(name),
+      (old self).recalled(found) else (old self).earlier(name, tally),
+    )
+  } else {
+    result is none
+  }
+
   carried = @by_new_name.get(name)?.readings
   _ = @stats.swap_remove(name)
   if found.finding is :no_station or not survey.is_station_name(name) {

@@ -28,10 +28,20 @@ type Watcher {
   is_saved: Bool = false,
   // Kept so that a failure that lasts is reported once.
   save_failure: io.Error? = none,
+  // The project as it was last written out.
+  shown: ProofOnly<Project?> = proof_only(none),
 }
+  // The output is never taken to be current when it isn't.
+  claim if @is_saved { @shown is some(project) and identical(project, @project) }
 
 // Runs until the task is canceled, or the project folder can no longer be watched.
 pub fn run(top: Path, out: Path, circle: Circle) {
+  claim before output.save(_, project, _) { identical(project.tally.circle(), circle) }
+
+  // So no other code can get around the claims on `record`.
+  claim never uses Project.record except [Watcher.record]
+  claim never uses Project.set_readings except [Watcher.record]
+
   // The watch begins before the first look, so that no edit can fall between the two.
   watch = file_watch.watch_tree_filtered(top, [], is_skipped)
   var watcher = Watcher { top, out, watch, project: Project(circle) }
@@ -109,6 +119,28 @@ fn Watcher.refresh(edit self, paths: Set<Text>) {
 }
 
 fn Watcher.record(edit self, name: Str, found: survey.Found) {
+  // A typo never leaves a station without readings, and only a move can give it other ones.
+  claim if found.finding is :problem(_) and (old @project).tally.stations.has(name) {
+    @project.tally.stations.has(name)
+  }
+
+  claim @project.tally.stations.get(name) == match found.finding {
+    :readings(readings) => readings
+    :problem(_) =>
+      (old @renames).recalled(found) else (old @renames).earlier(name, (old @project).tally)
+    :no_station => none
+  }
+
+  claim every other: Text {
+    other == name
+      or identical(@project.tally.stations.get(other), (old @project).tally.stations.get(other))
+  }
+
+  // A new problem is always reported.
+  claim if found.finding is :problem(problem) and (old @project).problems.get(name) != problem {
+    any output.report_problem(file, reported) returned _ { file == name and reported == problem }
+  }
+
   if @renames.brought_by(name, found, @project.tally) is some(readings) {
     if @project.set_readings(name, readings) { @is_saved = false }
   }
@@ -121,6 +153,9 @@ fn Watcher.record(edit self, name: Str, found: survey.Found) {
 
 // A full disk doesn't stop the watch, which would lose the earlier readings of broken files.
 fn Watcher.save(edit self) {
+  claim before output.save(_, project, _) { identical(project, old @project) }
+  claim if @is_saved and not old @is_saved { output.save returned _ }
+
   output.save(@out, @project, :watching) catch e {
     if e.reason is :canceled { fail e }
     if @save_failure != e { io.print_error("stereonet: {e}; trying again") }
@@ -128,6 +163,7 @@ fn Watcher.save(edit self) {
     return
   }
 
+  @shown = proof_only(@project)
   @is_saved = true
   @save_failure = none
   Console.print(@project.summary())
