@@ -1,4 +1,5 @@
-import ./station { Dip, Strike }
+import ./model
+import ./station { Dip, Reading, Strike }
 
 fn Grid.count_at(self, trend: F64, plunge: F64) -> Int {
   at = nodes.all.find_where(node => node.trend == trend and node.plunge == plunge)
@@ -39,4 +40,18 @@ test "removing poles undoes adding them" (strike: Strike, dip: Dip, radius: sphe
   before = grid.counts
   add_then_remove(edit grid, [sphere.pole(strike, dip), sphere.pole(45.0, 30.0)])
   expect grid.counts == before
+}
+
+type Hundredths = Int where 1 <= it <= 9000
+
+test "a reading in decimals is counted at just the nodes within any radius" (
+  strike: u16,
+  dip: Hundredths,
+  size: Hundredths,
+) {
+  reading = Reading { kind: :joint, strike: F64(strike % 36001) / 100.0, dip: F64(dip) / 100.0 }
+  radius = F64(size) / 100.0
+  var grid = Grid(Circle(radius))
+  grid.add([sphere.pole(reading.strike, reading.dip)])
+  expect grid.counts == model.recount([reading], :joint, radius)
 }

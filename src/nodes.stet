@@ -33,6 +33,11 @@ fn lay_out() -> List<Node> {
   nodes
 }
 
+const are_unit_vectors = all.all(node => node.direction.is_unit())
+
+// The angle test's claim holds at every node.
+pub proof fn every_node_is_a_unit_vector() { claim are_unit_vectors }
+
 test "the rings run from the center to the rim" {
   expect all.size == 4141
   expect all.first()?.plunge == 90.0 and all.last()?.plunge == 0.0

@@ -15,9 +15,26 @@ pub fn line(trend: F64, plunge: F64) -> Direction {
 }
 
 // The line at right angles to a plane. It plunges away from the direction in which the plane dips.
-pub fn pole(strike: Strike, dip: Dip) -> Direction { line(strike - 90.0, 90.0 - dip) }
+pub fn pole(strike: Strike, dip: Dip) -> Direction {
+  tested claim result.is_unit()
+
+  line(strike - 90.0, 90.0 - dip)
+}
 
 fn Direction.length_squared(self) -> F64 { @north * @north + @east * @east + @down * @down }
+
+// Whether its length is 1, but for rounding.
+pub fn Direction.is_unit(self) -> Bool {
+  @north.abs() <= 1.0
+    and @east.abs() <= 1.0
+    and @down.abs() <= 1.0
+    and (@north * @north + @east * @east + @down * @down - 1.0).abs() <= 2e-15
+}
+
+// The cosine of the angle between two lines. It's for claims, and shares no code with the test.
+spec fn cosine_between(a: Direction, b: Direction) -> F64 {
+  (a.north * b.north + a.east * b.east + a.down * b.down).abs()
+}
 
 pub type Radius = F64 where 0.0 < it <= 90.0, "must be above 0 and at most 90"
 
@@ -31,14 +48,31 @@ const edge_margin = 1e-9
 
 // The angle test compares chords and not cosines, which lose their precision at small angles.
 pub type Circle { pub readonly radius: Radius, chord_squared: F64 }
+  where 0.0 <= chord_squared <= 4.0
+
+// The cosine of the angle from a circle's center to its edge.
+spec fn Circle.edge_cosine(self) -> F64 { 1.0 - @chord_squared / 2.0 }
 
 pub fn Circle.new(radius: Radius) -> Circle {
+  claim result.radius == radius
+
+  // The prover can't follow a sine, so this and the length of a pole are left to tests.
+  tested claim (result.edge_cosine() - (radius + 1e-9).to_radians().cos()).abs() <= 2e-15
+
   chord = 2.0 * ((radius + edge_margin) / 2.0).to_radians().sin()
   Circle { radius, chord_squared: chord * chord }
 }
 
 // Whether either end of `pole` is within the circle when it's centered on `node`.
 pub fn Circle.covers(self, node: Direction, pole: Direction) -> Bool {
+  claim if node.is_unit() and pole.is_unit() {
+    if result {
+      cosine_between(node, pole) >= @edge_cosine() - 1e-14
+    } else {
+      cosine_between(node, pole) <= @edge_cosine() + 1e-14
+    }
+  }
+
   (pole - node).length_squared() <= @chord_squared
     or (pole + node).length_squared() <= @chord_squared
 }
