@@ -8,6 +8,9 @@ import ./sphere { Circle, Radius }
 import ./survey
 import ./watcher
 
+// The limits allow any change in the output folder, but that may hold the station files too.
+claim never uses files except [files.read, output.save, io.make_folders, io.lock]
+
 // Keeps density grids of the poles in a mapping project's station files.
 data Options {
   project: cli.File,  // the folder of station files

@@ -69,6 +69,18 @@ test "what can't be read is reported, and a link isn't followed" with scenarios 
   })
 }
 
+test "station files are left alone, even when the output goes beside them" with scenarios {
+  with_files([("p/a.txt", "bedding 045 30\n"), ("p/grids.txt", "oops")], () => {
+    watcher = start_command("p --out p --radius 10")
+    pause(2m)
+    expect watcher.stdout() == "1 station, 1 bedding pole, 0 joint poles, 1 file needs attention\n"
+    watcher.signal(:term)
+    expect watcher.wait_for_exit(1s) == 143
+    expect read_file("p/grids.csv") == model.csv([bed], 10.0)
+    expect read_file("p/a.txt") == "bedding 045 30\n" and read_file("p/grids.txt") == "oops"
+  })
+}
+
 test "a run that can't start exits with 2" with scenarios {
   with_files([("p/a.txt", "")], () => {
     expect run_command("x --out o")

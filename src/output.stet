@@ -9,11 +9,19 @@ import ./tally { Tally }
 // Both grids are in one file, so that a reader never gets them from different moments. The files
 // needn't be durable, since every run writes them afresh.
 pub fn save(out: Path, project: Project, status: page.Status) {
+  claim never uses files except [io.make_folders, io.save]
+  claim before io.save(path, _, _) {
+    identical(path, csv_path(out)) or identical(path, page_path(out))
+  }
+
   io.make_folders(out, durable: false)
-  io.save("{out}/grids.csv", grids_csv(project.tally), durable: false)
+  io.save(csv_path(out), grids_csv(project.tally), durable: false)
   html = page.render(project, status, Clock.now())
-  io.save("{out}/stereonet.html", html.text(), durable: false)
+  io.save(page_path(out), html.text(), durable: false)
 }
+
+fn csv_path(out: Path) -> Path { "{out}/grids.csv" }
+fn page_path(out: Path) -> Path { "{out}/stereonet.html" }
 
 fn grids_csv(tally: Tally) -> Text {
   var csv = "trend,plunge,bedding,joints\n"
