@@ -346,17 +346,26 @@ test "a folder that can't be read keeps its readings when it's renamed" with sce
   })
 }
 
+// The watcher gets all of these changes at once, as it does when they're quick or it's busy.
+fn unnoticed(watcher: HostProcess, steps: fn()) {
+  watcher.signal(:stop)
+  act(steps)
+  watcher.signal(:cont)
+  pause(30ms)
+}
+
 // Makes p/x appear, where Linux reports nothing until the watcher has caught up.
 type NewFolder = made | renamed
 
-// Takes these steps with no pause after p/x has appeared. Before that, p/b.txt holds a joint.
+// Takes these steps after p/x has appeared and before it's watched. Until then, p/b.txt holds a
+// joint.
 fn with_unwatched_folder(steps: fn(), check: fn(HostProcess)) {
   how = each(NewFolder.all)
   with_watcher(watcher => {
     act(() => io.make_folders("p/n"))
     act(() => io.save("p/b.txt", "joint 120 85"))
     expect_grids([bed, joint])
-    act(() => {
+    unnoticed(watcher, () => {
       match how {
         :made => io.make_folders("p/x", durable: false)
         :renamed => rename("p/n", "p/x")
@@ -372,7 +381,7 @@ fn with_unwatched_folder(steps: fn(), check: fn(HostProcess)) {
 test "a typo keeps its readings when the file is at once moved to a new folder" with scenarios {
   (editor, name) = (each(Editor.all), each("a.txt", "c.txt"))
   with_watcher(watcher => {
-    act(() => {
+    unnoticed(watcher, () => {
       save_as(editor, "p/a.txt", "bedding 045 3o")
       io.make_folders("p/x", durable: false)
       rename("p/a.txt", "p/x/{name}")
@@ -441,10 +450,11 @@ test "a file that leaves the project takes its readings away" with scenarios {
     () => {
       rename("p/a.txt", "a.txt")
       save_as(:replaces, "p/c.txt", "oops")
-      pause(30ms)
-      save_as(:replaces, "p/x/d.txt", "oops")
     },
-    _ => expect_grids([joint]),
+    _ => {
+      act(() => save_as(:replaces, "p/x/d.txt", "oops"))
+      expect_grids([joint])
+    },
   )
 }
 
@@ -463,11 +473,11 @@ test "a broken folder that's brought in gets nothing from one that left before i
 
 test "a fresh typo keeps its readings when it's renamed just after its folder" with scenarios {
   editor = each(Editor.all)
-  with_watcher(_ => {
+  with_watcher(watcher => {
     act(() => io.make_folders("p/n"))
     act(() => rename("p/a.txt", "p/n/a.txt"))
     expect_grids([bed])
-    act(() => {
+    unnoticed(watcher, () => {
       save_as(editor, "p/n/a.txt", "oops")
       rename("p/n", "p/s")
       rename("p/s/a.txt", "p/s/b.txt")
@@ -483,11 +493,56 @@ test "a file that was never good replaces a station that has only just moved" wi
       save_as(:replaces, "p/c.txt", "oops")
       rename("p/a.txt", "p/x/a.txt")
       rename("p/c.txt", "p/x/c.txt")
-      pause(30ms)
-      rename("p/x/c.txt", "p/x/a.txt")
     },
-    _ => expect_grids([bed, joint]),
+    _ => {
+      act(() => rename("p/x/c.txt", "p/x/a.txt"))
+      expect_grids([bed, joint])
+    },
   )
+}
+
+test "a file that's moved three times before any look keeps its readings" with scenarios {
+  with_watcher(watcher => {
+    act(() => io.save("p/b.txt", "joint 120 85"))
+    expect_grids([bed, joint])
+    unnoticed(watcher, () => {
+      io.make_folders("p/x")
+      rename("p/a.txt", "p/x/a.txt")
+      rename("p/b.txt", "p/x/b.txt")
+    })
+
+    unnoticed(watcher, () => {
+      rename("p/x/a.txt", "p/x/b.txt")
+      save_as(:overwrites, "p/x/b.txt", "oops")
+      io.make_folders("p/y")
+      rename("p/x", "p/y/x")
+    })
+
+    expect_grids([bed])
+  })
+}
+
+test "a station that's replaced just after it has moved doesn't come back" with scenarios {
+  with_unwatched_folder(
+    () => rename("p/b.txt", "p/x/b.txt"),
+    _ => {
+      act(() => {
+        rename("p/a.txt", "p/x/b.txt")
+        io.remove("p/x/b.txt", durable: false)
+        save_as(:overwrites, "p/x/b.txt", "oops")
+      })
+
+      expect_grids([bed])
+    },
+  )
+}
+
+test "a typo that's brought in from outside keeps the station's readings" with scenarios {
+  with_watcher(_ => {
+    act(() => io.save("draft", "oops"))
+    act(() => rename("draft", "p/a.txt"))
+    expect_grids([bed])
+  })
 }
 
 type Edits = List<(Edit, Gap)> where it.size <= 8
@@ -498,7 +553,7 @@ test "while two geologists edit at once, the grids end up as a recount of their 
 ) with scenarios {
   with_watcher(watcher => {
     (ann, bob) = main_host().run_function(() => {
-      tasks.all(() => notebook.work("ann", anns), () => notebook.work("bob", bobs))
+      tasks.all(() => notebook.work("ann", anns, none), () => notebook.work("bob", bobs, none))
     })
 
     expect_grids([bed] + ann.readings() + bob.readings())
@@ -511,6 +566,15 @@ test "while two geologists edit at once, the grids end up as a recount of their 
     expect reports.all(report => report.ends_with(notebook.typo_message))
     expect reports.is_empty() or ann.has_made_typo or bob.has_made_typo
     expect ann.is_intact() and bob.is_intact()
+  })
+}
+
+test "the grids end up the same if the watcher only runs in the gaps between edits" (edits: Edits)
+    with scenarios {
+  with_watcher(watcher => {
+    ann = main_host().run_function(() => notebook.work("ann", edits, watcher))
+    expect_grids([bed] + ann.readings())
+    expect ann.reports().all(report => watcher.stderr().lines().has(report))
   })
 }
 

@@ -1,7 +1,7 @@
 // A geologist who makes drawn edits in a folder, and a plain model of what they should count as.
 import io
 import tasks
-import server/scenarios { read_file }
+import server/scenarios { HostProcess, read_file }
 import ./model { FieldReading }
 
 pub fn pause(time: Duration) { _ = tasks.sleep(time) }
@@ -54,6 +54,8 @@ data File { text: Text, counts_as: FieldReading? }
 
 pub type Notebook {
   owner: Text,
+  // If there's one here, it's stopped except in the gaps between edits.
+  held_up: HostProcess?,
   folder: Text,
   folders_made: Int = 0,
   files: Map<Slot, File> = Map(),
@@ -68,8 +70,8 @@ pub type Notebook {
 }
 
 // Makes a folder with two good stations, and then makes the edits in it.
-pub fn work(owner: Str, edits: [(Edit, Gap)]) -> Notebook {
-  var notebook = Notebook { owner, folder: owner }
+pub fn work(owner: Str, edits: [(Edit, Gap)], held_up: HostProcess?) -> Notebook {
+  var notebook = Notebook { owner, held_up, folder: owner }
   io.make_folders(in_project(owner))
   notebook.apply(:write(:a, :replaces, FieldReading { kind: :bedding, strike: 10, dip: 20 }))
   notebook.apply(:write(:b, :replaces, FieldReading { kind: :joint, strike: 200, dip: 70 }))
@@ -79,6 +81,7 @@ pub fn work(owner: Str, edits: [(Edit, Gap)]) -> Notebook {
     notebook.wait(gap)
   }
 
+  if held_up is some(watcher) { watcher.signal(:cont) }
   notebook
 }
 
@@ -110,7 +113,9 @@ fn Notebook.path(self, slot: Slot) -> Path { in_project(@name(slot)) }
 
 fn Notebook.wait(edit self, gap: Gap) {
   if gap is :at_once { return }
+  if @held_up is some(watcher) { watcher.signal(:cont) }
   pause(gap.time)
+  if @held_up is some(watcher) { watcher.signal(:stop) }
   @is_unwatched = false
   if gap is :later { @unsettled.clear() }
 }

@@ -59,8 +59,10 @@ fn Renames.past(self, name: Str, tally: Tally) -> Past? {
 }
 
 pub fn Renames.notice(edit self, change: Change, tally: Tally) {
-  // Making, writing, deleting or moving aside a file changes no station's earlier readings.
-  claim if not change.is_folder and not change.was_listed and change.kind is not :moved_here {
+  // Only a move can change a station's earlier readings.
+  claim if not change.is_folder
+      and not change.was_listed
+      and change.kind is not :moved_away | :moved_here {
     every name: Text {
       if survey.is_station_name(name) {
         identical(@earlier(name, tally), (old self).earlier(name, tally))
@@ -81,6 +83,7 @@ fn Renames.notice_folder(edit self, change: Change, name: Str, tally: Tally) {
   if change.kind is :created | :moved_here { @new_folders.add(name) }
   if change.kind is :moved_away {
     below = (@seen.keys() + @by_new_name.keys()).filter(file => file.starts_with(prefix))
+    @identify(below)
     @depart(change.move_id, name, Set.of(below).keys(), tally)
   } else if change.kind is :moved_here and @moved_away.swap_remove(change.move_id) is some(left) {
     @give_up_on_unlisted()
@@ -100,17 +103,16 @@ fn Renames.notice_folder(edit self, change: Change, name: Str, tally: Tally) {
 
 fn Renames.notice_file(edit self, change: Change, name: Str, tally: Tally) {
   match change.kind {
-    :moved_away => @depart(change.move_id, name, [name], tally)
+    :moved_away => {
+      @identify([name])
+      @depart(change.move_id, name, [name], tally)
+    }
     :removed => @emptied.add(name)
     :created if change.was_listed => @list(name, tally)
     :created => @fill(name, none, tally)
     :moved_here => if @moved_away.swap_remove(change.move_id) is some(left) {
+      @identify([name])
       past = left.files.get(left.from)
-
-      // A name can wait for only one stray, so the file that's replaced has to find its own now.
-      if past?.turned_up is not none and @by_new_name.get(name)?.turned_up is not none {
-        @find_strays(Map())
-      }
 
       // An editor may have moved it aside, to write the next version under the old name.
       if past is some(kept) and not survey.is_station_name(name) { @by_new_name[left.from] = kept }
@@ -122,6 +124,12 @@ fn Renames.notice_file(edit self, change: Change, name: Str, tally: Tally) {
     :written | :closed_after_write | :metadata_changed | :unreadable | :watch_ended
       | :events_lost => {}
   }
+}
+
+// A file that turned up, and is moved or replaced before any look, has to find its stray by name
+// now.
+fn Renames.identify(edit self, leaving: [Text]) {
+  if leaving.any(name => @by_new_name.get(name)?.turned_up is not none) { @find_strays(Map()) }
 }
 
 fn Renames.depart(edit self, move_id: Int, from: Str, names: [Text], tally: Tally) {
