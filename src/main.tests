@@ -418,7 +418,8 @@ test "so does one that only passes through the new folder" with scenarios {
 }
 
 test "two fresh typos that move together keep their own readings" with scenarios {
-  (editor, one, other) = each((Editor.replaces, "a", "b"), (Editor.overwrites, "d", "c"))
+  (editor, one, other) =
+    each((Editor.replaces, "a", "b"), (Editor.overwrites, "c", "d"), (Editor.overwrites, "d", "c"))
   with_unwatched_folder(
     () => {
       save_as(editor, "p/a.txt", "oops")
@@ -533,6 +534,88 @@ test "a station that's replaced just after it has moved doesn't come back" with 
       })
 
       expect_grids([bed])
+    },
+  )
+}
+
+test "a fresh typo and an unchanged file that swap names unseen aren't mixed up" with scenarios {
+  with_unwatched_folder(
+    () => {
+      save_as(:replaces, "p/a.txt", "oops")
+      rename("p/a.txt", "p/x/b.txt")
+      rename("p/b.txt", "p/x/a.txt")
+    },
+    _ => expect_grids([bed, joint]),
+  )
+}
+
+test "a save that begins before the folder is watched keeps its readings" with scenarios {
+  with_unwatched_folder(
+    () => {
+      rename("p/a.txt", "p/x/a.txt")
+      io.remove("p/x/a.txt")
+    },
+    _ => {
+      act(() => save_as(:overwrites, "p/x/a.txt", "oops"))
+      expect_grids([bed, joint])
+    },
+  )
+}
+
+test "a fresh typo keeps its readings through two new folders and a new name" with scenarios {
+  is_renamed_unseen = each(false, true)
+  with_unwatched_folder(
+    () => {
+      save_as(:replaces, "p/a.txt", "oops")
+      rename("p/a.txt", if is_renamed_unseen { "p/x/c.txt" } else { "p/x/a.txt" })
+
+      // With two strays, there's no guessing which this is.
+      if not is_renamed_unseen { rename("p/b.txt", "b.txt") }
+    },
+    watcher => {
+      unnoticed(watcher, () => {
+        if not is_renamed_unseen { rename("p/x/a.txt", "p/x/c.txt") }
+        io.make_folders("p/y")
+        rename("p/x/c.txt", "p/y/c.txt")
+      })
+
+      expect_grids(if is_renamed_unseen { [bed, joint] } else { [bed] })
+    },
+  )
+}
+
+test "a fresh typo keeps its own readings under a name that was just freed" with scenarios {
+  with_watcher(watcher => {
+    act(() => io.make_folders("p/n"))
+    act(() => io.save("p/n/a.txt", "joint 120 85"))
+    expect_grids([bed, joint])
+    unnoticed(watcher, () => {
+      save_as(:replaces, "p/a.txt", "oops")
+      rename("p/n", "p/s")
+      io.make_folders("p/n")
+      rename("p/a.txt", "p/n/a.txt")
+    })
+
+    unnoticed(watcher, () => {
+      io.make_folders("p/y")
+      rename("p/n", "p/y/n")
+    })
+
+    expect_grids([bed, joint])
+  })
+}
+
+test "a station that left a while ago isn't taken for a new broken file" with scenarios {
+  with_unwatched_folder(
+    () => rename("p/a.txt", "a.txt"),
+    watcher => {
+      expect_grids([joint])
+      unnoticed(watcher, () => {
+        io.make_folders("p/y")
+        io.save("p/y/a.txt", "oops")
+      })
+
+      expect_grids([joint])
     },
   )
 }

@@ -42,6 +42,12 @@ test "a file that's saved over and over is due between two saves, and not during
   expect pending.take_due(start + 5100ms).keys() == ["a.txt"]
 }
 
+test "a file whose mode changes is looked at again" {
+  var pending = Pending(), start = Clock.monotonic()
+  pending.see(:metadata_changed, "a.txt", start)
+  expect pending.take_due(start + 250ms).keys() == ["a.txt"]
+}
+
 test "other files are ignored" {
   var pending = Pending()
   pending.see(:closed_after_write, each("photo.jpg", ".a.txt.swp", "a.txt~"), Clock.monotonic())
