@@ -30,14 +30,22 @@ An edit shows in under a second. A million readings take about four seconds to c
 ## What's proved
 
 - After any series of stations being added, replaced and removed, each count is the number of the held readings of that kind whose poles pass the angle test at that node.
+- Both grids use the circle that was made from the radius you asked for, whenever they're written out.
+- For unit vectors, the angle test passes if the cosine of the angle between the two lines is above that of the circle's edge, and fails if it's below, give or take 10⁻¹⁴. Every node is a unit vector. The prover can't follow a sine, so it's only tested that poles are too, and that the edge is at the radius.
 - Adding a new station and then removing it leaves every count as it was.
 - No count is negative.
-- Recording that a file has a problem changes no readings and no counts. Recording a good or a deleted file replaces or removes that station's readings, and nobody else's.
+- Recording a good or a deleted file replaces or removes that station's readings. Recording any file leaves every other station's alone.
+- When the watcher records a file with a problem, a station that had readings still has some. They're the same ones, unless the code that follows moves holds others for that name or that file. That it holds the right ones is only tested.
+- Each new problem that the watcher records is passed on to be reported.
+- The watcher takes its output to be current only if no reading or problem has changed since it was last written. That it soon writes it again is only tested.
+- It changes files only by making the output folder, locking it, and saving grids.csv and stereonet.html there.
 
 ## What's only tested
 
-- That poles point the right way, and that the angle test agrees with the true angle, on the circle's edge and across the rim too.
-- That the held readings are what the files say: parsing, following edits, and carrying earlier readings through saves and renames. These are tried on a simulated disk against a plain recount, and on a real one with 10,000 stations.
-- The CSV and the page.
+- That poles point the right way, and that the counts agree with the true angle in degrees, on the circle's edge and across the rim too.
+- That the held readings are what the files say: parsing, deciding when to look, and carrying earlier readings through saves and moves. Drawn edits, typos and moves by two geologists at once are compared with a plain recount on a simulated disk. Fixed cases run on a real one too, with up to 10,000 stations.
+- The CSV, the page and the messages.
 
-That it writes nowhere but the output folder is checked at run time.
+A broken file can't always be told from another when Linux doesn't report its move. [NOTES.md](NOTES.md) says what happens then. In a folder that isn't watched yet, the drawn edits only save and move files, and fixed cases make, delete and rename them.
+
+That it writes nowhere but the output folder is also checked at run time.
