@@ -81,6 +81,16 @@ test "station files are left alone, even when the output goes beside them" with 
   })
 }
 
+test "a link with an output file's name doesn't lead a save to a station file" with scenarios {
+  name = each("grids.csv", "stereonet.html")
+  with_files([("p/a.txt", "bedding 045 30\n")], () => {
+    act(() => file_details.make_symlink("a.txt", "p/{name}"))
+    result = run_command("p --out p --once")
+    expect read_file("p/a.txt") == "bedding 045 30\n"
+    expect result.exit_code == 2 and result.stderr.contains("symbolic link")
+  })
+}
+
 test "a run that can't start exits with 2" with scenarios {
   with_files([("p/a.txt", "")], () => {
     expect run_command("x --out o")
