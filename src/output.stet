@@ -9,19 +9,15 @@ import ./tally { Tally }
 // Both grids are in one file, so that a reader never gets them from different moments. The files
 // needn't be durable, since every run writes them afresh.
 pub fn save(out: Path, project: Project, status: page.Status) {
-  claim never uses files except [io.make_folders, io.save]
-  claim before io.save(path, _, _) {
-    identical(path, csv_path(out)) or identical(path, page_path(out))
-  }
+  claim never uses files except [io.Folder.open_or_create, io.Folder.save]
+  claim before io.Folder.save(_, name, _, _, _) { name == "grids.csv" or name == "stereonet.html" }
 
-  io.make_folders(out, durable: false)
-  io.save(csv_path(out), grids_csv(project.tally), durable: false)
+  // A Folder follows no link, which might lead to a station file.
+  folder = io.Folder.open_or_create(out)
+  folder.save("grids.csv", grids_csv(project.tally), durable: false)
   html = page.render(project, status, Clock.now())
-  io.save(page_path(out), html.text(), durable: false)
+  folder.save("stereonet.html", html.text(), durable: false)
 }
-
-fn csv_path(out: Path) -> Path { "{out}/grids.csv" }
-fn page_path(out: Path) -> Path { "{out}/stereonet.html" }
 
 fn grids_csv(tally: Tally) -> Text {
   var csv = "trend,plunge,bedding,joints\n"
