@@ -234,6 +234,17 @@ test "a second copy is refused, and a signal stops the first" with scenarios {
   })
 }
 
+test "an output folder that's removed is written again, and kept from a second copy"
+    with scenarios {
+  with_watcher(_ => {
+    act(() => io.remove_tree("o"))
+    pause(1s)
+    expect_grids([bed])
+    expect run_command("p --out o --once")
+      == CommandResult { exit_code: 2, stderr: "stereonet: another copy is writing to o\n" }
+  })
+}
+
 test "the watch ends with 2 if the project folder is moved away" with scenarios {
   with_watcher(watcher => {
     act(() => io.rename("p", "q"))
