@@ -245,6 +245,69 @@ test "an output folder that's removed is written again, and kept from a second c
   })
 }
 
+type OutputFile = csv | page
+
+// What a backup, a cleanup or a checkout may do to the output.
+type Meddling =
+  | remove(OutputFile)
+  | overwrite(OutputFile, Editor)
+  | remove_folder
+  | move_folder
+  | replace_folder_with_copy
+
+type Meddlings = List<Meddling> where it.size <= 3
+
+fn OutputFile.path(self) -> Path {
+  if self is :csv { "o/grids.csv" } else { "o/stereonet.html" }
+}
+
+fn meddle(meddling: Meddling) {
+  io.remove_tree("old")
+  match meddling {
+    :remove(file) => io.remove(file.path())
+    :overwrite(file, editor) => save_as(editor, file.path(), "last week's")
+    :remove_folder => io.remove_tree("o")
+    :move_folder => rename("o", "old")
+    :replace_folder_with_copy => {
+      rename("o", "old")
+      io.make_folders("o")
+      for name in io.list_names("old") { io.copy_file("old/{name}", "o/{name}") }
+    }
+  }
+}
+
+test "whatever is done to the output, it's soon current and locked again" (meddlings: Meddlings)
+    with scenarios {
+  with_watcher(watcher => {
+    for meddling in meddlings {
+      act(() => meddle(meddling))
+      pause(1s)
+      expect_grids([bed])
+      expect read_file("o/stereonet.html") is some(html) and html.contains("<h1>1 station,")
+      expect run_command("p --out o --once").exit_code == 2
+    }
+
+    expect page_is_live() and watcher.stderr() == ""
+  })
+}
+
+test "a copy that takes over a removed output folder has it until it ends" with scenarios {
+  with_watcher(first => {
+    first.signal(:stop)
+    act(() => io.remove_tree("o"))
+    second = start_command("p --out o --radius 30")
+    pause(1s)
+    first.signal(:cont)
+    act(() => io.save("p/a.txt", "joint 120 85"))
+    pause(3s)
+    expect read_file("o/grids.csv") == model.csv([joint], 30.0)
+    expect first.stderr() == "stereonet: another copy is writing to o; trying again\n"
+    second.signal(:term)
+    pause(1s)
+    expect_grids([joint])
+  })
+}
+
 test "the watch ends with 2 if the project folder is moved away" with scenarios {
   with_watcher(watcher => {
     act(() => io.rename("p", "q"))
