@@ -27,6 +27,7 @@
 - The whole project is read again each minute, since Linux doesn't report some edits, such as those made from another machine on a network share.
 - A problem is reported when it appears or changes, and not at every look. The page shows each file's first five bad lines.
 - If the output can't be written, the watch goes on, says so once and tries again every second.
-- Only one copy may write to an output folder. That folder may be inside the project.
+- Output that someone removes, moves or overwrites is written again in about a second. A link with an output file's name is refused.
+- Only one copy may write to an output folder. If another takes over a folder that was removed, the first waits for it to end. That folder may be inside the project.
 - The watch ends if the project folder is moved or removed. When it ends, by that or by a signal that it can catch, the page says that it's no longer live.
 - Each net's colors are scaled to its own highest count.

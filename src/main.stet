@@ -2,14 +2,14 @@
 import cli
 import io
 import sockets
-import ./output
+import ./output { Output }
 import ./project { Project }
 import ./sphere { Circle, Radius }
 import ./survey
 import ./watcher
 
 // The limits allow any change in the output folder, but that may hold the station files too.
-claim never uses files except [files.read, output.save, io.make_folders, io.lock]
+claim never uses files except [files.read, Output.open, Output.save]
 
 // Keeps density grids of the poles in a mapping project's station files.
 data Options {
@@ -23,32 +23,28 @@ Options is cli.Cli {
   project as "PROJECT", out as "--out FOLDER", radius as "--radius DEGREES"
 }
 
-fn count_once(top: Path, out: Path, circle: Circle) -> u8 {
+fn count_once(top: Path, edit out: Output, circle: Circle) -> u8 {
   var project = Project(circle)
   for name, found in survey.look_at(top, [""]) { _ = project.record(name, found.finding) }
   for name, problem in project.problems { output.report_problem(name, problem) }
-  output.save(out, project, :not_watching)
+  out.save(project, :not_watching)
   Console.print(project.summary())
   if project.problems.is_empty() { 0 } else { 1 }
 }
 
 fn run(options: Options) -> u8 {
   // Whatever is written out was counted with the circle that was asked for.
-  claim before output.save(_, project, _) {
+  claim before Output.save(_, project, _) {
     identical(project.tally.circle(), Circle(options.radius else sphere.one_percent_radius))
   }
 
-  (top, out) = (options.project.path(), options.out.path())
+  top = options.project.path()
   circle = Circle(options.radius else sphere.one_percent_radius)
 
   // This comes first, so that a mistyped project leaves no output folder behind.
   _ = io.Folder.open_to_read(top)
-  io.make_folders(out)
-  _lock = io.lock("{out}/", 0s) catch io.Error { reason: :busy, .. } {
-    return io.report(2, "stereonet: another copy is writing to {options.out}")
-  }
-
-  if options.once { return count_once(top, out, circle) }
+  var out = Output.open(options.out.path())
+  if options.once { return count_once(top, edit out, circle) }
   watcher.run(top, out, circle)
   0
 }

@@ -6,18 +6,52 @@ import ./page
 import ./project { Problem, Project }
 import ./tally { Tally }
 
+const csv_name = "grids.csv"
+const page_name = "stereonet.html"
+
+// The output folder, which no other copy can write to while this is held. A Folder follows no link,
+// which might lead to a station file.
+pub type Output { path: Path, folder: io.Folder, lock: io.Lock, saved_stats: List<io.Stat?> = [] }
+
+pub type Taken { path: Path }
+
+pub Taken is Shown {
+  fn text(self) -> LogLine { "another copy is writing to {@path}" }
+}
+
+// Makes the folder if it's missing.
+pub fn Output.open(path: Path) -> Output {
+  claim never uses files except [io.Folder.open_or_create, io.Folder.lock]
+
+  folder = io.Folder.open_or_create(path)
+  lock = folder.lock(0s) catch io.Error { reason: :busy, .. } { fail Taken { path } }
+  Output { path, folder, lock }
+}
+
 // Both grids are in one file, so that a reader never gets them from different moments. The files
 // needn't be durable, since every run writes them afresh.
-pub fn save(out: Path, project: Project, status: page.Status) {
-  claim never uses files except [io.Folder.open_or_create, io.Folder.save]
+pub fn Output.save(edit self, project: Project, status: page.Status) {
+  claim never uses files except [files.read, Output.open, io.Folder.save]
   claim before io.Folder.save(_, name, _, _, _) { name == "grids.csv" or name == "stereonet.html" }
 
-  // A Folder follows no link, which might lead to a station file.
-  folder = io.Folder.open_or_create(out)
-  folder.save("grids.csv", grids_csv(project.tally), durable: false)
-  html = page.render(project, status, Clock.now())
-  folder.save("stereonet.html", html.text(), durable: false)
+  if not @is_in_place() { self = Output.open(@path) }
+  @folder.save(csv_name, grids_csv(project.tally), durable: false)
+  @folder.save(page_name, page.render(project, status, Clock.now()).text(), durable: false)
+  @saved_stats = @stats()
 }
+
+// False if someone has removed, moved or changed the output since the last save, or if that can't
+// be told.
+pub fn Output.is_as_saved(self) -> Bool {
+  (@is_in_place() and @stats() == @saved_stats) catch _ { false }
+}
+
+// The lock stays with the folder, and not with its name.
+fn Output.is_in_place(self) -> Bool {
+  io.stat(@path) is some(named) and @folder.stat() is some(held) and named.is_same_file(held)
+}
+
+fn Output.stats(self) -> List<io.Stat?> { [@folder.stat(csv_name), @folder.stat(page_name)] }
 
 fn grids_csv(tally: Tally) -> Text {
   var csv = "trend,plunge,bedding,joints\n"

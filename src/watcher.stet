@@ -3,7 +3,7 @@ import file_watch { TreeWatch }
 import io
 import tasks
 import unix { Change }
-import ./output
+import ./output { Output }
 import ./pending { Pending }
 import ./project { Project }
 import ./renames { Renames }
@@ -17,9 +17,12 @@ const round_time = 100ms
 // Linux doesn't report every edit, such as one from another machine or through a hard link.
 const reread_interval = 1m
 
+// How often the output is checked, and tried again if it couldn't be written.
+const check_interval = 1s
+
 type Watcher {
   top: Path,
-  out: Path,
+  out: Output,
   watch: TreeWatch,
   project: Project,
   pending: Pending = Pending(),
@@ -27,7 +30,7 @@ type Watcher {
   has_counted: Bool = false,
   is_saved: Bool = false,
   // Kept so that a failure that lasts is reported once.
-  save_failure: io.Error? = none,
+  save_failure: Text? = none,
   // The project as it was last written out.
   shown: ProofOnly<Project?> = proof_only(none),
 }
@@ -35,8 +38,8 @@ type Watcher {
   claim if @is_saved { @shown is some(project) and identical(project, @project) }
 
 // Runs until the task is canceled, or the project folder can no longer be watched.
-pub fn run(top: Path, out: Path, circle: Circle) {
-  claim before output.save(_, project, _) { identical(project.tally.circle(), circle) }
+pub fn run(top: Path, take out: Output, circle: Circle) {
+  claim before Output.save(_, project, _) { identical(project.tally.circle(), circle) }
 
   // So no other code can get around the claims on `record`.
   claim never uses Project.record except [Watcher.record]
@@ -64,9 +67,10 @@ fn Watcher.follow(edit self) {
   @has_counted = not tasks.is_canceled()
   var next_reread = Clock.monotonic() + reread_interval
   while not tasks.is_canceled() {
+    if @is_saved and not @out.is_as_saved() { @is_saved = false }
     if not @is_saved { @save() }
     if @pending.is_empty() {
-      wake_in = if @is_saved { next_reread - Clock.monotonic() } else { 1s }
+      wake_in = min(next_reread - Clock.monotonic(), check_interval)
       _ = tasks.limit_waits(wake_in, () => @receive())
     }
 
@@ -153,13 +157,14 @@ fn Watcher.record(edit self, name: Str, found: survey.Found) {
 
 // A full disk doesn't stop the watch, which would lose the earlier readings of broken files.
 fn Watcher.save(edit self) {
-  claim before output.save(_, project, _) { identical(project, old @project) }
-  claim if @is_saved and not old @is_saved { output.save returned _ }
+  claim before Output.save(_, project, _) { identical(project, old @project) }
+  claim if @is_saved and not old @is_saved { Output.save returned _ }
 
-  output.save(@out, @project, :watching) catch e {
-    if e.reason is :canceled { fail e }
-    if @save_failure != e { io.print_error("stereonet: {e}; trying again") }
-    @save_failure = e
+  @out.save(@project, :watching) catch e {
+    if tasks.is_canceled() { fail e }
+    message: Text = "stereonet: {e}; trying again"
+    if @save_failure != message { io.print_error(message) }
+    @save_failure = message
     return
   }
 
@@ -170,9 +175,9 @@ fn Watcher.save(edit self) {
 }
 
 // The page stays on the lead's screen, so it has to say that it's no longer live.
-fn Watcher.mark_stopped(self) {
+fn Watcher.mark_stopped(edit self) {
   if not @has_counted { return }
   as_cleanup(() => {
-    output.save(@out, @project, :not_watching) catch e { io.print_error("stereonet: {e}") }
+    @out.save(@project, :not_watching) catch e { io.print_error("stereonet: {e}") }
   })
 }
