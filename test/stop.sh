@@ -1,0 +1,27 @@
+#!/bin/sh
+# A signal that comes while five million readings are being counted, which takes many seconds.
+set -eu
+. "$(dirname "$0")/helpers.sh"
+
+mkdir p season
+echo 'bedding 045 30' > p/a.txt
+awk 'BEGIN {
+  for (line = 0; line < 1000; line++) text = text "joint " line % 361 " " line % 91 "\n"
+  for (station = 0; station < 5000; station++) {
+    file = "season/" station ".txt"
+    printf "%s", text > file
+    close(file)
+  }
+}'
+
+start_watcher net
+wait_for last_said '1 station, 1 bedding pole, 0 joint poles'
+cp net/grids.csv before
+mv season p/
+sleep 4
+kill -TERM $watcher
+expect_watcher_exit 143
+[ ! -s complained ]
+
+# What's left is a whole count, and not part of one.
+cmp -s before net/grids.csv || grep -q '<h1>5,001 stations' net/stereonet.html
