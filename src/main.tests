@@ -234,6 +234,23 @@ test "a second copy is refused, and a signal stops the first" with scenarios {
   })
 }
 
+test "whenever a signal comes, it leaves a whole count and a page that isn't live" with scenarios {
+  delay = 50ms * each(0..10)
+  with_watcher(watcher => {
+    act(() => {
+      save_as(:replaces, "p/a.txt", "joint 120 85")
+      save_as(:replaces, "p/b.txt", "joint 120 85")
+    })
+
+    pause(delay)
+    watcher.signal(:int)
+    expect watcher.wait_for_exit(1s) == 130 and not page_is_live()
+    is_new = read_file("o/stereonet.html") is some(html) and html.contains("<h1>2 stations,")
+    expect_grids(if is_new { [joint, joint] } else { [bed] })
+    expect watcher.stderr() == ""
+  })
+}
+
 test "an output folder that's removed is written again, and kept from a second copy"
     with scenarios {
   with_watcher(_ => {
