@@ -9,7 +9,7 @@ import ./survey
 import ./watcher
 
 // The limits allow any change in the output folder, but that may hold the station files too.
-claim never uses files except [files.read, Output.open, Output.save]
+claim never uses files except [files.read, Output.open, Output.save, Output.mark_stopped]
 
 // Keeps density grids of the poles in a mapping project's station files.
 data Options {

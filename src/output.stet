@@ -11,7 +11,14 @@ const page_name = "stereonet.html"
 
 // The output folder, which no other copy can write to while this is held. A Folder follows no link,
 // which might lead to a station file.
-pub type Output { path: Path, folder: io.Folder, lock: io.Lock, saved_stats: List<io.Stat?> = [] }
+pub type Output {
+  path: Path,
+  folder: io.Folder,
+  lock: io.Lock,
+  saved_stats: List<io.Stat?> = [],
+  // The page for the grids that were last saved, as it should be once the watch has ended.
+  stopped_page: Text? = none,
+}
 
 pub type Taken { path: Path }
 
@@ -36,8 +43,20 @@ pub fn Output.save(edit self, project: Project, status: page.Status) {
 
   if not @is_in_place() { self = Output.open(@path) }
   @folder.save(csv_name, grids_csv(project.tally), durable: false)
-  @folder.save(page_name, page.render(project, status, Clock.now()).text(), durable: false)
+  now = Clock.now()
+  @stopped_page = page.render(project, :not_watching, now).text()
+  @folder.save(page_name, page.render(project, status, now).text(), durable: false)
   @saved_stats = @stats()
+}
+
+// The page stays on the lead's screen, so it has to say that it's no longer live. This takes no
+// Project, since the watch may have ended partway through a count.
+pub fn Output.mark_stopped(self) {
+  claim never uses files except [io.Folder.save]
+  claim before io.Folder.save(_, name, _, _, _) { name == "stereonet.html" }
+
+  html = @stopped_page else return
+  @folder.save(page_name, html, durable: false) catch io.Error { reason: :missing, .. } {}
 }
 
 // False if someone has removed, moved or changed the output since the last save, or if that can't

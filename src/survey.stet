@@ -1,6 +1,7 @@
 // Reads the project folder.
 import io
 import system
+import tasks
 import ./project { Finding }
 import ./station
 
@@ -29,6 +30,7 @@ pub fn look_at(top: Path, take names: List<Text>) -> Map<Text, Found> {
   folder = io.Folder.open_to_read(top)
   var found = Map<Text, Found>()
   while names.pop() is some(name) {
+    if not tasks.yield_now() { fail io.error(top, :canceled) }
     if found.has(name) { continue }
     var stat: io.Stat? = none
     finding = {

@@ -27,7 +27,6 @@ type Watcher {
   project: Project,
   pending: Pending = Pending(),
   renames: Renames = Renames(),
-  has_counted: Bool = false,
   is_saved: Bool = false,
   // Kept so that a failure that lasts is reported once.
   save_failure: Text? = none,
@@ -64,7 +63,6 @@ fn is_skipped(path: [u8], is_folder: Bool) -> Bool { is_folder and survey.is_hid
 
 fn Watcher.follow(edit self) {
   @refresh(Set.of([""]))
-  @has_counted = not tasks.is_canceled()
   var next_reread = Clock.monotonic() + reread_interval
   while not tasks.is_canceled() {
     if @is_saved and not @out.is_as_saved() { @is_saved = false }
@@ -118,7 +116,12 @@ fn Watcher.refresh(edit self, paths: Set<Text>) {
   findings.retain((name, _) => not @pending.covers(name))
   @renames.find_strays(findings)
   @renames.find_silent_moves(findings, @project.tally)
-  for name, found in findings { @record(name, found) }
+  for name, found in findings {
+    // A signal can't wait for the end of a long count. Nothing is saved after one.
+    if not tasks.yield_now() { return }
+    @record(name, found)
+  }
+
   @renames.forget_settled(@pending)
 }
 
@@ -174,10 +177,6 @@ fn Watcher.save(edit self) {
   Console.print(@project.summary())
 }
 
-// The page stays on the lead's screen, so it has to say that it's no longer live.
-fn Watcher.mark_stopped(edit self) {
-  if not @has_counted { return }
-  as_cleanup(() => {
-    @out.save(@project, :not_watching) catch e { io.print_error("stereonet: {e}") }
-  })
+fn Watcher.mark_stopped(self) {
+  as_cleanup(() => @out.mark_stopped()) catch e { io.print_error("stereonet: {e}") }
 }
