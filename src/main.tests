@@ -333,6 +333,23 @@ test "the watch ends with 2 if the project folder is moved away" with scenarios 
   })
 }
 
+test "the watch ends if a link to the project folder is pointed elsewhere" with scenarios {
+  with_files([("p/a.txt", "bedding 045 30\n"), ("q/b.txt", "joint 120 85\n")], () => {
+    act(() => file_details.make_symlink("p", "current"))
+    watcher = start_command("current --out o --radius 10")
+    expect_grids([bed])
+    act(() => {
+      file_details.make_symlink("q", "next")
+      rename("next", "current")
+      save_as(:overwrites, "p/a.txt", "bedding 045 30  # checked")
+    })
+
+    expect_grids([bed])
+    expect watcher.wait_for_exit(1s) == 2 and not page_is_live()
+    expect watcher.stderr() == "stereonet: \"current\": no such file or folder\n"
+  })
+}
+
 test "a broken file takes its earlier readings along when it's moved" with scenarios {
   time_between = each(0s, 200ms, 1s)
   with_watcher(watcher => {
