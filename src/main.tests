@@ -350,6 +350,38 @@ test "the watch ends if a link to the project folder is pointed elsewhere" with 
   })
 }
 
+type Loss = moved | removed | replaced | parent_moved | parent_replaced
+
+test "however the project folder is lost, the watch ends and doesn't make it again" with scenarios {
+  (loss, out, is_edited) = (each(Loss.all), each("o", "w/p/o"), each(false, true))
+  with_files([("w/p/a.txt", "bedding 045 30\n"), ("new/p/b.txt", "joint 120 85\n")], () => {
+    watcher = start_command("w/p --out {out} --radius 10")
+    pause(1s)
+    act(() => {
+      if is_edited { save_as(:overwrites, "w/p/a.txt", "joint 120 85") }
+      match loss {
+        :moved | :replaced => rename("w/p", "old")
+        :removed => io.remove_tree("w/p", durable: false)
+        :parent_moved | :parent_replaced => rename("w", "old")
+      }
+
+      if loss is :replaced { rename("new/p", "w/p") }
+      if loss is :parent_replaced { rename("new", "w") }
+    })
+
+    expect watcher.wait_for_exit(2s) == 2
+    expect watcher.stdout() == "1 station, 1 bedding pole, 0 joint poles\n"
+    expect watcher.stderr() == "stereonet: \"w/p\": no such file or folder\n"
+    expect main_host().run_function(() => io.exists("w/p"))
+      == (loss is :replaced | :parent_replaced)
+
+    // Wherever the page has gone, it says that it's no longer live.
+    pages = ["o", "old/o", "old/p/o", "w/p/o"].filter_map(at => read_file("{at}/stereonet.html"))
+    expect pages.size == if loss is :removed and out != "o" { 0 } else { 1 }
+    expect pages.all(html => html.contains("isn't being watched"))
+  })
+}
+
 test "a broken file takes its earlier readings along when it's moved" with scenarios {
   time_between = each(0s, 200ms, 1s)
   with_watcher(watcher => {
