@@ -29,5 +29,5 @@
 - If the output can't be written, the watch goes on, says so once and tries again every second.
 - Output that someone removes, moves or overwrites is written again in about a second. A link with an output file's name is refused.
 - Only one copy may write to an output folder. If another takes over a folder that was removed, the first waits for it to end. That folder may be inside the project.
-- The watch ends if the project folder is moved or removed. When it ends, by that or by SIGINT, SIGTERM or SIGHUP, the last whole count stays, and the page says that it's no longer live.
+- The watch ends if the project folder is moved or removed, or its path comes to lead to another folder. When it ends, by that or by SIGINT, SIGTERM or SIGHUP, the last whole count stays, and the page says that it's no longer live.
 - Each net's colors are scaled to its own highest count.

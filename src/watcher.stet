@@ -17,11 +17,12 @@ const round_time = 100ms
 // Linux doesn't report every edit, such as one from another machine or through a hard link.
 const reread_interval = 1m
 
-// How often the output is checked, and tried again if it couldn't be written.
+// How often the project folder and the output are checked, and a failed save is tried again.
 const check_interval = 1s
 
 type Watcher {
   top: Path,
+  top_stat: io.Stat,
   out: Output,
   watch: TreeWatch,
   project: Project,
@@ -44,9 +45,11 @@ pub fn run(top: Path, take out: Output, circle: Circle) {
   claim never uses Project.record except [Watcher.record]
   claim never uses Project.set_readings except [Watcher.record]
 
+  top_stat = io.stat(top) else fail io.error(top, :missing)
+
   // The watch begins before the first look, so that no edit can fall between the two.
   watch = file_watch.watch_tree_filtered(top, [], is_skipped)
-  var watcher = Watcher { top, out, watch, project: Project(circle) }
+  var watcher = Watcher { top, top_stat, out, watch, project: Project(circle) }
 
   // Canceling the task also makes its file calls fail, which isn't worth reporting.
   watcher.follow() catch e {
@@ -65,6 +68,7 @@ fn Watcher.follow(edit self) {
   @refresh(Set.of([""]))
   var next_reread = Clock.monotonic() + reread_interval
   while not tasks.is_canceled() {
+    if @has_lost_top() { fail io.error(@top, :missing) }
     if @is_saved and not @out.is_as_saved() { @is_saved = false }
     if not @is_saved { @save() }
     if @pending.is_empty() {
@@ -81,6 +85,13 @@ fn Watcher.follow(edit self) {
     due = @pending.take_due(Clock.monotonic())
     if not due.is_empty() { @refresh(due) }
   }
+}
+
+// Linux doesn't report that the project's path leads elsewhere, as when a folder above it is moved.
+// A disk that only fails to answer is no reason to end the watch.
+fn Watcher.has_lost_top(self) -> Bool {
+  stat = io.stat(@top) catch _ { return false }
+  not (stat is some(named) and named.is_same_file(@top_stat))
 }
 
 // Waits for some changes. Returns false if the wait was ended first.
