@@ -849,6 +849,25 @@ test "a move that comes while the watcher is busy reading keeps its readings" wi
   })
 }
 
+test "a save that's under way when its folder is renamed doesn't cost its readings" with scenarios {
+  with_watcher(_ => {
+    act(() => io.make_folders("p/n"))
+    act(() => rename("p/a.txt", "p/n/a.txt"))
+    expect_grids([bed])
+    act(() => {
+      file = io.open_to_write("p/n/a.txt")
+      file.resize(0)
+      rename("p/n", "p/s")
+      pause(1s)
+      file.add("oops")
+      file.close()
+    })
+
+    pause(1s)
+    expect_grids([bed])
+  })
+}
+
 test "the periodic reread doesn't catch a file halfway through a save" with scenarios {
   head_start = 100ms * each(0..18)
   with_watcher(_ => {
