@@ -30,9 +30,13 @@ pub fn rename(from: Path, to: Path) { io.rename(from, to, durable: false) }
 
 pub type Slot = a | b | c
 
+// What's moved while a file has been emptied for a save, and is still open.
+pub type Moved = file | folder | folder_to_new_folder
+
 pub type Edit =
   | write(Slot, Editor, FieldReading)
   | typo(Slot, Editor)
+  | typo_across_move(Slot, Moved)
   | rename(Slot, Slot)
   | remove(Slot)
   | move_to_new_folder(Slot)
@@ -127,6 +131,7 @@ fn Notebook.apply(edit self, step: Edit) {
   changes_names = match step {
     :rename(_, _) | :remove(_) => true
     :write(slot, _, _) | :typo(slot, _) => not @files.has(slot)
+    :typo_across_move(_, _) => false
     :move_to_new_folder(_) | :rename_folder | :move_folder_to_new_folder => false
   }
 
@@ -141,6 +146,7 @@ fn Notebook.apply(edit self, step: Edit) {
       @save(slot, editor, File { text: typo_text, counts_as: @files.get(slot)?.counts_as })
       @has_made_typo = true
     }
+    :typo_across_move(slot, moved) => if @files.has(slot) { @typo_across_move(slot, moved) }
     :rename(from, to) => if from != to { @rename(from, to) }
     :remove(slot) => if @files.swap_remove(slot) is not none {
       io.remove(@path(slot), durable: false)
@@ -160,6 +166,23 @@ fn Notebook.apply(edit self, step: Edit) {
       @move_folder("{parent}/{@owner}")
     }
   }
+}
+
+fn Notebook.typo_across_move(edit self, slot: Slot, moved: Moved) {
+  if @unsettled.has(slot) { @wait(:later) }
+  file = io.open_to_write(@path(slot), durable: false)
+  file.resize(0)
+  @apply(match moved {
+    :file => :move_to_new_folder(slot)
+    :folder => :rename_folder
+    :folder_to_new_folder => :move_folder_to_new_folder
+  })
+
+  @wait(:later)
+  file.add(typo_text)
+  file.close()
+  @files[slot].text = typo_text
+  @has_made_typo = true
 }
 
 fn Notebook.move_folder(edit self, to: Str) {
