@@ -166,6 +166,18 @@ test "a typo that's saved again and again keeps the earlier readings" with scena
   })
 }
 
+test "a file that stays empty loses its readings, and holds up no other" with scenarios {
+  with_watcher(_ => {
+    act(() => save_as(:overwrites, "p/a.txt", ""))
+    act(() => io.save("p/b.txt", "joint 120 85"))
+    expect_grids([bed, joint])
+    pause(1s)
+    expect_grids([joint])
+    act(() => io.save("p/a.txt", "oops"))
+    expect_grids([joint])
+  })
+}
+
 test "an edit that's never reported is found within about a minute" with scenarios {
   with_watcher(_ => {
     main_host().edit_disk(disk => { disk.files["p/a.txt"] = copy "joint 120 85".bytes })
@@ -184,7 +196,8 @@ test "a typo and a move that are never reported keep the readings if the name st
       disk.files["p/north/{name}"] = copy "oops".bytes
     })
 
-    pause(1m)
+    // The reread finds a station gone with no report, and waits 2 s for one.
+    pause(1m + 2s)
     expect_grids(if name == "a.txt" { [bed] } else { [] })
     expect watcher.stderr() == "north/{name}:1: expected \"bedding\" or \"joint\"\n"
   })
@@ -865,6 +878,18 @@ test "a save that's under way when its folder is renamed doesn't cost its readin
 
     pause(1s)
     expect_grids([bed])
+  })
+}
+
+test "a file that was never good isn't made a station by a save that spans a move" with scenarios {
+  edits: Edits = [
+    (:typo(:c, :replaces), :later),
+    (:typo_across_move(:c, :file), :at_once),
+    (:rename(:c, :b), :later),
+  ]
+  with_watcher(watcher => {
+    ann = main_host().run_function(() => notebook.work("ann", edits, watcher))
+    expect_grids([bed] + ann.readings())
   })
 }
 

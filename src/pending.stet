@@ -19,9 +19,10 @@ const longest_wait = 5s
 // `save_began` is none when the file is whole, as far as Linux has said.
 type Wait { since: MonotonicTime, save_began: MonotonicTime?, until: MonotonicTime }
 
-pub type Pending { waits: Map<Text, Wait> }
+// `doubts` has the time until which each name that was put off is doubted.
+pub type Pending { waits: Map<Text, Wait> = Map(), doubts: Map<Text, MonotonicTime> = Map() }
 
-pub fn Pending.new() -> Pending { Pending { waits: Map() } }
+pub fn Pending.new() -> Pending { Pending {} }
 pub fn Pending.is_empty(self) -> Bool { @waits.is_empty() }
 
 // Whether a later look will take in this path, by itself or as part of a folder.
@@ -34,6 +35,12 @@ pub fn Pending.notice(edit self, change: Change, now: MonotonicTime) {
   if change.kind is :events_lost {
     @let_settle("", now)
   } else if change.is_folder or name == "" {
+    // A file that was open there mustn't linger under its old name, and be counted twice.
+    if change.kind is :moved_away {
+      prefix = "{name}/"
+      @waits.retain((path, _) => not path.starts_with(prefix))
+    }
+
     @let_settle(name, now)
   } else if survey.is_station_name(name) {
     match change.kind {
@@ -58,6 +65,20 @@ fn Pending.await_save(edit self, name: Str, now: MonotonicTime, delay: Duration)
   since = @waits.get(name)?.since else now
   save_began = @waits.get(name)?.save_began else now
   @waits[name] = Wait { since, save_began, until: min(now + delay, save_began + longest_wait) }
+}
+
+// Has a name looked at again, as if its file were open, because what was found there may not last.
+// Once it has been doubted for that long, this does nothing.
+pub fn Pending.put_off(edit self, name: Str, now: MonotonicTime) {
+  until = @doubts.get_or_insert(name, now + open_file_time)
+  if now < until { @waits[name] = Wait { since: now, save_began: none, until } }
+}
+
+// Call this after each look. A name that has settled may be doubted afresh.
+pub fn Pending.forget_settled(edit self) {
+  for name in @doubts.keys() {
+    if not @covers(name) { _ = @doubts.swap_remove(name) }
+  }
 }
 
 // Removes and returns the paths that have settled.

@@ -48,6 +48,20 @@ test "a file whose mode changes is looked at again" {
   expect pending.take_due(start + 250ms).keys() == ["a.txt"]
 }
 
+test "a name is put off for 2 s in all, and afresh once it has settled" {
+  var pending = Pending(), start = Clock.monotonic()
+  pending.put_off("a.txt", start)
+  pending.forget_settled()
+  pending.put_off("a.txt", start + 1s)
+  expect pending.take_due(start + 1999ms).is_empty()
+  expect pending.take_due(start + 2s).keys() == ["a.txt"]
+  pending.put_off("a.txt", start + 2s)
+  expect pending.is_empty()
+  pending.forget_settled()
+  pending.put_off("a.txt", start + 3s)
+  expect pending.covers("a.txt")
+}
+
 test "other files are ignored" {
   var pending = Pending()
   pending.see(:closed_after_write, each("photo.jpg", ".a.txt.swp", "a.txt~"), Clock.monotonic())

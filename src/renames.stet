@@ -224,16 +224,40 @@ pub fn Renames.find_strays(edit self, findings: Map<Text, Found>) {
   }
 }
 
+// The names whose findings would cost a station its readings if they weren't to last. A file that
+// has gone unreported may have its report still queued, and an emptied one may be about to be
+// written, since a move or a queue hides that it's open. Call this after `find_strays`.
+pub fn Renames.doubtful(self, findings: Map<Text, Found>, tally: Tally) -> List<Text> {
+  has_any_vanished = findings.any((name, found) => @has_vanished(name, found))
+  findings.filter_map((name, found) => {
+    is_emptied = found.stat?.size == 0
+      and found.finding is :readings(_)
+      and @past(name, tally)?.readings is not some([])
+
+    // The two ends of an unreported move have to stay in one look.
+    is_in_move = @has_vanished(name, found) or (has_any_vanished and @has_appeared(name, found))
+    if is_emptied or is_in_move { name } else { none }
+  })
+}
+
+// Whether a station's file has gone from this name, with no report of it so far.
+fn Renames.has_vanished(self, name: Str, found: Found) -> Bool {
+  found.finding is :no_station and @is_occupied(name)
+}
+
+// Whether a file has come to this name, with no report of it so far.
+fn Renames.has_appeared(self, name: Str, found: Found) -> Bool {
+  found.finding is not :no_station and not @seen.has(name) and not @by_new_name.has(name)
+}
+
 // Linux says nothing at all of a move from another machine, or when its queue overflows. Such a
 // file may have vanished a minute before another was made, so it takes a name to link the two.
 pub fn Renames.find_silent_moves(edit self, findings: Map<Text, Found>, tally: Tally) {
   var vanished = List<Stray>(), arrivals = List<Arrival>()
   for name, found in findings {
-    if found.finding is :no_station {
-      if @is_occupied(name) and @past(name, tally) is some(past) {
-        vanished.push(Stray { name, stat: past.stat, readings: past.readings })
-      }
-    } else if not @seen.has(name) and not @by_new_name.has(name) {
+    if @has_vanished(name, found) and @past(name, tally) is some(past) {
+      vanished.push(Stray { name, stat: past.stat, readings: past.readings })
+    } else if @has_appeared(name, found) {
       is_broken = found.finding is :problem(_)
       arrivals.push(Arrival {
         name,

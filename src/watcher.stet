@@ -126,6 +126,11 @@ fn Watcher.refresh(edit self, paths: Set<Text>) {
   @receive_for(10ms)
   findings.retain((name, _) => not @pending.covers(name))
   @renames.find_strays(findings)
+
+  // That only catches the changes that have been reported by now, and that say a file is open.
+  now = Clock.monotonic()
+  for name in @renames.doubtful(findings, @project.tally) { @pending.put_off(name, now) }
+  findings.retain((name, _) => not @pending.covers(name))
   @renames.find_silent_moves(findings, @project.tally)
   for name, found in findings {
     // A signal can't wait for the end of a long count. Nothing is saved after one.
@@ -133,6 +138,7 @@ fn Watcher.refresh(edit self, paths: Set<Text>) {
     @record(name, found)
   }
 
+  @pending.forget_settled()
   @renames.forget_settled(@pending)
 }
 
