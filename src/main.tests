@@ -768,6 +768,24 @@ test "a fresh typo keeps its own readings under a name that was just freed" with
   })
 }
 
+test "a station isn't mistaken for the file that had its name, when their folder moves unseen"
+    with scenarios {
+  with_watcher(watcher => {
+    act(() => io.make_folders("p/n"))
+    act(() => rename("p/a.txt", "p/n/a.txt"))
+    act(() => io.save("p/n/b.txt", "oops"))
+    expect_grids([bed])
+    unnoticed(watcher, () => {
+      rename("p/n/b.txt", "p/n/a.txt")
+      save_as(:replaces, "p/n/b.txt", "joint 120 85")
+      rename("p/n", "p/s")
+      rename("p/s", "p/t")
+    })
+
+    expect_grids([bed, joint])
+  })
+}
+
 test "a station that left a while ago isn't taken for a new broken file" with scenarios {
   with_unwatched_folder(
     () => rename("p/a.txt", "a.txt"),
