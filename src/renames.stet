@@ -179,7 +179,13 @@ fn Renames.fill(edit self, name: Str, brought: Past?, tally: Tally) {
   var past = brought else Past {}
   if past.readings is none and survey.is_station_name(name) {
     before = @past(name, tally) else Past {}
-    past = Past { ..before, turned_up: past.turned_up else before.turned_up }
+
+    // It takes over the readings but not the Stat, which would lead to the file that was here.
+    past = Past {
+      ..past,
+      readings: before.readings,
+      turned_up: past.turned_up else before.turned_up,
+    }
 
     // This may be the second half of a save whose first half wasn't reported.
     is_unsure = not was_occupied and survey.any_enclosing(name, path => @new_folders.has(path))
