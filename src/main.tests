@@ -203,6 +203,19 @@ test "a typo and a move that are never reported keep the readings if the name st
   })
 }
 
+test "a station that's moved and leaves a link behind is counted once" with scenarios {
+  with_watcher(watcher => {
+    act(() => {
+      rename("p/a.txt", "p/b.txt")
+      file_details.make_symlink("b.txt", "p/a.txt")
+    })
+
+    pause(2s)
+    expect_grids([bed])
+    expect watcher.stderr() == "a.txt: can't be read: it's a symbolic link, which isn't followed\n"
+  })
+}
+
 test "a folder that can't be read for a while keeps its readings" with scenarios {
   with_watcher(watcher => {
     act(() => io.make_folders("p/n"))
