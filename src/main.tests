@@ -216,6 +216,42 @@ test "a station that's moved and leaves a link behind is counted once" with scen
   })
 }
 
+type Impostor = link | dangling_link | pipe | folder
+type Fate = renamed | moved_to_new_folder | removed
+
+test "when something that isn't a file takes a station's name, the grids equal a fresh count"
+    with scenarios {
+  (impostor, fate, was_broken) = (each(Impostor.all), each(Fate.all), each(false, true))
+  with_watcher(watcher => {
+    if was_broken { act(() => io.save("p/a.txt", "oops")) }
+    unnoticed(watcher, () => {
+      match fate {
+        :renamed => rename("p/a.txt", "p/b.txt")
+        :moved_to_new_folder => {
+          io.make_folders("p/x")
+          rename("p/a.txt", "p/x/a.txt")
+        }
+        :removed => io.remove("p/a.txt")
+      }
+
+      match impostor {
+        :link => file_details.make_symlink("b.txt", "p/a.txt")
+        :dangling_link => file_details.make_symlink("nowhere", "p/a.txt")
+        :pipe => file_details.make_pipe("p/a.txt", 0o644)
+        :folder => io.make_folders("p/a.txt")
+      }
+    })
+
+    // The station is counted only where its file went, even if that's broken.
+    pause(2s)
+    expect_grids(if fate is :removed { [] } else { [bed] })
+    if not was_broken {
+      fresh = run_command("p --out fresh --radius 10 --once")
+      expect watcher.stdout().ends_with(fresh.stdout) and watcher.stderr() == fresh.stderr
+    }
+  })
+}
+
 test "a folder that can't be read for a while keeps its readings" with scenarios {
   with_watcher(watcher => {
     act(() => io.make_folders("p/n"))
