@@ -18,7 +18,7 @@
 - A pole exactly on the circle's edge is counted. So that rounding can't decide this, the edge is a billionth of a degree wide.
 - A radius is above 0 and at most 90°. Below 2°, a pole can fall between nodes and be counted at none.
 - Hidden files and folders are ignored. `.txt`, `bedding` and `joint` may be in any case.
-- Symbolic links aren't followed. A link, pipe or device with a station's name is reported.
+- Symbolic links aren't followed. A link, pipe or device with a station's name is reported, and counts for nothing even if a station had that name before.
 - A file with any bad line gives no new readings, even from its good lines. An empty file is a station with no readings.
 - A file or folder that can't be read is reported, and keeps its earlier readings as a broken file does.
 - A broken file's earlier readings follow it when it's renamed or moved within the project, and go when it's deleted.

@@ -7,7 +7,11 @@ import ./tally { Tally }
 pub type Problem = bad_lines(List<BadLine>) | unreadable(FsError)
 
 // What a look at one path found.
-pub type Finding = readings(List<Reading>) | problem(Problem) | no_station
+pub type Finding =
+  | readings(List<Reading>)
+  | problem(Problem)   // a file, which keeps its earlier readings
+  | not_file(Problem)  // a link, a pipe or a device, which has none to keep
+  | no_station
 
 pub type Project { pub readonly tally: Tally, pub readonly problems: Map<Text, Problem> }
 
@@ -23,6 +27,7 @@ pub fn Project.record(edit self, name: Str, finding: Finding) -> Bool {
   claim match finding {
     :readings(readings) => @tally.stations.get(name) == readings and not @problems.has(name)
     :problem(problem) => identical(@tally, old @tally) and @problems.get(name) == problem
+    :not_file(problem) => not @tally.stations.has(name) and @problems.get(name) == problem
     :no_station => not @tally.stations.has(name) and not @problems.has(name)
   }
 
@@ -48,10 +53,11 @@ pub fn Project.record(edit self, name: Str, finding: Finding) -> Bool {
       had_problem = @problems.swap_remove(name) is not none
       @set_readings(name, readings) or had_problem
     }
-    :problem(problem) => {
-      is_new = @problems.get(name) != problem
-      if is_new { @problems[name] = problem }
-      is_new
+    :problem(problem) => @set_problem(name, problem)
+    :not_file(problem) => {
+      was_station = @tally.stations.has(name)
+      @tally.remove(name)
+      @set_problem(name, problem) or was_station
     }
     :no_station => {
       was_known = @problems.swap_remove(name) is not none or @tally.stations.has(name)
@@ -59,6 +65,13 @@ pub fn Project.record(edit self, name: Str, finding: Finding) -> Bool {
       was_known
     }
   }
+}
+
+// Returns whether the problem is a new one.
+inline fn Project.set_problem(edit self, name: Str, problem: Problem) -> Bool {
+  is_new = @problems.get(name) != problem
+  if is_new { @problems[name] = problem }
+  is_new
 }
 
 // Returns whether they differ from the readings that the station had. Its problem, if any, stays.

@@ -73,7 +73,8 @@ fn look(folder: io.Folder, name: Str, kind: system.FileKind, edit to_visit: List
   }
 
   if not is_station_name(name) { return :no_station }
-  if kind is :link { return :problem(:unreadable(:link)) }
+  if kind is :link { return :not_file(:unreadable(:link)) }
+  if kind is not :file { return :not_file(:unreadable(:not_file)) }
   match station.parse(folder.read(name)) {
     :readings(readings) => :readings(readings)
     :bad_lines(lines) => :problem(:bad_lines(lines))

@@ -152,7 +152,7 @@ fn Watcher.record(edit self, name: Str, found: survey.Found) {
     :readings(readings) => readings
     :problem(_) =>
       (old @renames).recalled(found) else (old @renames).earlier(name, (old @project).tally)
-    :no_station => none
+    :not_file(_) | :no_station => none
   }
 
   claim every other: Text {
@@ -161,7 +161,8 @@ fn Watcher.record(edit self, name: Str, found: survey.Found) {
   }
 
   // A new problem is always reported.
-  claim if found.finding is :problem(problem) and (old @project).problems.get(name) != problem {
+  claim if found.finding is :problem(problem) | :not_file(problem)
+      and (old @project).problems.get(name) != problem {
     any output.report_problem(file, reported) returned _ { file == name and reported == problem }
   }
 
@@ -171,7 +172,9 @@ fn Watcher.record(edit self, name: Str, found: survey.Found) {
 
   if @project.record(name, found.finding) {
     @is_saved = false
-    if found.finding is :problem(problem) { output.report_problem(name, problem) }
+    if found.finding is :problem(problem) | :not_file(problem) {
+      output.report_problem(name, problem)
+    }
   }
 }
 
