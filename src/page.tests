@@ -1,3 +1,4 @@
+import tasks
 import ./sphere { Circle }
 import ./station { BadLine, Reading }
 
@@ -18,4 +19,14 @@ test "a problem is shown with its first few lines, and with what's counted meanw
   expect text_of(project).contains(
     "&lt;b&gt;.txt:5: the dip must be a number from 0 to 90<br>and 2 more<br><i>Its earlier readings"
   )
+}
+
+test "a huge file that isn't a station adds little to the work of each page" {
+  var project = Project(Circle(10.0))
+  lines = List.filled_by(1_000_000, at => BadLine { number: at + 1, mistake: :unknown_kind })
+  _ = project.record("point cloud.txt", :problem(:bad_lines(lines)))
+
+  // Memory stands in for time here, since it doesn't depend on the machine.
+  html = tasks.isolated(limits: tasks.Limits { memory: 4 << 20 }, () => text_of(project))
+  expect html.contains("and 999995 more")
 }
