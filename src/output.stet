@@ -82,5 +82,6 @@ fn grids_csv(tally: Tally) -> Text {
 }
 
 pub fn report_problem(name: Str, problem: Problem) {
-  for message in problem.messages(printf.replace_control_chars(name)) { io.print_error(message) }
+  printable = printf.replace_control_chars(name)
+  for at in 0..problem.message_count() { io.print_error(problem.message(printable, at)) }
 }

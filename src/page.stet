@@ -45,10 +45,11 @@ fn figure(title: Str, grid: Grid) -> Html { "<figure><h2>{title}</h2>{plot.draw(
 fn problems(project: Project) -> List<Html> {
   var sections = List<Html>()
   for name in project.problems.keys().sorted() {
-    messages = project.problems[name].messages(name)
+    problem = project.problems[name]
+    count = problem.message_count()
     var lines = List<Html>()
-    for message in messages.first_items(messages_per_file) { lines.push("{message}<br>") }
-    if messages.size > lines.size { lines.push("and {messages.size - lines.size} more<br>") }
+    for at in 0..min(count, messages_per_file) { lines.push("{problem.message(name, at)}<br>") }
+    if count > lines.size { lines.push("and {count - lines.size} more<br>") }
     if project.tally.stations.has(name) {
       lines.push("<i>Its earlier readings are still counted.</i>")
     }

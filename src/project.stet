@@ -91,11 +91,18 @@ pub fn Project.set_readings(edit self, name: Str, readings: List<Reading>) -> Bo
   is_new
 }
 
-// One message for each bad line, in the form that editors can jump to.
-pub fn Problem.messages(self, name: Str) -> List<Text> {
+// There's a message for each bad line, and so there may be millions.
+pub fn Problem.message_count(self) -> Int {
+  if self is :bad_lines(lines) { lines.size } else { 1 }
+}
+
+// A bad line's is in the form that editors can jump to.
+pub fn Problem.message(self, name: Str, at: Int) -> Text {
+  require 0 <= at < @message_count()
+
   match self {
-    :bad_lines(lines) => lines.map(line => "{name}:{line.number}: {line.mistake.message}")
-    :unreadable(reason) => ["{name}: can't be read: {reason}"]
+    :bad_lines(lines) => "{name}:{lines[at].number}: {lines[at].mistake.message}"
+    :unreadable(reason) => "{name}: can't be read: {reason}"
   }
 }
 

@@ -40,5 +40,6 @@ test "finding the same thing again is no change" {
 }
 
 test "a message names the file and the line" {
-  expect typo.messages("a/b.txt") == ["a/b.txt:2: the dip must be a number from 0 to 90"]
+  expect typo.message_count() == 1
+  expect typo.message("a/b.txt", 0) == "a/b.txt:2: the dip must be a number from 0 to 90"
 }
