@@ -29,6 +29,8 @@ pub Taken is Shown {
 // Makes the folder if it's missing.
 pub fn Output.open(path: Path) -> Output {
   claim never uses files except [io.Folder.open_or_create, io.Folder.lock]
+  claim before io.Folder.open_or_create(opened) { identical(opened, path) }
+  claim if succeeds { identical(result.path, path) }
 
   folder = io.Folder.open_or_create(path)
   lock = folder.lock(0s) catch io.Error { reason: :busy, .. } { fail Taken { path } }
@@ -40,6 +42,8 @@ pub fn Output.open(path: Path) -> Output {
 pub fn Output.save(edit self, project: Project, status: page.Status) {
   claim never uses files except [files.read, Output.open, io.Folder.save]
   claim before io.Folder.save(_, name, _, _, _) { name == "grids.csv" or name == "stereonet.html" }
+  claim before Output.open(path) { identical(path, old @path) }
+  claim identical(@path, old @path)
 
   if not @is_in_place() { self = Output.open(@path) }
   @folder.save(csv_name, grids_csv(project.tally), durable: false)
