@@ -21,11 +21,11 @@ The counting circle covers 1% of the net (8.11°), unless you give another radiu
 
 Each `.txt` file in the project, at any depth, is a station. A line has `bedding` or `joint`, a strike from 0 to 360 by the right-hand rule, and a dip from 0 to 90. `#` begins a comment.
 
-A file with a mistake keeps its earlier readings until it's mended, and each bad line is reported on standard error:
+A file with a mistake keeps its earlier readings until it's mended or the program is restarted, and each bad line is reported on standard error:
 
     north/s01.txt:2: the dip must be a number from 0 to 90
 
-An edit shows in under a second. A million readings take about four seconds to count at the start.
+An edit shows in under a second, and an empty file in about two. A million readings take about four seconds to count at the start, and about twelve if they're all changed or moved at once. Other edits wait meanwhile.
 
 ## What's proved
 
@@ -34,18 +34,17 @@ An edit shows in under a second. A million readings take about four seconds to c
 - For unit vectors, the angle test passes if the cosine of the angle between the two lines is above that of the circle's edge, and fails if it's below, give or take 10⁻¹⁴. Every node is a unit vector. The prover can't follow a sine, so it's only tested that poles are too, and that the edge is at the radius.
 - Adding a new station and then removing it leaves every count as it was.
 - No count is negative.
-- Recording a good or a deleted file replaces or removes that station's readings. Recording any file leaves every other station's alone.
-- When the watcher records a file with a problem, a station that had readings still has some. They're the same ones, unless the code that follows moves holds others for that name or that file. That it holds the right ones is only tested.
+- Recording a good file replaces that station's readings, and recording a deleted one, or a link in its place, removes them. Recording any file leaves every other station's alone.
+- When the watcher records a file that's broken or can't be read, a station that had readings still has some. They're the same ones, unless the code that follows moves holds others for that name or that file. That it holds the right ones is only tested.
 - Each new problem that the watcher records is passed on to be reported.
-- The watcher takes its output to be current only if no reading or problem has changed since it was last written. That it soon writes it again is only tested.
-- It changes files only by making the output folder, locking it, and saving grids.csv and stereonet.html there.
+- The watcher takes its output to be current only if no reading or problem has changed since it was last written. That it soon writes it again, also if someone else removes or changes it, is only tested.
+- It changes files only by making and locking a folder, and by saving files named grids.csv and stereonet.html. That those are in the output folder is checked at run time.
 
 ## What's only tested
 
 - That poles point the right way, and that the counts agree with the true angle in degrees, on the circle's edge and across the rim too.
 - That the held readings are what the files say: parsing, deciding when to look, and carrying earlier readings through saves and moves. Drawn edits, typos and moves by two geologists at once are compared with a plain recount on a simulated disk. Fixed cases run on a real one too, with up to 10,000 stations.
-- The CSV, the page and the messages.
+- The CSV, the page and the messages, and that the page is marked when the watch ends.
+- That a second copy is kept out of the output folder, and that a link there isn't followed.
 
 A broken file can't always be told from another when Linux doesn't report its move. [NOTES.md](NOTES.md) says what happens then. In a folder that isn't watched yet, the drawn edits only save and move files, and fixed cases make, delete and rename them.
-
-That it writes nowhere but the output folder is also checked at run time.

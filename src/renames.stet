@@ -231,18 +231,18 @@ pub fn Renames.find_strays(edit self, findings: Map<Text, Found>) {
 }
 
 // The names whose findings would cost a station its readings if they weren't to last. A file that
-// has gone unreported may have its report still queued, and an emptied one may be about to be
+// has gone unreported may have its report still queued, and an empty one may be about to be
 // written, since a move or a queue hides that it's open. Call this after `find_strays`.
 pub fn Renames.doubtful(self, findings: Map<Text, Found>, tally: Tally) -> List<Text> {
   has_any_vanished = findings.any((name, found) => @has_vanished(name, found))
   findings.filter_map((name, found) => {
-    is_emptied = found.stat?.size == 0
+    is_newly_empty = found.stat?.size == 0
       and found.finding is :readings(_)
       and @past(name, tally)?.readings is not some([])
 
     // The two ends of an unreported move have to stay in one look.
     is_in_move = @has_vanished(name, found) or (has_any_vanished and @has_appeared(name, found))
-    if is_emptied or is_in_move { name } else { none }
+    if is_newly_empty or is_in_move { name } else { none }
   })
 }
 
