@@ -684,6 +684,21 @@ test "a broken folder that's brought in gets nothing from one that left before i
   })
 }
 
+test "a station that leaves just after a folder of prose arrives is no longer counted"
+    with scenarios {
+  with_watcher(_ => {
+    act(() => {
+      io.make_folders("incoming")
+      io.save("incoming/README.txt", "These are last year's notes.")
+      rename("incoming", "p/incoming")
+      pause(100ms)
+      rename("p/a.txt", "a.txt")
+    })
+
+    expect_grids([])
+  })
+}
+
 test "a fresh typo keeps its readings when it's renamed just after its folder" with scenarios {
   editor = each(Editor.all)
   with_watcher(watcher => {
