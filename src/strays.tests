@@ -1,3 +1,4 @@
+import system { FileTime }
 import ./station { Reading }
 
 type Name = a | b | north_a | south_a
@@ -40,4 +41,38 @@ test "no stray is lost or given out twice, and no file gets two" (from: Names, t
   expect accounted_for.map(stray => stray.name).sorted() == from.map(name => name.path()).sorted()
   expect Set.of(found.map(((arrival, _)) => arrival.name)).size == found.size
   if from.size <= arrivals.size { expect strays.is_empty() }
+}
+
+type Inode = Int where 1 <= it <= 4
+
+// A file's `version` changes whenever it's written to.
+data File { name: Name, inode: Inode, version: Bool }
+type Files = List<File> where it.size <= 4
+
+fn File.stat(self) -> io.Stat {
+  modified = FileTime.from_seconds(if @version { 1 } else { 0 })
+  io.Stat { kind: :file, size: 9, modified, device: 1, inode: @inode }
+}
+
+fn shows_sign(arrival: Arrival, stray: Stray) -> Bool {
+  (some(now), some(before)) = (arrival.stat, stray.stat) else panic("a file has no Stat")
+  now == before
+    or arrival.first_name.split('/').last() == stray.name.split('/').last()
+    or (arrival.was_moved and now.inode == before.inode)
+}
+
+test "files are paired exactly where one is unchanged, or has the other's name or inode" (
+  from: Files,
+  to: Files,
+  was_moved: Bool,
+) {
+  var strays = from.map(file => Stray { ..stray(file.name.path()), stat: file.stat() })
+  arrivals = List.filled_by(to.size, at => {
+    Arrival { ..arrival("{at}/{to[at].name.path()}"), stat: to[at].stat(), was_moved }
+  })
+
+  found = pair_up(edit strays, arrivals)
+  expect found.all(((arrival, stray)) => shows_sign(arrival, stray))
+  unpaired = arrivals.filter(each => not found.any(((paired, _)) => paired == each))
+  expect not unpaired.any(arrival => strays.any(stray => shows_sign(arrival, stray)))
 }
