@@ -2,7 +2,6 @@
 
 ## Open questions
 - **What is a full recount while a file is broken?** SPEC.md asks both that the grids match the current files, and that a file that can't be parsed keeps its earlier readings. Here a broken file counts as the last good version that this run has read. That version isn't saved, so a file that's already broken when the program starts is reported, and counts for nothing until it's mended.
-- **Whose readings does a broken file have, when Linux didn't say where it came from?** Linux reports nothing in a folder for a moment after it's made or renamed. A file that turns up there is matched with those that vanished then: by being unchanged, else by its name, else by its inode. Failing those, if no more files vanished than broken ones turned up, they're paired in order. That leans toward keeping readings, so a station that leaves in that moment can be taken for a new broken file, until that's mended. If more vanished, a file that was both replaced and renamed counts for nothing until then. Where Linux reports nothing at all, as for edits from another machine, a file that was edited and moved since the last look is only known by its name, since an inode is soon reused. Two files that are swapped in one step, as by `mv --exchange`, are reported just as one being moved over the other and back, so if both have a typo that's under 250 ms old, they get the same one's readings.
 - **Should a station that has moved leave its readings to a broken file that takes its name?** Here it does, within 250 ms, since that's how an editor saves with a backup. But after `mv s02.txt s03.txt; mv s01.txt s02.txt`, where s01.txt was never good, the old s02.txt is counted twice until the typo is mended. The alternative is that readings which have gone to another station's name are only counted there.
 - **How long may a save take?** A file that stays empty for about 4 s while it's open, as with `cat > s01.txt`, counts as empty, and a typo then keeps no readings. A half-written one counts as it stands after 2 s, or after 250 ms if it's moved. The alternative is to wait for the close, but some writers never close their files.
 - **Should a file that's written without a pause be counted?** One that changes every 10 ms or oftener is never read whole, so it keeps its earlier readings until it pauses, with no warning. The alternative is to count it as it stands, which may be halfway through a save.
@@ -26,6 +25,8 @@
 - A file with any bad line gives no new readings, even from its good lines. An empty file is a station with no readings.
 - A file or folder that can't be read is reported, and keeps its earlier readings as a broken file does.
 - A broken file's earlier readings follow it when it's renamed or moved within the project, and go when it's deleted.
+- When Linux doesn't report a move, a file is known by being unchanged, else by its name, else by its inode. Where Linux reports nothing at all, as for edits from another machine, the inode isn't used, since it may have been freed and reused in the minute between two looks.
+- Two files that are swapped in one step, as by `mv --exchange`, are reported just as one being moved over the other and back. So if both have a typo that's under 250 ms old, they get the same one's readings.
 - A broken file that takes a station's name, while it's there or within 250 ms of its going, is a save of that station. It keeps that station's readings, unless it brings earlier ones of its own.
 - A file is read once it has been left alone for 250 ms, or for 2 s if its writer still has it open, and within about 5 s if it never stops changing. That look waits up to 5 s more for the end of a save that's under way, and what it finds is dropped if the file changes as it's read. One that's missing for over 250 ms during a save counts as deleted, and one that's left half written counts as it stands.
 - A file that's found empty, or gone with no report from Linux, only counts as that 2 s later, in case it's being saved or the report is still queued.

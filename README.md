@@ -25,6 +25,8 @@ A file with a mistake keeps its earlier readings until it's mended or the progra
 
     north/s01.txt:2: the dip must be a number from 0 to 90
 
+The readings follow the file when it's moved. But Linux doesn't report every move, such as one into a folder that was made a moment ago, and a file is then known only by being unchanged, by its name or by its inode. A broken file with none of these signs counts for nothing until it's mended. [NOTES.md](NOTES.md) has the details.
+
 An edit shows in under a second, and an empty file in about two. A million readings take about four seconds to count at the start, and about twelve if they're all changed or moved at once. Other edits wait meanwhile.
 
 ## What's proved
@@ -47,4 +49,4 @@ An edit shows in under a second, and an empty file in about two. A million readi
 - The CSV, the page and the messages, and that the page is marked when the watch ends.
 - That a second copy is kept out of the output folder, and that a link there isn't followed.
 
-A broken file can't always be told from another when Linux doesn't report its move. [NOTES.md](NOTES.md) says what happens then. In a folder that isn't watched yet, the drawn edits only save and move files, and fixed cases make, delete and rename them.
+In a folder that isn't watched yet, the drawn edits only save and move files, and fixed cases make, delete and rename them.

@@ -590,7 +590,8 @@ fn with_unwatched_folder(steps: fn(), check: fn(HostProcess)) {
   })
 }
 
-test "a typo keeps its readings when the file is at once moved to a new folder" with scenarios {
+test "a typo that's at once moved to a new folder keeps its readings by its name or its inode"
+    with scenarios {
   (editor, name) = (each(Editor.all), each("a.txt", "c.txt"))
   with_watcher(watcher => {
     unnoticed(watcher, () => {
@@ -599,7 +600,7 @@ test "a typo keeps its readings when the file is at once moved to a new folder" 
       rename("p/a.txt", "p/x/{name}")
     })
 
-    expect_grids([bed])
+    expect_grids(if name == "a.txt" or editor.keeps_inode() { [bed] } else { [] })
     expect watcher.stderr() == "x/{name}:1: the dip must be a number from 0 to 90\n"
     act(() => io.save("p/x/{name}", "joint 120 85"))
     expect_grids([joint])
@@ -625,7 +626,7 @@ test "so does one that only passes through the new folder" with scenarios {
       save_as(editor, "p/x/a.txt", "oops")
       rename("p/x/a.txt", "p/{name}")
     },
-    _ => expect_grids([bed, joint]),
+    _ => expect_grids(if name == "a.txt" or editor.keeps_inode() { [bed, joint] } else { [joint] }),
   )
 }
 
@@ -699,7 +700,8 @@ test "a station that leaves just after a folder of prose arrives is no longer co
   })
 }
 
-test "a fresh typo keeps its readings when it's renamed just after its folder" with scenarios {
+test "a fresh typo that's renamed just after its folder keeps its readings by its inode"
+    with scenarios {
   editor = each(Editor.all)
   with_watcher(watcher => {
     act(() => io.make_folders("p/n"))
@@ -711,7 +713,7 @@ test "a fresh typo keeps its readings when it's renamed just after its folder" w
       rename("p/s/a.txt", "p/s/b.txt")
     })
 
-    expect_grids([bed])
+    expect_grids(if editor.keeps_inode() { [bed] } else { [] })
   })
 }
 
@@ -766,13 +768,14 @@ test "a station that's replaced just after it has moved doesn't come back" with 
 }
 
 test "a fresh typo and an unchanged file that swap names unseen aren't mixed up" with scenarios {
+  editor = each(Editor.replaces, :overwrites)
   with_unwatched_folder(
     () => {
-      save_as(:replaces, "p/a.txt", "oops")
+      save_as(editor, "p/a.txt", "oops")
       rename("p/a.txt", "p/x/b.txt")
       rename("p/b.txt", "p/x/a.txt")
     },
-    _ => expect_grids([bed, joint]),
+    _ => expect_grids(if editor.keeps_inode() { [bed, joint] } else { [joint] }),
   )
 }
 
@@ -789,14 +792,13 @@ test "a save that begins before the folder is watched keeps its readings" with s
   )
 }
 
-test "a fresh typo keeps its readings through two new folders and a new name" with scenarios {
+test "a replaced file keeps its readings through two new folders, unless it's renamed unseen"
+    with scenarios {
   is_renamed_unseen = each(false, true)
   with_unwatched_folder(
     () => {
       save_as(:replaces, "p/a.txt", "oops")
       rename("p/a.txt", if is_renamed_unseen { "p/x/c.txt" } else { "p/x/a.txt" })
-
-      // With two strays, there's no guessing which this is.
       if not is_renamed_unseen { rename("p/b.txt", "b.txt") }
     },
     watcher => {
@@ -806,7 +808,7 @@ test "a fresh typo keeps its readings through two new folders and a new name" wi
         rename("p/x/c.txt", "p/y/c.txt")
       })
 
-      expect_grids(if is_renamed_unseen { [bed, joint] } else { [bed] })
+      expect_grids(if is_renamed_unseen { [joint] } else { [bed] })
     },
   )
 }

@@ -8,6 +8,8 @@ pub fn pause(time: Duration) { _ = tasks.sleep(time) }
 
 pub type Editor = replaces | overwrites | overwrites_slowly | moves_aside | deletes_first
 
+pub fn Editor.keeps_inode(self) -> Bool { self is :overwrites | :overwrites_slowly }
+
 // Nothing is synced here or below, since the watcher could catch up during a sync.
 pub fn save_as(editor: Editor, path: Path, text: Str) {
   match editor {

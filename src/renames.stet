@@ -218,7 +218,6 @@ pub fn Renames.find_strays(edit self, findings: Map<Text, Found>) {
       name,
       first_name: turned_up.name,
       stat: if found is some(look) { look.stat } else { none },
-      is_broken: found?.finding is some(:problem(_)),
       was_moved: turned_up.was_moved,
     }
   })
@@ -264,14 +263,7 @@ pub fn Renames.find_silent_moves(edit self, findings: Map<Text, Found>, tally: T
     if @has_vanished(name, found) and @past(name, tally) is some(past) {
       vanished.push(Stray { name, stat: past.stat, readings: past.readings })
     } else if @has_appeared(name, found) {
-      is_broken = found.finding is :problem(_)
-      arrivals.push(Arrival {
-        name,
-        first_name: name,
-        stat: found.stat,
-        is_broken,
-        was_moved: false,
-      })
+      arrivals.push(Arrival { name, first_name: name, stat: found.stat, was_moved: false })
     }
   }
 

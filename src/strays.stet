@@ -6,8 +6,8 @@ import ./station { Reading }
 pub data Stray { name: Text, stat: io.Stat?, readings: List<Reading>? }
 
 // A file that may be a stray. It turned up as `first_name`, and is at `name` now. Its `stat` is
-// none until it has been looked at. Unless it's known to have been moved, a mere guess won't do.
-pub data Arrival { name: Text, first_name: Text, stat: io.Stat?, is_broken: Bool, was_moved: Bool }
+// none until it has been looked at. Unless it may have just been moved, its inode means nothing.
+pub data Arrival { name: Text, first_name: Text, stat: io.Stat?, was_moved: Bool }
 
 type Search { strays: List<Stray>, arrivals: List<Arrival>, pairs: List<(Arrival, Stray)> = [] }
 
@@ -27,11 +27,6 @@ pub fn pair_up(edit strays: List<Stray>, take arrivals: List<Arrival>) -> List<(
   // A save in place keeps the inode. This comes late, since a freed inode is soon used again.
   search.arrivals.retain(arrival => arrival.was_moved)
   search.pair_by(stray => inode(stray.stat), arrival => inode(arrival.stat))
-
-  // A file that was both replaced and renamed shows no sign. But if every stray that's left can be
-  // a broken arrival, then pairing them in any order keeps the right readings in the grids.
-  search.arrivals.retain(arrival => arrival.is_broken)
-  if search.strays.size <= search.arrivals.size { search.pair_by(_ => some(true), _ => some(true)) }
 
   strays = take search.strays
   take search.pairs

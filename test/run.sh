@@ -42,9 +42,10 @@ cmp before p/net/grids.csv
 kill -STOP $watcher
 sed -i 's/045/o45/' p/x/a.txt
 mv p/x p/y
-mv p/y/a.txt p/y/b.txt
+mkdir p/y/z
+mv p/y/a.txt p/y/z/
 kill -CONT $watcher
-wait_for grep -q 'y/b.txt:1: the strike' p/net/stereonet.html
+wait_for grep -q 'y/z/a.txt:1: the strike' p/net/stereonet.html
 cmp before p/net/grids.csv
 rm -r p/y
 mv good p/done/a.txt
