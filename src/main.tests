@@ -507,6 +507,22 @@ test "two broken files that swap names keep their own readings" with scenarios {
   })
 }
 
+test "renumbering a file that was never good onto a vacated name counts the station once"
+    with scenarios {
+  with_files([("p/s01.txt", "oops"), ("p/s02.txt", "bedding 045 30\n")], () => {
+    watcher = start_command("p --out o --radius 10")
+    expect_grids([bed])
+    act(() => {
+      rename("p/s02.txt", "p/s03.txt")
+      rename("p/s01.txt", "p/s02.txt")
+    })
+
+    expect_grids([bed])
+    expect watcher.stdout()
+      .ends_with("1 station, 1 bedding pole, 0 joint poles, 1 file needs attention\n")
+  })
+}
+
 test "a new broken file doesn't get the readings of a deleted one" with scenarios {
   with_watcher(_ => {
     act(() => io.remove("p/a.txt"))
