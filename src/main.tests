@@ -924,6 +924,83 @@ test "the grids end up the same if the watcher only runs in the gaps between edi
   })
 }
 
+// How a file gets to its new name. Linux doesn't report a move into a folder that isn't watched
+// yet.
+type Route = direct | by_spare_name | slowly_by_spare_name | to_new_folder
+
+type Number = Int where 0 <= it <= 2
+type Renumberings = List<(Number, Route, Gap)> where it.size <= 4
+
+// Starts a watcher on three stations: a good bed, a joint with a typo, and one that was never good.
+fn with_three_stations(scene: fn(HostProcess)) {
+  files: [(Str, [u8])] = [
+    ("p/0.txt", "bedding 045 30\n"),
+    ("p/1.txt", "joint 120 85\n"),
+    ("p/2.txt", "oops"),
+  ]
+  with_files(files, () => {
+    watcher = start_command("p --out o --radius 10")
+    pause(1s)
+    act(() => io.save("p/1.txt", "joint 120 850\n"))
+    expect_grids([bed, joint])
+    scene(watcher)
+  })
+}
+
+// Moves a file to a new name, and at once moves the one that was never good to its old name.
+fn renumber(edit names: List<Text>, moved: Number, route: Route, new_name: Str) {
+  from = notebook.in_project(names[moved])
+  to: Text = if route is :to_new_folder { "{new_name}/a.txt" } else { "{new_name}.txt" }
+  if route is :to_new_folder {
+    io.make_folders(notebook.in_project(new_name), durable: false)
+  }
+
+  is_indirect = route is :by_spare_name | :slowly_by_spare_name
+  rename(from, if is_indirect { "p/spare" } else { notebook.in_project(to) })
+  if moved != 2 {
+    rename(notebook.in_project(names[2]), from)
+    names[2] = names[moved]
+  }
+
+  if route is :slowly_by_spare_name { pause(1s) }
+  if is_indirect { rename("p/spare", notebook.in_project(to)) }
+  names[moved] = to
+
+  // A broken file that's away for so long is a backup, and the one in its place is its next save.
+  if moved == 1 and route is :slowly_by_spare_name { names.swap(1, 2) }
+}
+
+// The number of bedding poles and of joint poles in each count that the watcher has shown.
+fn pole_counts(watcher: HostProcess) -> List<(Int?, Int?)> {
+  watcher.stdout().lines().map(line => {
+    words = line.words().list()
+    (words[2].to_int(), words[5].to_int())
+  })
+}
+
+test "however stations are renumbered, no reading is lost, or counted twice even for a moment" (
+  steps: Renumberings,
+  is_held_up: Bool,
+) with scenarios {
+  with_three_stations(watcher => {
+    var names: List<Text> = ["0.txt", "1.txt", "2.txt"]
+    for at, (moved, route, gap) in steps {
+      if is_held_up { watcher.signal(:stop) }
+      act(() => renumber(edit names, moved, route, "new{at}"))
+      watcher.signal(:cont)
+      pause(gap.time)
+    }
+
+    pause(2s)
+    expect_grids([bed, joint])
+    expect pole_counts(watcher).all(counts => counts is (some(0 | 1), some(0 | 1)))
+
+    // The readings went with their own files.
+    act(() => io.remove(notebook.in_project(names[2])))
+    expect_grids([bed, joint])
+  })
+}
+
 test "a save that begins while the watcher is busy reading doesn't cost its readings"
     with scenarios {
   with_watcher(_ => {

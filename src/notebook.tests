@@ -209,7 +209,9 @@ fn Notebook.rename(edit self, from: Slot, to: Slot) {
   rename(@path(from), @path(to))
   @files[to] = file
   if @unsettled.has(from) { @unsettled.add(to) } else { _ = @unsettled.swap_remove(to) }
-  @unsettled.add(from)
+
+  // Its readings have left with it, whether or not the watcher has looked.
+  _ = @unsettled.swap_remove(from)
 }
 
 fn Notebook.new_folder_name(edit self) -> Text {
