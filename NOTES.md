@@ -2,7 +2,6 @@
 
 ## Open questions
 - **What is a full recount while a file is broken?** SPEC.md asks both that the grids match the current files, and that a file that can't be parsed keeps its earlier readings. Here a broken file counts as the last good version that this run has read. That version isn't saved, so a file that's already broken when the program starts is reported, and counts for nothing until it's mended.
-- **Should a station that has moved leave its readings to a broken file that takes its name?** Here it does, within 250 ms, since that's how an editor saves with a backup. But after `mv s02.txt s03.txt; mv s01.txt s02.txt`, where s01.txt was never good, the old s02.txt is counted twice until the typo is mended. The alternative is that readings which have gone to another station's name are only counted there.
 - **How long may a save take?** A file that stays empty for about 4 s while it's open, as with `cat > s01.txt`, counts as empty, and a typo then keeps no readings. A half-written one counts as it stands after 2 s, or after 250 ms if it's moved. The alternative is to wait for the close, but some writers never close their files.
 - **Should a file that's written without a pause be counted?** One that changes every 10 ms or oftener is never read whole, so it keeps its earlier readings until it pauses, with no warning. The alternative is to count it as it stands, which may be halfway through a save.
 - **Should the page show that the watcher is alive?** It goes on looking live after `kill -9`, and while the watcher is held up by messages that nobody reads, as with `2>&1 | less`. The alternative is to write the page every few seconds, and have it warn when it's old.
@@ -16,6 +15,7 @@
 4. Counts are never negative.
 5. A typo never costs me readings: I'm told its line, and my station's earlier readings stay in place.
 6. The program never changes my station files.
+7. Moving or renaming files never counts a reading twice.
 
 ## Other rules
 - A pole exactly on the circle's edge is counted. So that rounding can't decide this, the edge is a billionth of a degree wide.
@@ -28,6 +28,7 @@
 - When Linux doesn't report a move, a file is known by being unchanged, else by its name, else by its inode. Where Linux reports nothing at all, as for edits from another machine, the inode isn't used, since it may have been freed and reused in the minute between two looks.
 - Two files that are swapped in one step, as by `mv --exchange`, are reported just as one being moved over the other and back. So if both have a typo that's under 250 ms old, they get the same one's readings.
 - A broken file that takes a station's name, while it's there or within 250 ms of its going, is a save of that station. It keeps that station's readings, unless it brings earlier ones of its own.
+- Readings that have moved to another station's name are counted only there. A backup such as `s02.txt~` isn't a station, so it takes nothing. But if a last good version turns up unchanged under a station's name, however much later, the broken file that kept its readings loses them.
 - A file is read once it has been left alone for 250 ms, or for 2 s if its writer still has it open, and within about 5 s if it never stops changing. That look waits up to 5 s more for the end of a save that's under way, and what it finds is dropped if the file changes as it's read. One that's missing for over 250 ms during a save counts as deleted, and one that's left half written counts as it stands.
 - A file that's found empty, or gone with no report from Linux, only counts as that 2 s later, in case it's being saved or the report is still queued.
 - The whole project is read again each minute, since Linux doesn't report some edits, such as those made from another machine on a network share.

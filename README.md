@@ -38,6 +38,7 @@ An edit shows in under a second, and an empty file in about two. A million readi
 - No count is negative.
 - Recording a good file replaces that station's readings, and recording a deleted one, or a link in its place, removes them. Recording any file leaves every other station's alone.
 - When the watcher records a file that's broken or can't be read, a station that had readings still has some. They're the same ones, unless the code that follows moves holds others for that name or that file. That it holds the right ones is only tested.
+- Readings that have moved are only taken from a station that has a problem, or that's about to be looked at again. Telling that they've moved is only tested.
 - Each new problem that the watcher records is passed on to be reported.
 - The watcher takes its output to be current only if no reading or problem has changed since it was last written. That it soon writes it again, also if someone else removes or changes it, is only tested.
 - It changes files only by making and locking a folder, and by saving files named grids.csv and stereonet.html. That those are in the output folder is checked at run time.
@@ -45,7 +46,7 @@ An edit shows in under a second, and an empty file in about two. A million readi
 ## What's only tested
 
 - That poles point the right way, and that the counts agree with the true angle in degrees, on the circle's edge and across the rim too.
-- That the held readings are what the files say: parsing, deciding when to look, and carrying earlier readings through saves and moves. Drawn edits, typos and moves by two geologists at once are compared with a plain recount on a simulated disk. Fixed cases run on a real one too, with up to 10,000 stations.
+- That the held readings are what the files say: parsing, deciding when to look, and carrying earlier readings through saves and moves. Drawn edits, typos and moves by two geologists at once are compared with a plain recount on a simulated disk, and drawn renumberings must never show a reading twice. Fixed cases run on a real one too, with up to 10,000 stations.
 - The CSV, the page and the messages, and that the page is marked when the watch ends.
 - That a second copy is kept out of the output folder, and that a link there isn't followed.
 

@@ -965,9 +965,6 @@ fn renumber(edit names: List<Text>, moved: Number, route: Route, new_name: Str) 
   if route is :slowly_by_spare_name { pause(1s) }
   if is_indirect { rename("p/spare", notebook.in_project(to)) }
   names[moved] = to
-
-  // A broken file that's away for so long is a backup, and the one in its place is its next save.
-  if moved == 1 and route is :slowly_by_spare_name { names.swap(1, 2) }
 }
 
 // The number of bedding poles and of joint poles in each count that the watcher has shown.
@@ -978,17 +975,19 @@ fn pole_counts(watcher: HostProcess) -> List<(Int?, Int?)> {
   })
 }
 
-test "however stations are renumbered, no reading is lost, or counted twice even for a moment" (
-  steps: Renumberings,
-  is_held_up: Bool,
-) with scenarios {
+fn check_renumbering(steps: Renumberings, is_held_up: Bool) {
   with_three_stations(watcher => {
     var names: List<Text> = ["0.txt", "1.txt", "2.txt"]
     for at, (moved, route, gap) in steps {
+      // A broken file that's seen to stay away counts as deleted, and the one in its place is its
+      // next save. What that keeps would depend on whether the last step had been looked at.
+      is_backup = moved == 1 and route is :slowly_by_spare_name and not is_held_up
+      if is_backup { pause(1s) }
       if is_held_up { watcher.signal(:stop) }
       act(() => renumber(edit names, moved, route, "new{at}"))
       watcher.signal(:cont)
       pause(gap.time)
+      if is_backup { names.swap(1, 2) }
     }
 
     pause(2s)
@@ -999,6 +998,33 @@ test "however stations are renumbered, no reading is lost, or counted twice even
     act(() => io.remove(notebook.in_project(names[2])))
     expect_grids([bed, joint])
   })
+}
+
+test "however stations are renumbered, no reading is lost, or counted twice even for a moment" (
+  steps: Renumberings,
+  is_held_up: Bool,
+) with scenarios {
+  check_renumbering(steps, is_held_up)
+}
+
+test "a station that comes back from a spare name takes its readings from a file on the move"
+    with scenarios {
+  later_steps: Renumberings = each(
+    [(0, :direct, :soon), (0, :to_new_folder, :soon)],
+    [(1, :to_new_folder, :as_it_settles), (0, :to_new_folder, :soon)],
+  )
+  check_renumbering([(0, :slowly_by_spare_name, each(Gap.all))] + later_steps, false)
+}
+
+test "a file that's found late doesn't take readings from the one whose name it had"
+    with scenarios {
+  steps: Renumberings = [
+    (0, :slowly_by_spare_name, :at_once),
+    (1, :to_new_folder, :at_once),
+    (1, :by_spare_name, :soon),
+    (0, :slowly_by_spare_name, :later),
+  ]
+  check_renumbering(steps, true)
 }
 
 test "a save that begins while the watcher is busy reading doesn't cost its readings"
@@ -1076,5 +1102,95 @@ test "the periodic reread doesn't catch a file halfway through a save" with scen
     pause(59s - head_start)
     act(() => save_as(:overwrites_slowly, "p/a.txt", "oops"))
     expect_grids([bed])
+  })
+}
+
+test "renumbering that's never reported counts each station once" with scenarios {
+  moved = each(0, 1)
+  with_three_stations(watcher => {
+    // So many changes overflow Linux's queue.
+    unnoticed(watcher, () => {
+      for _ in 0..9000 {
+        rename("p/2.txt", "p/spare")
+        rename("p/spare", "p/2.txt")
+      }
+
+      rename("p/{moved}.txt", "p/3.txt")
+      rename("p/2.txt", "p/{moved}.txt")
+    })
+
+    pause(3s)
+    expect_grids([bed, joint])
+    act(() => io.remove("p/3.txt"))
+    expect_grids(if moved == 0 { [joint] } else { [bed] })
+  })
+}
+
+test "renumbering folders counts each station once" with scenarios {
+  with_files([("p/1/a.txt", "oops"), ("p/2/a.txt", "bedding 045 30\n")], () => {
+    _ = start_command("p --out o --radius 10")
+    expect_grids([bed])
+    act(() => {
+      rename("p/2", "p/3")
+      rename("p/1", "p/2")
+    })
+
+    expect_grids([bed])
+  })
+}
+
+test "a moved station isn't also counted at its old name while a new file is open there"
+    with scenarios {
+  with_watcher(watcher => {
+    act(() => {
+      rename("p/a.txt", "p/b.txt")
+      save_as(:overwrites_slowly, "p/a.txt", "joint 120 85")
+    })
+
+    expect_grids([bed, joint])
+    expect pole_counts(watcher).all(((beds, _)) => beds == 1)
+  })
+}
+
+test "a hard link takes nothing from a station, before or after its typo" with scenarios {
+  is_linked_first = each(false, true)
+  with_watcher(_ => {
+    if is_linked_first { act(() => file_details.make_hard_link("p/a.txt", "p/b.txt")) }
+    pause(3s)
+    act(() => io.save("p/a.txt", "oops"))
+    pause(1s)
+    if not is_linked_first { act(() => file_details.make_hard_link("p/a.txt", "p/b.txt")) }
+    pause(2s)
+    expect_grids([bed, bed])
+    act(() => rename("p/b.txt", "p/c.txt"))
+    pause(1m)
+    expect_grids([bed, bed])
+    act(() => io.remove("p/c.txt"))
+    expect_grids([bed])
+  })
+}
+
+type Condition = good | fresh_typo | old_typo
+
+test "files that are swapped in one step keep their readings, unless the second's typo is fresh"
+    with scenarios {
+  (first, second) = (each(Condition.all), each(Condition.all))
+  with_watcher(watcher => {
+    act(() => io.save("p/b.txt", "joint 120 85"))
+    expect_grids([bed, joint])
+    if first is :old_typo { act(() => io.save("p/a.txt", "oops")) }
+    if second is :old_typo { act(() => io.save("p/b.txt", "oops")) }
+    pause(1s)
+    unnoticed(watcher, () => {
+      if first is :fresh_typo { save_as(:overwrites, "p/a.txt", "oops") }
+      if second is :fresh_typo { save_as(:overwrites, "p/b.txt", "oops") }
+      expect io.swap("p/a.txt", "p/b.txt")
+    })
+
+    expect_grids(match (first, second) {
+      (_, :good | :old_typo) => [bed, joint]
+      (:fresh_typo, :fresh_typo) => [bed, bed]
+      (:good | :old_typo, :fresh_typo) => [bed]
+    })
   })
 }

@@ -91,6 +91,20 @@ pub fn Project.set_readings(edit self, name: Str, readings: List<Reading>) -> Bo
   is_new
 }
 
+// Takes away a station's readings, which are counted under another name. Its problem, if any,
+// stays.
+pub fn Project.drop_readings(edit self, name: Str) {
+  claim not @tally.stations.has(name)
+  claim every other: Text {
+    other == name or identical(@tally.stations.get(other), (old @tally).stations.get(other))
+  }
+
+  claim identical(@problems, old @problems)
+  claim identical(@tally.circle(), (old @tally).circle())
+
+  @tally.remove(name)
+}
+
 // There's a message for each bad line, and so there may be millions.
 pub fn Problem.message_count(self) -> Int {
   if self is :bad_lines(lines) { lines.size } else { 1 }

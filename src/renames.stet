@@ -5,9 +5,13 @@
 // last look has a new Stat, and is followed by the reported rename. But Linux reports nothing in a
 // folder that was made or renamed a moment ago, so the files that vanish then are matched with
 // those that turn up.
+//
+// A file that takes a vacated name keeps that name's readings, since it may be a save. If those
+// turn out to have gone to another station's name, they're taken back.
 import io
 import system
 import unix { Change }
+import ./origins { Fingerprint, Origin, Origins }
 import ./pending { Pending }
 import ./station { Reading }
 import ./strays { Arrival, Stray }
@@ -15,7 +19,12 @@ import ./survey { Found }
 import ./tally { Tally }
 
 // What a file was at the last look. A file that's new since then has no readings and no Stat.
-data Past { readings: List<Reading>? = none, stat: io.Stat? = none, turned_up: TurnedUp? = none }
+data Past {
+  readings: List<Reading>? = none,
+  origin: Origin? = none,
+  stat: io.Stat? = none,
+  turned_up: TurnedUp? = none,
+}
 
 // How a file first appeared, if it may be a stray.
 data TurnedUp { name: Text, was_moved: Bool }
@@ -38,9 +47,10 @@ pub type Renames {
   // The files of a renamed folder that haven't been listed under their new names.
   unlisted: Map<Text, Past> = Map(),
   strays: List<Stray> = [],
-  by_stat: Map<io.Stat, List<Reading>> = Map(),
+  by_stat: Map<io.Stat, Past> = Map(),
   // The Stat of each file that has a problem now.
   stats: Map<Text, io.Stat> = Map(),
+  origins: Origins = Origins(),
 }
 
 pub fn Renames.new() -> Renames { Renames {} }
@@ -51,11 +61,33 @@ pub spec fn Renames.earlier(self, name: Str, tally: Tally) -> List<Reading>? {
 }
 
 // The readings that this very file had, if it was already seen with a problem and is unchanged.
-pub spec fn Renames.recalled(self, found: Found) -> List<Reading>? { @by_stat.get(try found.stat) }
+pub spec fn Renames.recalled(self, found: Found) -> List<Reading>? {
+  @by_stat.get(try found.stat)?.readings
+}
+
+fn Renames.earlier_origin(self, name: Str) -> Origin? {
+  @by_new_name.get(name)?.origin else @origins.of(name)
+}
 
 fn Renames.past(self, name: Str, tally: Tally) -> Past? {
   if @by_new_name.get(name) is some(past) { return past }
-  Past { readings: tally.stations.get(name), stat: try @seen.get(name) }
+  stat = try @seen.get(name)
+  Past { readings: tally.stations.get(name), origin: @origins.of(name), stat }
+}
+
+// What a file takes along when it leaves this name. That's no readings, if they've already left.
+fn Renames.carried(self, name: Str, tally: Tally) -> Past? {
+  past = try @past(name, tally)
+  if survey.is_station_name(name) and @origins.other_home(past.origin, name) is not none {
+    Past { ..past, readings: none, origin: none }
+  } else {
+    past
+  }
+}
+
+// Notes that a move has brought readings here. Other names than stations' only pass them on.
+fn Renames.bring(edit self, origin: Origin?, name: Str) {
+  if survey.is_station_name(name) { @origins.move_to(origin, name) }
 }
 
 pub fn Renames.notice(edit self, change: Change, tally: Tally) {
@@ -90,6 +122,7 @@ fn Renames.notice_folder(edit self, change: Change, name: Str, tally: Tally) {
     for old_name, past in left.files {
       new_name = name + old_name[left.from.size..]
       @by_new_name[new_name] = Past { ..past, turned_up: none }
+      @bring(past.origin, new_name)
       @emptied.add(new_name)
       @unlisted[new_name] = past
     }
@@ -115,7 +148,11 @@ fn Renames.notice_file(edit self, change: Change, name: Str, tally: Tally) {
       past = left.files.get(left.from)
 
       // An editor may have moved it aside, to write the next version under the old name.
-      if past is some(kept) and not survey.is_station_name(name) { @by_new_name[left.from] = kept }
+      if past is some(moved) and not survey.is_station_name(name) {
+        kept = @past(left.from, tally) else moved
+        @by_new_name[left.from] = Past { ..kept, turned_up: moved.turned_up }
+      }
+
       @fill(name, past, tally)
     } else {
       turned_up = if @new_folders.is_empty() { none } else { TurnedUp { name, was_moved: true } }
@@ -139,8 +176,8 @@ fn Renames.depart(edit self, move_id: Int, from: Str, names: [Text], tally: Tall
 
   var files = Map<Text, Past>()
   for name in names {
-    if not @emptied.has(name) and @past(name, tally) is some(past) {
-      if past.turned_up is not none { @by_new_name[name] = Past { ..past, turned_up: none } }
+    if not @emptied.has(name) and @carried(name, tally) is some(past) {
+      if edit @by_new_name.get(name) is some(left) { left.turned_up = none }
       files[name] = past
     }
 
@@ -177,6 +214,7 @@ fn Renames.fill(edit self, name: Str, brought: Past?, tally: Tally) {
   was_occupied = @is_occupied(name)
   _ = @emptied.swap_remove(name)
   var past = brought else Past {}
+  @bring(past.origin, name)
   if past.readings is none and survey.is_station_name(name) {
     before = @past(name, tally) else Past {}
 
@@ -184,6 +222,7 @@ fn Renames.fill(edit self, name: Str, brought: Past?, tally: Tally) {
     past = Past {
       ..past,
       readings: before.readings,
+      origin: before.origin,
       turned_up: past.turned_up else before.turned_up,
     }
 
@@ -223,9 +262,13 @@ pub fn Renames.find_strays(edit self, findings: Map<Text, Found>) {
   })
 
   for (arrival, stray) in strays.pair_up(edit @strays, arrivals) {
+    // Since it vanished, its readings may have been found with the file whose name it had taken.
+    home = @origins.other_home(stray.origin, stray.name)
+    is_outdated = home is some(other) and not @by_new_name.has(other.name)
+    if not is_outdated { @bring(stray.origin, arrival.name) }
     edit past = @by_new_name[arrival.name]
     past.turned_up = none
-    if stray.readings is not none { past = Past { readings: stray.readings, stat: stray.stat } }
+    if stray.readings is not none { past = past_of(stray) }
   }
 }
 
@@ -260,8 +303,8 @@ fn Renames.has_appeared(self, name: Str, found: Found) -> Bool {
 pub fn Renames.find_silent_moves(edit self, findings: Map<Text, Found>, tally: Tally) {
   var vanished = List<Stray>(), arrivals = List<Arrival>()
   for name, found in findings {
-    if @has_vanished(name, found) and @past(name, tally) is some(past) {
-      vanished.push(Stray { name, stat: past.stat, readings: past.readings })
+    if @has_vanished(name, found) and @carried(name, tally) is some(past) {
+      vanished.push(past.as_stray(name))
     } else if @has_appeared(name, found) {
       arrivals.push(Arrival { name, first_name: name, stat: found.stat, was_moved: false })
     }
@@ -269,7 +312,37 @@ pub fn Renames.find_silent_moves(edit self, findings: Map<Text, Found>, tally: T
 
   if vanished.is_empty() { return }
   for (arrival, stray) in strays.pair_up(edit vanished, arrivals) {
-    @by_new_name[arrival.name] = Past { readings: stray.readings, stat: stray.stat }
+    @by_new_name[arrival.name] = past_of(stray)
+  }
+}
+
+fn Past.as_stray(self, name: Str) -> Stray {
+  Stray { name, stat: @stat, readings: @readings, origin: @origin }
+}
+
+fn past_of(stray: Stray) -> Past {
+  Past { readings: stray.readings, origin: stray.origin, stat: stray.stat }
+}
+
+// A file that's found unchanged has brought its readings along, whatever was reported. Call this
+// with the findings that are about to be recorded.
+pub fn Renames.find_unchanged(edit self, findings: Map<Text, Found>) {
+  for name, found in findings {
+    if found.finding is :problem(_) and found.stat is some(stat) {
+      @bring(@by_stat.get(stat)?.origin, name)
+    }
+  }
+
+  // The good files come last, since they're counted whatever is decided here.
+  held = @origins.all() + @by_new_name.filter_map((_, past) => past.origin)
+  by_file = Map.of(held, origin => (origin.file, origin))
+  for name, found in findings {
+    if found.finding is :readings(_) and found.stat is some(stat) {
+      (file, own) = (Fingerprint(stat), @earlier_origin(name))
+      unchanged = if own?.file == file { own } else { by_file.get(file) }
+      @bring(unchanged, name)
+      @origins.settle(unchanged else own, name)
+    }
   }
 }
 
@@ -282,9 +355,7 @@ fn Renames.give_up_on_unlisted(edit self) {
 fn add_strays(edit all: List<Stray>, files: Map<Text, Past>) {
   for name, past in files {
     is_lost_already = past.readings is none and past.turned_up?.was_moved == true
-    if survey.is_station_name(name) and not is_lost_already {
-      all.push(Stray { name, stat: past.stat, readings: past.readings })
-    }
+    if survey.is_station_name(name) and not is_lost_already { all.push(past.as_stray(name)) }
   }
 }
 
@@ -300,7 +371,6 @@ pub fn Renames.brought_by(edit self, name: Str, found: Found, tally: Tally) -> L
     result is none
   }
 
-  carried = @by_new_name.get(name)?.readings
   _ = @stats.swap_remove(name)
   if found.finding is :no_station or not survey.is_station_name(name) {
     _ = @seen.swap_remove(name)
@@ -308,15 +378,59 @@ pub fn Renames.brought_by(edit self, name: Str, found: Found, tally: Tally) -> L
     @seen[name] = found.stat
   }
 
+  origin = @origin_of(name, found)
+  @origins.set(name, origin)
   if found.finding is not :problem(_) { return none }
+  carried = @by_new_name.get(name)?.readings
   stat = found.stat else return carried
-  brought = @by_stat.get(stat) else carried
-  if (brought else tally.stations.get(name)) is some(earlier) {
-    @by_stat[stat] = earlier
+  brought = @by_stat.get(stat)?.readings else carried
+  if (brought else tally.stations.get(name)) is some(readings) {
+    @by_stat[stat] = Past { readings, origin }
     @stats[name] = stat
   }
 
   brought
+}
+
+// Where the readings come from that a station will have, once this finding is recorded.
+fn Renames.origin_of(edit self, name: Str, found: Found) -> Origin? {
+  match found.finding {
+    :readings(_) => @origins.make(Fingerprint(try found.stat))
+    :problem(_) => {
+      stat = found.stat else return @earlier_origin(name)
+      if @by_stat.get(stat) is some(past) { return past.origin }
+      earlier = try @earlier_origin(name)
+
+      // A swap is reported as a move here and back, though it leaves a file under both names.
+      is_swapped = @emptied.has(name) and @by_new_name.has(name)
+      if is_swapped { @origins.make(earlier.file) } else { earlier }
+    }
+    :not_file(_) | :no_station => none
+  }
+}
+
+// Call this once a look's findings are recorded. Returns the stations whose readings have moved to
+// another, and must be taken from them.
+pub fn Renames.take_left_behind(edit self, pending: Pending) -> List<Text> {
+  var names = List<Text>()
+  for (name, home) in @origins.left_behind() {
+    if pending.covers(name) {
+      // Until one end of a move has been looked at, the readings are counted where they were.
+      if pending.covers(home.name) and not home.is_final { continue }
+      _ = @seen.swap_remove(name)
+    } else if name != home.name and @seen.get(name) == @seen.get(home.name) {
+      // It's a hard link, and no move.
+      @origins.forget_move(name)
+      continue
+    } else if @stats.swap_remove(name) is some(stat) {
+      _ = @by_stat.swap_remove(stat)
+    }
+
+    @origins.set(name, none)
+    names.push(name)
+  }
+
+  names
 }
 
 // Call this after each look. What's known of a name is dropped once that name has settled, however
@@ -333,6 +447,7 @@ pub fn Renames.forget_settled(edit self, pending: Pending) {
 
   // No file is between two names now.
   @moved_away.clear()
+  @origins.forget_moves()
   in_use = Set.of(@stats.values())
   @by_stat.retain((stat, _) => in_use.has(stat))
 }

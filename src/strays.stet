@@ -1,9 +1,10 @@
 // Works out which file became which, when Linux didn't report the move.
 import io
+import ./origins { Origin }
 import ./station { Reading }
 
 // A file that has gone from `name`, as it was at the last look.
-pub data Stray { name: Text, stat: io.Stat?, readings: List<Reading>? }
+pub data Stray { name: Text, stat: io.Stat?, readings: List<Reading>?, origin: Origin? }
 
 // A file that may be a stray. It turned up as `first_name`, and is at `name` now. Its `stat` is
 // none until it has been looked at. Unless it may have just been moved, its inode means nothing.

@@ -6,7 +6,9 @@ type Names = List<Name> where it.size <= 4
 
 fn Name.path(self) -> Text { @name.replace("_", "/") + ".txt" }
 
-fn stray(name: Str) -> Stray { Stray { name, stat: none, readings: List<Reading>() } }
+fn stray(name: Str) -> Stray {
+  Stray { name, stat: none, readings: List<Reading>(), origin: none }
+}
 
 fn arrival(name: Str) -> Arrival {
   Arrival { name, first_name: name, stat: none, was_moved: true }

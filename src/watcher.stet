@@ -44,6 +44,7 @@ pub fn run(top: Path, take out: Output, circle: Circle) {
   // So no other code can get around the claims on `record`.
   claim never uses Project.record except [Watcher.record]
   claim never uses Project.set_readings except [Watcher.record]
+  claim never uses Project.drop_readings except [Watcher.drop_moved]
 
   top_stat = io.stat(top) else fail io.error(top, :missing)
 
@@ -132,12 +133,14 @@ fn Watcher.refresh(edit self, paths: Set<Text>) {
   for name in @renames.doubtful(findings, @project.tally) { @pending.put_off(name, now) }
   findings.retain((name, _) => not @pending.covers(name))
   @renames.find_silent_moves(findings, @project.tally)
+  @renames.find_unchanged(findings)
   for name, found in findings {
     // A signal can't wait for the end of a long count. Nothing is saved after one.
     if not tasks.yield_now() { return }
     @record(name, found)
   }
 
+  for name in @renames.take_left_behind(@pending) { @drop_moved(name) }
   @pending.forget_settled()
   @renames.forget_settled(@pending)
 }
@@ -175,6 +178,19 @@ fn Watcher.record(edit self, name: Str, found: survey.Found) {
     if found.finding is :problem(problem) | :not_file(problem) {
       output.report_problem(name, problem)
     }
+  }
+}
+
+fn Watcher.drop_moved(edit self, name: Str) {
+  // However a move was misread, a good file counts as it stands.
+  claim every station: Text {
+    station == name and (@project.problems.has(name) or @pending.covers(name))
+      or identical(@project.tally.stations.get(station), (old @project).tally.stations.get(station))
+  }
+
+  if @project.problems.has(name) or @pending.covers(name) {
+    @project.drop_readings(name)
+    @is_saved = false
   }
 }
 
