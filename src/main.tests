@@ -3,7 +3,7 @@ import file_details
 import io
 import tasks
 import server/scenarios {
-  CommandResult, HostProcess, main_host, read_file, run_command, start_command,
+  CommandResult, HostProcess, main_host, read_file, run_command, start_command, write_file,
 }
 import ./model { FieldReading }
 import ./notebook { Edit, Editor, Gap, pause, rename, save_as }
@@ -1192,5 +1192,74 @@ test "files that are swapped in one step keep their readings, unless the second'
       (:fresh_typo, :fresh_typo) => [bed, bed]
       (:good | :old_typo, :fresh_typo) => [bed]
     })
+  })
+}
+
+// Ends a watcher as the laptop's shutdown does.
+fn shut_down(watcher: HostProcess) {
+  watcher.signal(:term)
+  expect watcher.wait_for_exit(1s) == 143
+}
+
+test "a broken station keeps its readings through a restart" with scenarios {
+  with_files([("p/s01.txt", "bedding 045 30\njoint 120 85\n")], () => {
+    first = start_command("p --out o --radius 10")
+    expect_grids([bed, joint])
+    write_file("p/s01.txt", "bedding 045 30\njoint 120 850\n")
+    expect_grids([bed, joint])
+    shut_down(first)
+
+    second = start_command("p --out o --radius 10")
+    expect_grids([bed, joint])
+    expect second.stdout() == "1 station, 1 bedding pole, 1 joint pole, 1 file needs attention\n"
+    expect second.stderr() == "s01.txt:2: the dip must be a number from 0 to 90\n"
+  })
+}
+
+// `mention` is what standard error has to contain.
+fn expect_count(arguments: Str, exit_code: Int, summary: Str, mention: Str = "") {
+  result = run_command("{arguments} --once")
+  expect result.exit_code == exit_code and result.stdout == "{summary}\n"
+  expect if mention == "" { result.stderr == "" } else { result.stderr.contains(mention) }
+}
+
+test "each count with --once remembers for the next, in its own output folder and project"
+    with scenarios {
+  files: [(Str, [u8])] = [
+    ("p/s01.txt", "bedding 045 30\njoint 120 85\n"),
+    ("p/north/s02.txt", "bedding 200/10\n"),
+  ]
+  with_files(files, () => {
+    (one, two) = ("1 file needs attention", "2 files need attention")
+    expect_count("p --out net", 0, "2 stations, 2 bedding poles, 1 joint pole")
+    write_file("p/s01.txt", "bedding 045 30\njoint 120 850\n")
+    expect_count("p --out net", 1, "2 stations, 2 bedding poles, 1 joint pole, {one}", "s01.txt:2:")
+
+    write_file("p/north/s01.txt", "beding 010 20\n")
+    summary = "2 stations, 2 bedding poles, 1 joint pole, {two}"
+    expect_count("p --out net --radius 10", 1, summary, "north/s01.txt:1:")
+    north = FieldReading { kind: :bedding, strike: 200, dip: 10 }
+    expect read_file("net/grids.csv") == model.csv([bed, joint, north], 10.0)
+    expect_count(
+      "p --out fresh",
+      1,
+      "1 station, 1 bedding pole, 0 joint poles, {two}",
+      "s01.txt:2:",
+    )
+
+    write_file("p/s01.txt", "joint 120 85\njoint 122 80\njoint 030 88\n")
+    poles = "2 stations, 1 bedding pole, 3 joint poles"
+    expect_count("p --out net", 1, "{poles}, {one}", "north/s01.txt:1:")
+    write_file("p/s01.txt", "joint 120 85\njoint 122\n")
+    expect_count("./p/ --out net", 1, "{poles}, {two}", "s01.txt:2:")
+
+    write_file("q/s01.txt", "bedding 400 30\n")
+    expect_count(
+      "q --out net",
+      1,
+      "0 stations, 0 bedding poles, 0 joint poles, {one}",
+      "s01.txt:1:",
+    )
+    expect_count("p --out net", 1, "1 station, 1 bedding pole, 0 joint poles, {two}", "s01.txt:2:")
   })
 }
