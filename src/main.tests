@@ -912,6 +912,11 @@ test "while two geologists edit at once, the grids end up as a recount of their 
     expect reports.all(report => report.ends_with(notebook.typo_message))
     expect reports.is_empty() or ann.has_made_typo or bob.has_made_typo
     expect ann.is_intact() and bob.is_intact()
+
+    // Whatever they did, a restart changes nothing.
+    end(watcher, :killed)
+    _ = run_command("p --out o --radius 10 --once")
+    expect_grids([bed] + ann.readings() + bob.readings())
   })
 }
 
@@ -1261,5 +1266,120 @@ test "each count with --once remembers for the next, in its own output folder an
       "s01.txt:1:",
     )
     expect_count("p --out net", 1, "1 station, 1 bedding pole, 0 joint poles, {two}", "s01.txt:2:")
+  })
+}
+
+type Ending = shut_down | killed | power_cut
+
+fn end(watcher: HostProcess, ending: Ending) {
+  match ending {
+    :shut_down => shut_down(watcher)
+    :killed => watcher.signal(:kill)
+    :power_cut => {
+      main_host().power_loss()
+      main_host().start()
+    }
+  }
+
+  pause(10ms)
+}
+
+type Version = good(FieldReading) | typo | unreadable | gone
+type Versions = List<(Number, Version)> where it.size <= 3
+
+// What's done to the files while the program is off, and then how it's run.
+data Day { overnight: Versions, run: Run }
+type Run = once | watch(Versions, Ending)
+type Days = List<Day> where it.size <= 4
+
+// A plain model: what each file holds, and what it counted as at the last look.
+type Diary { files: Map<Number, Version> = Map(), counted: Map<Number, FieldReading> = Map() }
+
+fn Diary.write(edit self, versions: Versions) {
+  for (number, version) in versions {
+    path: Path = "p/{number}.txt"
+    act(() => {
+      io.remove(path)
+      match version {
+        :good(reading) => io.save(path, model.file_text([reading]))
+        :typo => io.save(path, "oops")
+        :unreadable => io.save(path, "")
+        :gone => {}
+      }
+
+      if version is :unreadable { file_details.chmod(path, 0) }
+    })
+
+    @files[number] = version
+  }
+}
+
+fn Diary.expect_look(edit self) {
+  for number, version in @files {
+    if version is :good(reading) { @counted[number] = reading }
+    if version is :gone { _ = @counted.swap_remove(number) }
+  }
+
+  expect_grids(@counted.values())
+}
+
+test "over many days, a broken file counts as its last good version and any other as it stands" (
+  days: Days,
+) with scenarios {
+  with_files([("p/notes.md", "")], () => {
+    var diary = Diary {}
+    for day in days {
+      diary.write(day.overnight)
+      match day.run {
+        :once => {
+          is_broken = diary.files.any((_, version) => version is :typo | :unreadable)
+          expect run_command("p --out o --radius 10 --once").exit_code
+            == if is_broken { 1 } else { 0 }
+          diary.expect_look()
+        }
+        :watch(edits, ending) => {
+          watcher = start_command("p --out o --radius 10")
+          diary.expect_look()
+          for change in edits {
+            diary.write([change])
+            diary.expect_look()
+          }
+
+          end(watcher, ending)
+        }
+      }
+    }
+  })
+}
+
+test "whatever fails during a count, what grids.csv has shown is remembered" with scenarios {
+  with_files([("p/a.txt", "bedding 045 30\n"), ("p/b.txt", "bedding 045 30\n")], () => {
+    expect run_command("p --out o --radius 10 --once").exit_code == 0
+    act(() => io.save("p/a.txt", "oops"))
+    act(() => io.save("p/b.txt", "joint 120 85"))
+    _ = simulate(() => run_command("p --out o --radius 10 --once"))
+    (before, after) = (model.csv([bed, bed], 10.0), model.csv([bed, joint], 10.0))
+    was_shown = read_file("o/grids.csv") == after
+
+    act(() => io.save("p/b.txt", "oops"))
+    expect not run_command("p --out o --radius 10 --once").stderr.contains(".last-good")
+    grids = read_file("o/grids.csv")
+    expect grids == after or (grids == before and not was_shown)
+  })
+}
+
+test "a watcher that's ended as it starts forgets nothing" with scenarios {
+  (ending, delay) = (each(Ending.killed, :power_cut), each(0ms, 1ms, 5ms, 10ms, 15ms, 25ms, 1s))
+  with_watcher(first => {
+    shut_down(first)
+
+    // An empty file isn't counted for 2 s, so the first grids are written without it.
+    act(() => io.save("p/a.txt", ""))
+    second = start_command("p --out o --radius 10")
+    pause(delay)
+    end(second, ending)
+    act(() => io.save("p/a.txt", "oops"))
+    _ = start_command("p --out o --radius 10")
+    expect_grids([bed])
   })
 }
