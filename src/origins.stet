@@ -1,13 +1,14 @@
 // Tells one station's readings from another's, so that those which have moved are only counted
 // under their new name. Equal readings can't show that, since two stations may well agree.
 import io
-import system { FileTime }
 
-// What a file keeps for as long as nobody writes to it, however it's moved.
-pub data Fingerprint { inode: Int, size: Int, modified: FileTime }
+// What a file keeps for as long as nobody writes to it, however it's moved. That leaves out
+// its device's number, which can change at a restart.
+pub data Fingerprint { inode: Int, size: Int, modified: (Int, Int) }
 
 pub fn Fingerprint.new(stat: io.Stat) -> Fingerprint {
-  Fingerprint { inode: stat.inode, size: stat.size, modified: stat.modified }
+  modified = (stat.modified.seconds, stat.modified.subsecond_nanos)
+  Fingerprint { inode: stat.inode, size: stat.size, modified }
 }
 
 // One reading of a good file. The file isn't enough by itself, since it may have several names.
