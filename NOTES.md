@@ -1,7 +1,6 @@
 # Notes
 
 ## Open questions
-- **What is a full recount while a file is broken?** SPEC.md asks both that the grids match the current files, and that a file that can't be parsed keeps its earlier readings. Here a broken file counts as the last good version that this run has read. That version isn't saved, so a file that's already broken when the program starts is reported, and counts for nothing until it's mended.
 - **How long may a save take?** A file that stays empty for about 4 s while it's open, as with `cat > s01.txt`, counts as empty, and a typo then keeps no readings. A half-written one counts as it stands after 2 s, or after 250 ms if it's moved. The alternative is to wait for the close, but some writers never close their files.
 - **Should a file that's written without a pause be counted?** One that changes every 10 ms or oftener is never read whole, so it keeps its earlier readings until it pauses, with no warning. The alternative is to count it as it stands, which may be halfway through a save.
 - **Should the page show that the watcher is alive?** It goes on looking live after `kill -9`, and while the watcher is held up by messages that nobody reads, as with `2>&1 | less`. The alternative is to write the page every few seconds, and have it warn when it's old.
@@ -9,13 +8,14 @@
 - **Which strike convention do the geologists use?** SPEC.md gives no file format. Here strikes follow the right-hand rule, and a dip with a direction, such as `30SE`, is reported as a mistake and never guessed at.
 
 ## Rules that must always hold
-1. Every grid equals what a full recount of the current files would give.
+1. Every grid equals what a full recount of the current files would give, with a broken or unreadable file counted as its last good version. With no such file, the grids are a plain recount, whatever was remembered.
 2. Adding one station's poles and then removing them leaves every count as it was.
 3. A pole is counted at a node exactly when the angle between them is within the circle's radius.
 4. Counts are never negative.
-5. A typo never costs me readings: I'm told its line, and my station's earlier readings stay in place.
+5. A typo never costs me readings: I'm told its line, and my station's earlier readings stay in place, even across a restart.
 6. The program never changes my station files.
 7. Moving or renaming files never counts a reading twice.
+8. Readings that grids.csv has shown are remembered, however the program ends.
 
 ## Other rules
 - A pole exactly on the circle's edge is counted. So that rounding can't decide this, the edge is a billionth of a degree wide.

@@ -21,11 +21,13 @@ The counting circle covers 1% of the net (8.11°), unless you give another radiu
 
 Each `.txt` file in the project, at any depth, is a station. A line has `bedding` or `joint`, a strike from 0 to 360 by the right-hand rule, and a dip from 0 to 90. `#` begins a comment.
 
-A file with a mistake keeps its earlier readings until it's mended or the program is restarted, and each bad line is reported on standard error:
+A file with a mistake keeps its earlier readings until it's mended, and each bad line is reported on standard error:
 
     north/s01.txt:2: the dip must be a number from 0 to 90
 
 The readings follow the file when it's moved. But Linux doesn't report every move, such as one into a folder that was made a moment ago, and a file is then known only by being unchanged, by its name or by its inode. A broken file with none of these signs counts for nothing until it's mended. [NOTES.md](NOTES.md) has the details.
+
+Each station's last good readings are remembered in **net/.last-good**, by the watch and by `--once`. At the start, a file that's broken or can't be read has those that were remembered for its path. So a broken file that's renamed while the program is off, or in its last half second, counts for nothing until it's mended. Another project gets nothing from that file, and replaces it.
 
 An edit shows in under a second, and an empty file in about two. A million readings take about four seconds to count at the start, and about twelve if they're all changed or moved at once. Other edits wait meanwhile.
 
@@ -41,7 +43,7 @@ An edit shows in under a second, and an empty file in about two. A million readi
 - Readings that have moved are only taken from a station that has a problem, or that's about to be looked at again. Telling that they've moved is only tested.
 - Each new problem that the watcher records is passed on to be reported.
 - The watcher takes its output to be current only if no reading or problem has changed since it was last written. That it soon writes it again, also if someone else removes or changes it, is only tested.
-- It changes files only by making and locking a folder, and by saving files named grids.csv and stereonet.html. That those are in the output folder is checked at run time.
+- It changes files only by making and locking a folder, and by saving files named .last-good, grids.csv and stereonet.html. That those are in the output folder is checked at run time.
 
 ## What's only tested
 

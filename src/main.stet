@@ -2,14 +2,23 @@
 import cli
 import io
 import sockets
+import ./last_good { LastGood, ProjectId }
 import ./output { Output }
+import ./pending { Pending }
 import ./project { Project }
+import ./renames { Renames }
 import ./sphere { Circle, Radius }
 import ./survey
 import ./watcher
 
 // The limits allow any change in the output folder, but that may hold the station files too.
-claim never uses files except [files.read, Output.open, Output.save, Output.mark_stopped]
+claim never uses files except [
+  files.read,
+  Output.open,
+  Output.remember,
+  Output.save,
+  Output.mark_stopped,
+]
 
 // Keeps density grids of the poles in a mapping project's station files.
 data Options {
@@ -23,18 +32,39 @@ Options is cli.Cli {
   project as "PROJECT", out as "--out FOLDER", radius as "--radius DEGREES"
 }
 
-fn count_once(top: Path, edit out: Output, circle: Circle) -> u8 {
+fn count_once(
+  top: Path,
+  id: ProjectId,
+  edit out: Output,
+  edit renames: Renames,
+  circle: Circle,
+) -> u8 {
   var project = Project(circle)
-  for name, found in survey.look_at(top, [""]) { _ = project.record(name, found.finding) }
+  findings = survey.look_at(top, renames.new_names() + [""])
+  renames.find_unchanged(findings)
+  for name, found in findings {
+    if renames.brought_by(name, found, project.tally) is some(readings) {
+      _ = project.set_readings(name, readings)
+    }
+
+    _ = project.record(name, found.finding)
+  }
+
+  for name in renames.take_left_behind(Pending()) {
+    if project.problems.has(name) { project.drop_readings(name) }
+  }
+
+  renames.forget_settled(Pending())
   for name, problem in project.problems { output.report_problem(name, problem) }
-  out.save(project, :not_watching)
+  memory = LastGood { project: id, stations: renames.to_remember(project.tally) }
+  out.save(project, memory, :not_watching)
   Console.print(project.summary())
   if project.problems.is_empty() { 0 } else { 1 }
 }
 
 fn run(options: Options) -> u8 {
   // Whatever is written out was counted with the circle that was asked for.
-  claim before Output.save(_, project, _) {
+  claim before Output.save(_, project, _, _) {
     identical(project.tally.circle(), Circle(options.radius else sphere.one_percent_radius))
   }
 
@@ -42,10 +72,12 @@ fn run(options: Options) -> u8 {
   circle = Circle(options.radius else sphere.one_percent_radius)
 
   // This comes first, so that a mistyped project leaves no output folder behind.
-  _ = io.Folder.open_to_read(top)
+  id = ProjectId.of(top)
   var out = Output.open(options.out.path())
-  if options.once { return count_once(top, edit out, circle) }
-  watcher.run(top, out, circle)
+  remembered = out.recall(id)
+  var renames = Renames(remembered, survey.still_there(top, remembered.keys()))
+  if options.once { return count_once(top, id, edit out, edit renames, circle) }
+  watcher.run(top, id, out, renames, circle)
   0
 }
 

@@ -1303,11 +1303,14 @@ fn Diary.write(edit self, versions: Versions) {
       match version {
         :good(reading) => io.save(path, model.file_text([reading]))
         :typo => io.save(path, "oops")
-        :unreadable => io.save(path, "")
+        :unreadable => {
+          file = io.open_to_write(path)
+          file_details.chmod(path, 0)
+          file.sync()
+          file.close()
+        }
         :gone => {}
       }
-
-      if version is :unreadable { file_details.chmod(path, 0) }
     })
 
     @files[number] = version
@@ -1357,14 +1360,17 @@ test "whatever fails during a count, what grids.csv has shown is remembered" wit
     expect run_command("p --out o --radius 10 --once").exit_code == 0
     act(() => io.save("p/a.txt", "oops"))
     act(() => io.save("p/b.txt", "joint 120 85"))
-    _ = simulate(() => run_command("p --out o --radius 10 --once"))
-    (before, after) = (model.csv([bed, bed], 10.0), model.csv([bed, joint], 10.0))
-    was_shown = read_file("o/grids.csv") == after
+    first = simulate(() => run_command("p --out o --radius 10 --once"))
+    newer = "2 stations, 1 bedding pole, 1 joint pole"
+    was_shown =
+      first.stdout.starts_with(newer) or read_file("o/grids.csv") == model.csv([bed, joint], 10.0)
 
+    // This goes by the summary, since a power cut may follow and empty grids.csv.
     act(() => io.save("p/b.txt", "oops"))
-    expect not run_command("p --out o --radius 10 --once").stderr.contains(".last-good")
-    grids = read_file("o/grids.csv")
-    expect grids == after or (grids == before and not was_shown)
+    second = run_command("p --out o --radius 10 --once")
+    expect not second.stderr.contains(".last-good")
+    expect second.stdout.starts_with(newer)
+      or (second.stdout.starts_with("2 stations, 2 bedding poles, 0 joint poles") and not was_shown)
   })
 }
 

@@ -1,6 +1,7 @@
 // What the program writes: the files in the output folder, and its messages.
 import io
 import printf
+import ./last_good { LastGood, ProjectId, Remembered }
 import ./nodes
 import ./page
 import ./project { Problem, Project }
@@ -8,6 +9,7 @@ import ./tally { Tally }
 
 const csv_name = "grids.csv"
 const page_name = "stereonet.html"
+const last_good_name = ".last-good"
 
 // The output folder, which no other copy can write to while this is held. A Folder follows no link,
 // which might lead to a station file.
@@ -15,7 +17,9 @@ pub type Output {
   path: Path,
   folder: io.Folder,
   lock: io.Lock,
-  saved_stats: List<io.Stat?> = [],
+  saved_stats: Map<Text, io.Stat?> = Map(),
+  // What was last saved in .last-good.
+  remembered: LastGood? = none,
   // The page for the grids that were last saved, as it should be once the watch has ended.
   stopped_page: Text? = none,
 }
@@ -37,20 +41,59 @@ pub fn Output.open(path: Path) -> Output {
   Output { path, folder, lock }
 }
 
-// Both grids are in one file, so that a reader never gets them from different moments. The files
-// needn't be durable, since every run writes them afresh.
-pub fn Output.save(edit self, project: Project, status: page.Status) {
+// What an earlier run remembered of this project. If .last-good is there but can't be read, this
+// fails, since going on would replace it.
+pub fn Output.recall(self, project: ProjectId) -> Map<Text, Remembered> {
+  contents = @folder.read(last_good_name) catch e {
+    // What isn't a file is refused when it comes to be saved, as under the other two names.
+    if e.reason is :missing | :link | :is_folder | :not_file { return Map() }
+    fail e
+  }
+
+  saved = last_good.decode(contents) else {
+    name = @folder.name_of(last_good_name)
+    io.print_error("stereonet: {name} is damaged, so no earlier readings are used")
+    return Map()
+  }
+
+  if saved.project.is_same_folder(project) { take saved.stations } else { Map() }
+}
+
+// Brings .last-good up to date. It has to outlast a power cut, since it can't be made again.
+pub fn Output.remember(edit self, take memory: LastGood) {
   claim never uses files except [files.read, Output.open, io.Folder.save]
-  claim before io.Folder.save(_, name, _, _, _) { name == "grids.csv" or name == "stereonet.html" }
+  claim before io.Folder.save(_, name, _, _, durable) { name == ".last-good" and durable }
   claim before Output.open(path) { identical(path, old @path) }
   claim identical(@path, old @path)
 
   if not @is_in_place() { self = Output.open(@path) }
-  @folder.save(csv_name, grids_csv(project.tally), durable: false)
+  if @remembered == memory and @is_untouched(last_good_name) { return }
+  @write(last_good_name, memory.encode(), durable: true)
+  @remembered = memory
+}
+
+// Both grids are in one file, so that a reader never gets them from different moments. That and the
+// page needn't be durable, since every run writes them afresh.
+pub fn Output.save(edit self, project: Project, take memory: LastGood, status: page.Status) {
+  claim never uses files except [files.read, Output.open, io.Folder.save]
+  claim before io.Folder.save(_, name, _, _, _) {
+    name == ".last-good"
+      or (name == "grids.csv" or name == "stereonet.html") and Output.remember returned _
+  }
+
+  claim before Output.open(path) { identical(path, old @path) }
+  claim identical(@path, old @path)
+
+  @remember(memory)
+  @write(csv_name, grids_csv(project.tally), durable: false)
   now = Clock.now()
   @stopped_page = page.render(project, :not_watching, now).text()
-  @folder.save(page_name, page.render(project, status, now).text(), durable: false)
-  @saved_stats = @stats()
+  @write(page_name, page.render(project, status, now).text(), durable: false)
+}
+
+fn Output.write(edit self, name: Str, contents: [u8], durable: Bool) {
+  @folder.save(name, contents, durable: durable)
+  @saved_stats[name] = @folder.stat(name)
 }
 
 // The page stays on the lead's screen, so it has to say that it's no longer live. This takes no
@@ -66,7 +109,8 @@ pub fn Output.mark_stopped(self) {
 // False if someone has removed, moved or changed the output since the last save, or if that can't
 // be told.
 pub fn Output.is_as_saved(self) -> Bool {
-  (@is_in_place() and @stats() == @saved_stats) catch _ { false }
+  names = [last_good_name, csv_name, page_name]
+  (@is_in_place() and names.all(name => @is_untouched(name))) catch _ { false }
 }
 
 // The lock stays with the folder, and not with its name.
@@ -74,7 +118,9 @@ fn Output.is_in_place(self) -> Bool {
   io.stat(@path) is some(named) and @folder.stat() is some(held) and named.is_same_file(held)
 }
 
-fn Output.stats(self) -> List<io.Stat?> { [@folder.stat(csv_name), @folder.stat(page_name)] }
+fn Output.is_untouched(self, name: Str) -> Bool {
+  @folder.stat(name) is some(stat) and @saved_stats.get(name) == some(some(stat))
+}
 
 fn grids_csv(tally: Tally) -> Text {
   var csv = "trend,plunge,bedding,joints\n"

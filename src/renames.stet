@@ -11,6 +11,7 @@
 import io
 import system
 import unix { Change }
+import ./last_good { Remembered }
 import ./origins { Fingerprint, Origin, Origins }
 import ./pending { Pending }
 import ./station { Reading }
@@ -53,7 +54,32 @@ pub type Renames {
   origins: Origins = Origins(),
 }
 
-pub fn Renames.new() -> Renames { Renames {} }
+// Starts with an earlier run's readings, for the files that `stats` says are still there. They're
+// held as if they'd been moved there, so they only count if a look finds a problem.
+pub fn Renames.new(remembered: Map<Text, Remembered>, stats: Map<Text, io.Stat?>) -> Renames {
+  var renames = Renames {}
+  for name, station in remembered {
+    stat = stats.get(name) else continue
+    origin = station.file.map(file => renames.origins.make(file))
+    renames.by_new_name[name] = Past { readings: station.readings, origin, stat }
+  }
+
+  renames
+}
+
+// What a typo would keep under each station's name. That includes readings which aren't counted
+// there yet, since the file is still settling.
+pub fn Renames.to_remember(self, tally: Tally) -> Map<Text, Remembered> {
+  var stations = Map<Text, Remembered>()
+  for name in tally.stations.keys() + @by_new_name.keys() {
+    if survey.is_station_name(name) and @carried(name, tally) is some(past) {
+      readings = past.readings else continue
+      stations[name] = Remembered { readings, file: past.origin?.file }
+    }
+  }
+
+  stations
+}
 
 // The readings that a typo under this name would keep, going by the changes noticed so far.
 pub spec fn Renames.earlier(self, name: Str, tally: Tally) -> List<Reading>? {

@@ -51,6 +51,33 @@ pub fn look_at(top: Path, take names: List<Text>) -> Map<Text, Found> {
   found
 }
 
+// Each of these names that's still a file's, with its Stat, or with none if its folder can't be
+// listed. Asking for each by name wouldn't do, since a disk that ignores case would answer for a
+// file under its old spelling too.
+pub fn still_there(top: Path, names: [Text]) -> Map<Text, io.Stat?> {
+  var stats = Map<Text, io.Stat?>(), unlisted = Set<Text>()
+  if names.is_empty() { return stats }
+  entries = io.Folder.open_to_read(top).walk(
+    "",
+    path => not is_hidden(path),
+    (path, e) => {
+      if e.reason is :canceled { fail e }
+      unlisted.add(path)
+    },
+  )
+
+  files = Map.of(entries, entry => (entry.name, entry.stat))
+  for name in names {
+    if files.get(name) is some(stat) {
+      if stat.kind is :file { stats[name] = stat }
+    } else if any_enclosing(name, path => unlisted.has(path)) {
+      stats[name] = none
+    }
+  }
+
+  stats
+}
+
 // With :link, a link has taken the place of a folder above the path, and links aren't followed.
 fn finding_for(reason: system.FsError) -> Finding {
   if reason is :missing | :not_folder | :link { :no_station } else { :problem(:unreadable(reason)) }

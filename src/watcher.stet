@@ -3,6 +3,7 @@ import file_watch { TreeWatch }
 import io
 import tasks
 import unix { Change }
+import ./last_good { LastGood, ProjectId }
 import ./output { Output }
 import ./pending { Pending }
 import ./project { Project }
@@ -23,12 +24,15 @@ const check_interval = 1s
 type Watcher {
   top: Path,
   top_stat: io.Stat,
+  id: ProjectId,
   out: Output,
   watch: TreeWatch,
   project: Project,
   pending: Pending = Pending(),
-  renames: Renames = Renames(),
+  renames: Renames,
   is_saved: Bool = false,
+  // A look can change what's to be remembered, though it changes nothing that's shown.
+  is_remembered: Bool = false,
   // Kept so that a failure that lasts is reported once.
   save_failure: Text? = none,
   // The project as it was last written out.
@@ -38,8 +42,8 @@ type Watcher {
   claim if @is_saved { @shown is some(project) and identical(project, @project) }
 
 // Runs until the task is canceled, or the project folder can no longer be watched.
-pub fn run(top: Path, take out: Output, circle: Circle) {
-  claim before Output.save(_, project, _) { identical(project.tally.circle(), circle) }
+pub fn run(top: Path, id: ProjectId, take out: Output, take renames: Renames, circle: Circle) {
+  claim before Output.save(_, project, _, _) { identical(project.tally.circle(), circle) }
 
   // So no other code can get around the claims on `record`.
   claim never uses Project.record except [Watcher.record]
@@ -50,7 +54,7 @@ pub fn run(top: Path, take out: Output, circle: Circle) {
 
   // The watch begins before the first look, so that no edit can fall between the two.
   watch = file_watch.watch_tree_filtered(top, [], is_skipped)
-  var watcher = Watcher { top, top_stat, out, watch, project: Project(circle) }
+  var watcher = Watcher { top, top_stat, id, out, watch, project: Project(circle), renames }
 
   // Canceling the task also makes its file calls fail, which isn't worth reporting.
   watcher.follow() catch e {
@@ -71,6 +75,7 @@ fn Watcher.follow(edit self) {
   while not tasks.is_canceled() {
     if @has_lost_top() { fail io.error(@top, :missing) }
     if @is_saved and not @out.is_as_saved() { @is_saved = false }
+    if @is_saved and not @is_remembered { @remember() }
     if not @is_saved { @save() }
     if @pending.is_empty() {
       wake_in = min(next_reread - Clock.monotonic(), check_interval)
@@ -143,6 +148,7 @@ fn Watcher.refresh(edit self, paths: Set<Text>) {
   for name in @renames.take_left_behind(@pending) { @drop_moved(name) }
   @pending.forget_settled()
   @renames.forget_settled(@pending)
+  @is_remembered = false
 }
 
 fn Watcher.record(edit self, name: Str, found: survey.Found) {
@@ -196,10 +202,10 @@ fn Watcher.drop_moved(edit self, name: Str) {
 
 // A full disk doesn't stop the watch, which would lose the earlier readings of broken files.
 fn Watcher.save(edit self) {
-  claim before Output.save(_, project, _) { identical(project, old @project) }
+  claim before Output.save(_, project, _, _) { identical(project, old @project) }
   claim if @is_saved and not old @is_saved { Output.save returned _ }
 
-  @out.save(@project, :watching) catch e {
+  @out.save(@project, @memory(), :watching) catch e {
     if tasks.is_canceled() { fail e }
     message: Text = "stereonet: {e}; trying again"
     if @save_failure != message { io.print_error(message) }
@@ -209,8 +215,19 @@ fn Watcher.save(edit self) {
 
   @shown = proof_only(@project)
   @is_saved = true
+  @is_remembered = true
   @save_failure = none
   Console.print(@project.summary())
+}
+
+// A failure is left to the next save, which reports it if it lasts.
+fn Watcher.remember(edit self) {
+  @out.remember(@memory()) catch _ { @is_saved = false }
+  @is_remembered = true
+}
+
+fn Watcher.memory(self) -> LastGood {
+  LastGood { project: @id, stations: @renames.to_remember(@project.tally) }
 }
 
 fn Watcher.mark_stopped(self) {
