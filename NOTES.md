@@ -1,6 +1,7 @@
 # Notes
 
 ## Open questions
+- **Should renumbering while the program is off count a reading twice?** The ticket gives a broken file the readings remembered for its path, and also says that renaming never counts a reading twice. Here the second wins if the last good file is found unchanged under another name. If it was also edited while the program was off, or was itself broken and is mended later, nothing links the two, and the broken file at its old path keeps the old readings until it's mended.
 - **How long may a save take?** A file that stays empty for about 4 s while it's open, as with `cat > s01.txt`, counts as empty, and a typo then keeps no readings. A half-written one counts as it stands after 2 s, or after 250 ms if it's moved. The alternative is to wait for the close, but some writers never close their files.
 - **Should a file that's written without a pause be counted?** One that changes every 10 ms or oftener is never read whole, so it keeps its earlier readings until it pauses, with no warning. The alternative is to count it as it stands, which may be halfway through a save.
 - **Should the page show that the watcher is alive?** It goes on looking live after `kill -9`, and while the watcher is held up by messages that nobody reads, as with `2>&1 | less`. The alternative is to write the page every few seconds, and have it warn when it's old.
@@ -35,6 +36,9 @@
 - A problem is reported when it appears or changes, and not at every look. The page shows each file's first five bad lines.
 - If the output can't be written, the watch goes on, says so once and tries again every second.
 - Output that someone removes, moves or overwrites is written again in about a second. A link with an output file's name is refused.
+- A project folder is the same one if it was made at the same time, and has the same real path or inode. So it may be renamed, but a copy of it is another project. On a disk that doesn't record that time, only the real path counts.
+- A `.last-good` that's damaged is reported once and replaced, and doesn't change the exit status. One that's there but can't be read stops the start with 2, so that it isn't lost. While it can't be saved, the other output isn't either.
+- At the start, the remembered stations in a folder that can't be read are each reported, as they are during a watch.
 - Only one copy may write to an output folder. If another takes over a folder that was removed, the first waits for it to end. That folder may be inside the project.
 - The watch ends if the project folder is moved or removed, or its path comes to lead to another folder. When it ends, by that or by SIGINT, SIGTERM or SIGHUP, the last whole count stays, and the page says that it's no longer live.
 - Each net's colors are scaled to its own highest count.

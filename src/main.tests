@@ -3,7 +3,8 @@ import file_details
 import io
 import tasks
 import server/scenarios {
-  CommandResult, HostProcess, main_host, read_file, run_command, start_command, write_file,
+  CommandResult, HostProcess, main_host, read_file, read_file_bytes, run_command, start_command,
+  write_file,
 }
 import ./model { FieldReading }
 import ./notebook { Edit, Editor, Gap, pause, rename, save_as }
@@ -82,7 +83,7 @@ test "station files are left alone, even when the output goes beside them" with 
 }
 
 test "a link with an output file's name doesn't lead a save to a station file" with scenarios {
-  name = each("grids.csv", "stereonet.html")
+  name = each("grids.csv", "stereonet.html", ".last-good")
   with_files([("p/a.txt", "bedding 045 30\n")], () => {
     act(() => file_details.make_symlink("a.txt", "p/{name}"))
     result = run_command("p --out p --once")
@@ -324,7 +325,7 @@ test "an output folder that's removed is written again, and kept from a second c
   })
 }
 
-type OutputFile = csv | page
+type OutputFile = csv | page | last_good
 
 // What a backup, a cleanup or a checkout may do to the output.
 type Meddling =
@@ -337,7 +338,11 @@ type Meddling =
 type Meddlings = List<Meddling> where it.size <= 3
 
 fn OutputFile.path(self) -> Path {
-  if self is :csv { "o/grids.csv" } else { "o/stereonet.html" }
+  match self {
+    :csv => "o/grids.csv"
+    :page => "o/stereonet.html"
+    :last_good => "o/.last-good"
+  }
 }
 
 fn meddle(meddling: Meddling) {
@@ -367,6 +372,9 @@ test "whatever is done to the output, it's soon current and locked again" (meddl
     }
 
     expect page_is_live() and watcher.stderr() == ""
+    end(watcher, :killed)
+    act(() => io.save("p/a.txt", "oops"))
+    expect_restart([bed])
   })
 }
 
@@ -915,8 +923,7 @@ test "while two geologists edit at once, the grids end up as a recount of their 
 
     // Whatever they did, a restart changes nothing.
     end(watcher, :killed)
-    _ = run_command("p --out o --radius 10 --once")
-    expect_grids([bed] + ann.readings() + bob.readings())
+    expect_restart([bed] + ann.readings() + bob.readings())
   })
 }
 
@@ -1284,6 +1291,13 @@ fn end(watcher: HostProcess, ending: Ending) {
   pause(10ms)
 }
 
+// Checks what the next run shows, whether it's a watch or a single count.
+fn expect_restart(readings: [FieldReading]) {
+  once = each("", "--once")
+  _ = start_command("p --out o --radius 10 {once}")
+  expect_grids(readings)
+}
+
 type Version = good(FieldReading) | typo | unreadable | gone
 type Versions = List<(Number, Version)> where it.size <= 3
 
@@ -1387,5 +1401,121 @@ test "a watcher that's ended as it starts forgets nothing" with scenarios {
     act(() => io.save("p/a.txt", "oops"))
     _ = start_command("p --out o --radius 10")
     expect_grids([bed])
+  })
+}
+
+test "a damaged .last-good is reported once and replaced, and none of it is used" with scenarios {
+  is_cut_short = each(false, true)
+  with_watcher(first => {
+    shut_down(first)
+    saved = read_file_bytes("o/.last-good") else panic("nothing was remembered")
+    damaged = if is_cut_short { saved[..saved.size - 1] } else { "rubbish\n".bytes }
+    message = "stereonet: o/.last-good is damaged, so no earlier readings are used\n"
+    summary = "1 station, 1 bedding pole, 0 joint poles\n"
+    write_file("o/.last-good", damaged)
+    expect run_command("p --out o --once") == CommandResult { stdout: summary, stderr: message }
+    expect run_command("p --out o --once") == CommandResult { stdout: summary }
+
+    write_file("o/.last-good", damaged)
+    write_file("p/a.txt", "oops")
+    second = start_command("p --out o --radius 10")
+    pause(2m)
+    expect_grids([])
+    expect second.stderr() == message + "a.txt:1: expected \"bedding\" or \"joint\"\n"
+    expect main_host().run_function(() => io.list_names("o"))
+      == [".last-good", "grids.csv", "stereonet.html"]
+  })
+}
+
+test "a .last-good that can't be read stops the start, and is kept" with scenarios {
+  with_watcher(first => {
+    shut_down(first)
+    act(() => io.save("p/a.txt", "oops"))
+    act(() => file_details.chmod("o/.last-good", 0o200))
+    expect run_command("p --out o")
+      == CommandResult { exit_code: 2, stderr: "stereonet: \"o/.last-good\": access is denied\n" }
+    act(() => file_details.chmod("o/.last-good", 0o644))
+    expect_restart([bed])
+  })
+}
+
+test "a watch waits for a link named .last-good to go" with scenarios {
+  with_files([("p/a.txt", "bedding 045 30\n")], () => {
+    act(() => io.make_folders("o"))
+    act(() => file_details.make_symlink("../p/a.txt", "o/.last-good"))
+    watcher = start_command("p --out o --radius 10")
+    pause(5s)
+    expect watcher.stderr().lines() is [message] and message.contains("symbolic link")
+    act(() => io.remove("o/.last-good"))
+    pause(1s)
+    expect_grids([bed])
+  })
+}
+
+test "a station in a folder that can't be read at the start has its readings" with scenarios {
+  with_files([("p/n/day 2/a.txt", "bedding 045 30\n")], () => {
+    expect run_command("p --out o --once").exit_code == 0
+    act(() => file_details.chmod("p/n", 0))
+    expect run_command("p --out o --once").exit_code == 1
+    expect_restart([bed])
+  })
+}
+
+test "a broken file that's moved while the program is off counts for nothing" with scenarios {
+  name = each("b.txt", "n/a.txt")
+  with_watcher(first => {
+    act(() => io.make_folders("p/n"))
+    act(() => io.save("p/a.txt", "oops"))
+    expect_grids([bed])
+    shut_down(first)
+    act(() => rename("p/a.txt", notebook.in_project(name)))
+    act(() => io.save("p/new.txt", "joint 120 85"))
+    expect_restart([joint])
+  })
+}
+
+test "renumbering while the program is off counts a station once, and a copy twice" with scenarios {
+  is_copied = each(false, true)
+  with_watcher(first => {
+    // This changes no count, but it's the version that has to be recognized.
+    act(() => io.save("p/a.txt", "bedding 045 30  # checked"))
+    expect_grids([bed])
+    end(first, :killed)
+    act(() => {
+      if is_copied { io.copy_file("p/a.txt", "p/b.txt") } else { rename("p/a.txt", "p/b.txt") }
+      io.save("p/a.txt", "oops")
+    })
+
+    expect_restart(if is_copied { [bed, bed] } else { [bed] })
+  })
+}
+
+test "a name whose case is changed while the program is off is counted once" with scenarios {
+  with_files([("p/a.txt", "bedding 045 30\n")], () => {
+    main_host().edit_disk(disk => { disk.ignores_case = true })
+    expect run_command("p --out o --once").exit_code == 0
+    act(() => rename("p/a.txt", "p/spare"))
+    act(() => rename("p/spare", "p/A.txt"))
+    expect_restart([bed])
+  })
+}
+
+test "a broken file that's moved during the first count keeps its readings" with scenarios {
+  name = each("b.txt", "x/b.txt")
+  with_watcher(first => {
+    shut_down(first)
+    act(() => io.save("p/a.txt", "oops"))
+    act(() => io.save("p/0.txt", "joint 120 85"))
+    main_host().set_disk_fault(:stalled("p/0.txt"))
+    _ = start_command("p --out o --radius 10")
+    pause(1s)
+    act(() => {
+      io.make_folders("p/x")
+      rename("p/a.txt", notebook.in_project(name))
+      main_host().set_disk_fault(:ok)
+    })
+
+    pause(2s)
+    expect_grids([bed, joint])
   })
 }
