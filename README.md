@@ -48,7 +48,7 @@ An edit shows in under a second, and an empty file in about two. A million readi
 ## What's only tested
 
 - That poles point the right way, and that the counts agree with the true angle in degrees, on the circle's edge and across the rim too.
-- That the held readings are what the files say: parsing, deciding when to look, and carrying earlier readings through saves and moves. Drawn edits, typos and moves by two geologists at once are compared with a plain recount on a simulated disk, and drawn renumberings must never show a reading twice. Fixed cases run on a real one too, with up to 10,000 stations.
+- That the held readings are what the files say: parsing, deciding when to look, and carrying earlier readings through saves and moves. Drawn edits, typos and moves by two geologists at once are compared with a plain recount on a simulated disk, and drawn renumberings must never show a reading twice. Fixed cases run on a real one too, with up to 20,000 stations.
 - That .last-good holds the right readings, and that damage and other projects are told apart. Drawn days of edits, shutdowns, kills and power cuts are compared with a plain model, and a count is failed at each of its file operations.
 - The CSV, the page and the messages, and that the page is marked when the watch ends.
 - That a second copy is kept out of the output folder, and that a link there isn't followed.
