@@ -2,6 +2,7 @@
 import file_details
 import io
 import tasks
+import unix
 import server/scenarios {
   CommandResult, HostProcess, main_host, read_file, read_file_bytes, run_command, start_command,
   write_file,
@@ -1517,5 +1518,24 @@ test "a broken file that's moved during the first count keeps its readings" with
 
     pause(2s)
     expect_grids([bed, joint])
+  })
+}
+
+// The age that the browser finds, from the time in the page's warning. A stopped page has none.
+fn page_age() -> Duration? {
+  (_, rest) = (try read_file("o/stereonet.html")).cut_text("id='stale' hidden data-written='")
+  (digits, _) = (try rest).cut('\'')
+  main_host().run_function(() => Clock.now()) - Moment.from_ms(try digits.to_int())
+}
+
+test "the page of a watcher that's killed or suspended shows its age" with scenarios {
+  signal = each(unix.SignalKind.kill, :stop)
+  with_watcher(watcher => {
+    pause(1m)
+    expect page_age() is some(age) and age <= 10s
+    watcher.signal(signal)
+    act(() => io.save("p/b.txt", "joint 120 85"))
+    pause(30s)
+    expect page_age() is some(age) and age > 30s
   })
 }
