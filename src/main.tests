@@ -1522,8 +1522,8 @@ test "a broken file that's moved during the first count keeps its readings" with
 }
 
 // The age that the browser finds, from the time in the page's warning. A stopped page has none.
-fn page_age() -> Duration? {
-  (_, rest) = (try read_file("o/stereonet.html")).cut_text("id='stale' hidden data-written='")
+fn page_age(out: Str) -> Duration? {
+  (_, rest) = (try read_file("{out}/stereonet.html")).cut_text("id='stale' hidden data-written='")
   (digits, _) = (try rest).cut('\'')
   main_host().run_function(() => Clock.now()) - Moment.from_ms(try digits.to_int())
 }
@@ -1532,10 +1532,73 @@ test "the page of a watcher that's killed or suspended shows its age" with scena
   signal = each(unix.SignalKind.kill, :stop)
   with_watcher(watcher => {
     pause(1m)
-    expect page_age() is some(age) and age <= 10s
+    expect page_age("o") is some(age) and age <= 10s
     watcher.signal(signal)
     act(() => io.save("p/b.txt", "joint 120 85"))
     pause(30s)
-    expect page_age() is some(age) and age > 30s
+    expect page_age("o") is some(age) and age > 30s
+  })
+}
+
+// What may keep a watcher from its page, without changing anything that's shown.
+type Distraction = nothing | other_files | restless_station | slow_look
+
+test "whatever the watcher is doing, it renews the page every 10 s and changes nothing else"
+    with scenarios {
+  (distraction, out) = (each(Distraction.all), each("o", "p/o"))
+  with_files([("p/a.txt", "bedding 045 30\n")], () => {
+    for number in 0..60 { write_file("p/n/{number}.txt", "# no outcrop") }
+    watcher = start_command("p --out {out}")
+    pause(2s)
+    said = watcher.stdout()
+    others = stats_beside_page(out)
+    if distraction is :slow_look {
+      main_host().set_disk_fault(:slow(300ms))
+      act(() => file_details.chmod("p/n", 0o750))
+    }
+
+    for second in 0..70 {
+      if distraction is :other_files { write_file("p/photo.jpg", "{second}") }
+      if distraction is :restless_station {
+        act(() => file_details.chmod("p/a.txt", 0o600 + second % 2))
+      }
+
+      pause(1s)
+      expect page_age(out) is some(age) and age <= 10s
+    }
+
+    expect watcher.stdout() == said and watcher.stderr() == ""
+    expect stats_beside_page(out) == others
+  })
+}
+
+fn stats_beside_page(out: Str) -> List<io.Stat?> {
+  main_host().run_function(() => {
+    folder = io.Folder.open_to_read(".")
+    [folder.stat("{out}/grids.csv"), folder.stat("{out}/.last-good")]
+  })
+}
+
+test "a page that's behind because a file can't be saved isn't renewed" with scenarios {
+  file = each(OutputFile.csv, :last_good)
+  with_watcher(watcher => {
+    act(() => {
+      io.remove(file.path())
+      io.make_folders(file.path())
+      io.save("p/b.txt", "joint 120 85")
+    })
+
+    pause(35s)
+    expect page_age("o") is some(age) and age > 30s
+    act(() => io.remove(file.path()))
+    pause(20s)
+    expect_grids([bed, joint])
+    expect page_age("o") is some(age) and age <= 10s
+    expect watcher.stderr().lines().size == 1
+
+    // A page that says it's stopped doesn't claim to be live, at any age.
+    shut_down(watcher)
+    pause(20s)
+    expect page_age("o") is none and not page_is_live()
   })
 }

@@ -34,3 +34,16 @@ expect_watcher_exit() {
   [ $status = "$1" ] || { echo "expected exit code $1, but got $status"; exit 1; }
   grep -q "isn't being watched" "$out/stereonet.html"
 }
+
+# Makes the folder season, with 5,000 stations of 1,000 joints each.
+write_season() {
+  mkdir season
+  awk 'BEGIN {
+    for (line = 0; line < 1000; line++) text = text "joint " line % 361 " " line % 91 "\n"
+    for (station = 0; station < 5000; station++) {
+      file = "season/" station ".txt"
+      printf "%s", text > file
+      close(file)
+    }
+  }'
+}

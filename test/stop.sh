@@ -3,16 +3,9 @@
 set -eu
 . "$(dirname "$0")/helpers.sh"
 
-mkdir p season
+mkdir p
 echo 'bedding 045 30' > p/a.txt
-awk 'BEGIN {
-  for (line = 0; line < 1000; line++) text = text "joint " line % 361 " " line % 91 "\n"
-  for (station = 0; station < 5000; station++) {
-    file = "season/" station ".txt"
-    printf "%s", text > file
-    close(file)
-  }
-}'
+write_season
 
 # These fall before the files are read, while they're read and while they're counted.
 for delay in 0.1 0.7 4; do
