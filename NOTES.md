@@ -4,7 +4,6 @@
 - **Should renumbering while the program is off count a reading twice?** The ticket gives a broken file the readings remembered for its path, and also says that renaming never counts a reading twice. Here the second wins if the last good file is found unchanged under another name. If it was also edited while the program was off, or was itself broken and is mended later, nothing links the two, and the broken file at its old path keeps the old readings until it's mended.
 - **How long may a save take?** A file that stays empty for about 4 s while it's open, as with `cat > s01.txt`, counts as empty, and a typo then keeps no readings. A half-written one counts as it stands after 2 s, or after 250 ms if it's moved. The alternative is to wait for the close, but some writers never close their files.
 - **Should a file that's written without a pause be counted?** One that changes every 10 ms or oftener is never read whole, so it keeps its earlier readings until it pauses, with no warning. The alternative is to count it as it stands, which may be halfway through a save.
-- **Should the page show that the watcher is alive?** It goes on looking live after `kill -9`, and while the watcher is held up by messages that nobody reads, as with `2>&1 | less`. The alternative is to write the page every few seconds, and have it warn when it's old.
 - **Is a pole a line or an arrow?** Here it's a line, as is usual on a stereonet, so the angle to a node is at most 90°, and a circle that crosses the rim goes on at the opposite side. Otherwise 000/90 and 180/90, which are one plane, would be counted at different nodes.
 - **Which strike convention do the geologists use?** SPEC.md gives no file format. Here strikes follow the right-hand rule, and a dip with a direction, such as `30SE`, is reported as a mistake and never guessed at.
 
@@ -41,4 +40,5 @@
 - At the start, the remembered stations in a folder that can't be read are each reported, as they are during a watch.
 - Only one copy may write to an output folder. If another takes over a folder that was removed, the first waits for it to end. That folder may be inside the project.
 - The watch ends if the project folder is moved or removed, or its path comes to lead to another folder. When it ends, by that or by SIGINT, SIGTERM or SIGHUP, the last whole count stays, and the page says that it's no longer live.
+- While watching, the page is renewed every 5 or 6 s, even during a long count, when it shows the last whole one. That prints nothing and touches no other file. It isn't renewed while the output can't be saved, while messages wait unread, or partway through one station, which matters if that has over a million readings.
 - Each net's colors are scaled to its own highest count.

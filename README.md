@@ -12,7 +12,7 @@ Build it with `stet release -o out/stereonet`. Then:
 
 It prints `1 station, 1 bedding pole, 1 joint pole`, and keeps two files current until Ctrl-C:
 
-- **net/stereonet.html** shows both stereonets and any problems. Open it in a browser, where it reloads itself.
+- **net/stereonet.html** shows both stereonets and any problems. Open it in a browser, where it reloads itself. It warns you when the watch has ended, or when it's over 30 seconds old by the browser's clock, as after `kill -9`.
 - **net/grids.csv** has a `trend,plunge,bedding,joints` row for each of 4,141 nodes, in rings 2° apart on the lower hemisphere.
 
 The counting circle covers 1% of the net (8.11°), unless you give another radius, as in `--radius 10`. With `--once` it counts the files and exits, with 1 if any has a problem. It exits with 2 if it can't start, or can't go on watching.
@@ -50,7 +50,7 @@ An edit shows in under a second, and an empty file in about two. A million readi
 - That poles point the right way, and that the counts agree with the true angle in degrees, on the circle's edge and across the rim too.
 - That the held readings are what the files say: parsing, deciding when to look, and carrying earlier readings through saves and moves. Drawn edits, typos and moves by two geologists at once are compared with a plain recount on a simulated disk, and drawn renumberings must never show a reading twice. Fixed cases run on a real one too, with up to 20,000 stations.
 - That .last-good holds the right readings, and that damage and other projects are told apart. Drawn days of edits, shutdowns, kills and power cuts are compared with a plain model, and a count is failed at each of its file operations.
-- The CSV, the page and the messages, and that the page is marked when the watch ends.
+- The CSV, the page and the messages, and that the page is renewed, and marked when the watch ends. The tests check the time that the page gives the browser, but none runs the few lines of script that show its warning.
 - That a second copy is kept out of the output folder, and that a link there isn't followed.
 
 In a folder that isn't watched yet, the drawn edits only save and move files, and fixed cases make, delete and rename them.

@@ -17,6 +17,7 @@ claim never uses files except [
   Output.open,
   Output.remember,
   Output.save,
+  Output.renew_page,
   Output.mark_stopped,
 ]
 
@@ -40,7 +41,7 @@ fn count_once(
   circle: Circle,
 ) -> u8 {
   var project = Project(circle)
-  findings = survey.look_at(top, renames.new_names() + [""])
+  findings = survey.look_at(top, renames.new_names() + [""], () => {})
   renames.find_unchanged(findings)
   for name, found in findings {
     if renames.brought_by(name, found, project.tally) is some(readings) {

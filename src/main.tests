@@ -1547,17 +1547,17 @@ test "whatever the watcher is doing, it renews the page every 10 s and changes n
     with scenarios {
   (distraction, out) = (each(Distraction.all), each("o", "p/o"))
   with_files([("p/a.txt", "bedding 045 30\n")], () => {
-    for number in 0..60 { write_file("p/n/{number}.txt", "# no outcrop") }
+    for number in 0..70 { write_file("p/n/{number.zero_pad(2)}.txt", "# no outcrop") }
     watcher = start_command("p --out {out}")
     pause(2s)
     said = watcher.stdout()
     others = stats_beside_page(out)
-    if distraction is :slow_look {
-      main_host().set_disk_fault(:slow(300ms))
-      act(() => file_details.chmod("p/n", 0o750))
-    }
-
+    if distraction is :slow_look { act(() => file_details.chmod("p/n", 0o750)) }
     for second in 0..70 {
+      if distraction is :slow_look {
+        main_host().set_disk_fault(:stalled("p/n/{second.zero_pad(2)}.txt"))
+      }
+
       if distraction is :other_files { write_file("p/photo.jpg", "{second}") }
       if distraction is :restless_station {
         act(() => file_details.chmod("p/a.txt", 0o600 + second % 2))
@@ -1567,6 +1567,8 @@ test "whatever the watcher is doing, it renews the page every 10 s and changes n
       expect page_age(out) is some(age) and age <= 10s
     }
 
+    main_host().set_disk_fault(:ok)
+    pause(1s)
     expect watcher.stdout() == said and watcher.stderr() == ""
     expect stats_beside_page(out) == others
   })

@@ -3,7 +3,7 @@ import io
 import printf
 import ./last_good { LastGood, ProjectId, Remembered }
 import ./nodes
-import ./page
+import ./page { Page }
 import ./project { Problem, Project }
 import ./tally { Tally }
 
@@ -20,8 +20,9 @@ pub type Output {
   saved_stats: Map<Text, io.Stat?> = Map(),
   // What was last saved in .last-good.
   remembered: LastGood? = none,
-  // The page for the grids that were last saved, as it should be once the watch has ended.
-  stopped_page: Text? = none,
+  // The page for the grids that were last saved, and when it was last written.
+  page: Page? = none,
+  updated: Moment = Moment.epoch(),
 }
 
 pub type Taken { path: Path }
@@ -86,9 +87,19 @@ pub fn Output.save(edit self, project: Project, take memory: LastGood, status: p
 
   @remember(memory)
   @write(csv_name, grids_csv(project.tally), durable: false)
-  now = Clock.now()
-  @stopped_page = page.render(project, :not_watching, now).text()
-  @write(page_name, page.render(project, status, now).text(), durable: false)
+  @page = Page(project)
+  @renew_page(status)
+}
+
+// Writes the last saved count's page again, with the present time.
+pub fn Output.renew_page(edit self, status: page.Status) {
+  claim never uses files except [files.read, io.Folder.save]
+  claim before io.Folder.save(_, name, _, _, _) { name == "stereonet.html" }
+  claim identical(@path, old @path)
+
+  @updated = Clock.now()
+  html = @page?.render(status, @updated) else return
+  @write(page_name, html.text(), durable: false)
 }
 
 fn Output.write(edit self, name: Str, contents: [u8], durable: Bool) {
@@ -102,8 +113,8 @@ pub fn Output.mark_stopped(self) {
   claim never uses files except [io.Folder.save]
   claim before io.Folder.save(_, name, _, _, _) { name == "stereonet.html" }
 
-  html = @stopped_page else return
-  @folder.save(page_name, html, durable: false) catch io.Error { reason: :missing, .. } {}
+  html = @page?.render(:not_watching, @updated) else return
+  @folder.save(page_name, html.text(), durable: false) catch io.Error { reason: :missing, .. } {}
 }
 
 // False if someone has removed, moved or changed the output since the last save, or if that can't

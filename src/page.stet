@@ -9,12 +9,34 @@ pub type Status = watching | not_watching
 
 const style: Html = embed "style.html"
 
+// A watcher that's killed or suspended can't mark its page, so the browser has to judge its age.
+const age_check: Html = embed "stale.html"
+
 // Any text file may be dropped into the project, and it mustn't bury the others' problems.
 const messages_per_file = 5
 
-pub fn render(project: Project, status: Status, now: Moment) -> Html {
+// All that the page shows of one count. It's kept so that the page can be written again later.
+pub type Page { summary: Text, radius: F64, figures: List<Html>, problems: List<Html> }
+
+pub fn Page.new(project: Project) -> Page {
+  Page {
+    summary: project.summary(),
+    radius: project.tally.bedding.circle.radius,
+    figures: [
+      figure("Poles to bedding", project.tally.bedding),
+      figure("Poles to joints", project.tally.joints),
+    ],
+    problems: problems(project),
+  }
+}
+
+pub fn Page.render(self, status: Status, now: Moment) -> Html {
   notice: Html = match status {
-    :watching => ""
+    :watching => """
+      <p class='warning' id='stale' hidden data-written='{now.ms()}'>This page may be out of date.
+      The program hasn't renewed it for over 30 seconds.</p>
+      {age_check}
+      """
     :not_watching =>
       "<p class='warning'>The folder isn't being watched, so later edits aren't shown.</p>"
   }
@@ -27,15 +49,14 @@ pub fn render(project: Project, status: Status, now: Moment) -> Html {
     <meta name="viewport" content="width=device-width">
     <title>Stereonet</title>
     {style}
-    <h1>{project.summary()}</h1>
-    <p>Poles within {project.tally.bedding.circle.radius.round_to(3)}° of each node. Lower hemisphere,
+    <h1>{@summary}</h1>
+    <p>Poles within {@radius.round_to(3)}° of each node. Lower hemisphere,
     equal area. Updated {time.format(Moment.from_seconds(now.seconds()))}.</p>
     {notice}
     <main>
-    {figure("Poles to bedding", project.tally.bedding)}
-    {figure("Poles to joints", project.tally.joints)}
+    {@figures}
     </main>
-    {problems(project)}
+    {@problems}
     </html>
     """
 }

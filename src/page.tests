@@ -2,7 +2,7 @@ import tasks
 import ./sphere { Circle }
 import ./station { BadLine, Reading }
 
-fn text_of(project: Project) -> Text { render(project, :watching, Moment.epoch()).text() }
+fn text_of(project: Project) -> Text { Page(project).render(:watching, Moment.epoch()).text() }
 
 test "each kind of pole is drawn on its own net" {
   var project = Project(Circle(10.0))

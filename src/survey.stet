@@ -25,13 +25,15 @@ pub fn any_enclosing(path: Str, test: fn(Str) -> Bool) -> Bool {
 pub data Found { finding: Finding, stat: io.Stat? }
 
 // Looks at each of these paths in the project, and at all that's below those that are folders. The
-// path "" is the project folder, and a problem with that one is a failure.
-pub fn look_at(top: Path, take names: List<Text>) -> Map<Text, Found> {
+// path "" is the project folder, and a problem with that one is a failure. That can take long, so
+// `meanwhile` is called before each path.
+pub fn look_at(top: Path, take names: List<Text>, meanwhile: fn()) -> Map<Text, Found> {
   folder = io.Folder.open_to_read(top)
   var found = Map<Text, Found>()
   while names.pop() is some(name) {
     if not tasks.yield_now() { fail io.error(top, :canceled) }
     if found.has(name) { continue }
+    meanwhile()
     var stat: io.Stat? = none
     finding = {
       stat = folder.stat(name)

@@ -21,6 +21,9 @@ const reread_interval = 1m
 // How often the project folder and the output are checked, and a failed save is tried again.
 const check_interval = 1s
 
+// The page has to be renewed every 10 s, and this leaves time for the step that's in hand.
+const renew_interval = 5s
+
 type Watcher {
   top: Path,
   top_stat: io.Stat,
@@ -35,6 +38,7 @@ type Watcher {
   is_remembered: Bool = false,
   // Kept so that a failure that lasts is reported once.
   save_failure: Text? = none,
+  next_renewal: MonotonicTime,
   // The project as it was last written out.
   shown: ProofOnly<Project?> = proof_only(none),
 }
@@ -54,7 +58,17 @@ pub fn run(top: Path, id: ProjectId, take out: Output, take renames: Renames, ci
 
   // The watch begins before the first look, so that no edit can fall between the two.
   watch = file_watch.watch_tree_filtered(top, [], is_skipped)
-  var watcher = Watcher { top, top_stat, id, out, watch, project: Project(circle), renames }
+  next_renewal = Clock.monotonic() + renew_interval
+  var watcher = Watcher {
+    top,
+    top_stat,
+    id,
+    out,
+    watch,
+    project: Project(circle),
+    renames,
+    next_renewal,
+  }
 
   // Canceling the task also makes its file calls fail, which isn't worth reporting.
   watcher.follow() catch e {
@@ -77,6 +91,7 @@ fn Watcher.follow(edit self) {
     if @is_saved and not @out.is_as_saved() { @is_saved = false }
     if @is_saved and not @is_remembered { @remember() }
     if not @is_saved { @save() }
+    @renew_if_due()
     if @pending.is_empty() {
       wake_in = min(next_reread - Clock.monotonic(), check_interval)
       _ = tasks.limit_waits(wake_in, () => @receive())
@@ -125,7 +140,7 @@ fn Watcher.refresh(edit self, paths: Set<Text>) {
   // A listing can't show the files that have gone from a folder, so those are asked for by name.
   known = @project.tally.stations.keys() + @project.problems.keys() + @renames.new_names()
   known_below = known.filter(name => survey.any_enclosing(name, path => paths.has(path)))
-  var findings = survey.look_at(@top, known_below + paths.keys())
+  var findings = survey.look_at(copy @top, known_below + paths.keys(), () => @renew_if_due())
 
   // A file that changed while it was being read may have been caught halfway through a save. It
   // will be read again, so what was found this time is dropped.
@@ -142,6 +157,7 @@ fn Watcher.refresh(edit self, paths: Set<Text>) {
   for name, found in findings {
     // A signal can't wait for the end of a long count. Nothing is saved after one.
     if not tasks.yield_now() { return }
+    @renew_if_due()
     @record(name, found)
   }
 
@@ -217,13 +233,21 @@ fn Watcher.save(edit self) {
   @is_saved = true
   @is_remembered = true
   @save_failure = none
+  @next_renewal = Clock.monotonic() + renew_interval
   Console.print(@project.summary())
 }
 
-// A failure is left to the next save, which reports it if it lasts.
+// A failure here or in a renewal is left to the next save, which reports it if it lasts.
 fn Watcher.remember(edit self) {
   @out.remember(@memory()) catch _ { @is_saved = false }
   @is_remembered = true
+}
+
+// A page that's behind, because the output can't be saved, is left to grow old and say so.
+fn Watcher.renew_if_due(edit self) {
+  if @save_failure is not none or Clock.monotonic() < @next_renewal { return }
+  @next_renewal = Clock.monotonic() + renew_interval
+  @out.renew_page(:watching) catch _ { @is_saved = false }
 }
 
 fn Watcher.memory(self) -> LastGood {
