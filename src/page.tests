@@ -1,4 +1,5 @@
 import tasks
+import ./project { Problem }
 import ./sphere { Circle }
 import ./station { BadLine, Reading }
 
@@ -29,4 +30,13 @@ test "a huge file that isn't a station adds little to the work of each page" {
   // Memory stands in for time here, since it doesn't depend on the machine.
   html = tasks.isolated(limits: tasks.Limits { memory: 4 << 20 }, () => text_of(project))
   expect html.contains("and 999995 more")
+}
+
+const typo: Problem = :bad_lines([BadLine { number: 1, mistake: :bad_dip }])
+
+test "a broken file that had no readings says that nothing from it is counted" {
+  var project = Project(Circle(10.0))
+  if each(true, false) { _ = project.record("a.txt", :readings([])) }
+  _ = project.record("a.txt", :problem(typo))
+  expect text_of(project).contains("0 to 90<br><i>Nothing from it is counted.</i></p>")
 }
