@@ -40,3 +40,42 @@ test "a broken file that had no readings says that nothing from it is counted" {
   _ = project.record("a.txt", :problem(typo))
   expect text_of(project).contains("0 to 90<br><i>Nothing from it is counted.</i></p>")
 }
+
+type Place = a | n | n_a | n_b | nb
+type Look = one_bed | empty | typo | unreadable | link | gone
+
+fn Place.path(self) -> Text {
+  if self is :n { "n" } else { @name.replace("_", "/") + ".txt" }
+}
+
+test "each problem says whether any pole from its file or folder is counted" (
+  looks: List<(Place, Look)>,
+) {
+  var project = Project(Circle(10.0))
+  for (place, look) in looks {
+    _ = project.record(place.path(), match look {
+      :one_bed => :readings([Reading { kind: :bedding, strike: 10.0, dip: 20.0 }])
+      :empty => :readings([])
+      :typo => :problem(typo)
+      :unreadable => :problem(:unreadable(:denied))
+      :link => :not_file(:unreadable(:link))
+      :gone => :no_station
+    })
+  }
+
+  html = text_of(project)
+  for name, _ in project.problems {
+    has_poles = project.tally.stations.any((station, readings) => {
+      (station == name or station.starts_with("{name}/")) and not readings.is_empty()
+    })
+
+    note = if has_poles {
+      "Its earlier readings are still counted."
+    } else {
+      "Nothing from it is counted."
+    }
+
+    section = html.lines().first_where(line => line.starts_with("<p class='warning'>{name}:"))
+    expect section is some(line) and line.ends_with("<br><i>{note}</i></p>")
+  }
+}
