@@ -32,7 +32,7 @@
 - A file is read once it has been left alone for 250 ms, or for 2 s if its writer still has it open, and within about 5 s if it never stops changing. That look waits up to 5 s more for the end of a save that's under way, and what it finds is dropped if the file changes as it's read. One that's missing for over 250 ms during a save counts as deleted, and one that's left half written counts as it stands.
 - A file that's found empty, or gone with no report from Linux, only counts as that 2 s later, in case it's being saved or the report is still queued.
 - The whole project is read again each minute, since Linux doesn't report some edits, such as those made from another machine on a network share.
-- A problem is reported when it appears or changes, and not at every look. The page shows each file's first five bad lines.
+- A problem is reported when it appears or changes, and not at every look. The page shows each file's first five bad lines, and then "Its earlier readings are still counted" if any pole from that file or folder is on the net, or else "Nothing from it is counted".
 - If the output can't be written, the watch goes on, says so once and tries again every second.
 - Output that someone removes, moves or overwrites is written again in about a second. A link with an output file's name is refused.
 - A project folder is the same one if it was made at the same time, and has the same real path or inode. So it may be renamed, but a copy of it is another project. On a disk that doesn't record that time, only the real path counts.

@@ -64,6 +64,7 @@ pub fn Page.render(self, status: Status, now: Moment) -> Html {
 fn figure(title: Str, grid: Grid) -> Html { "<figure><h2>{title}</h2>{plot.draw(grid)}</figure>" }
 
 fn problems(project: Project) -> List<Html> {
+  counted = still_counted(project)
   var sections = List<Html>()
   for name in project.problems.keys().sorted() {
     problem = project.problems[name]
@@ -71,12 +72,28 @@ fn problems(project: Project) -> List<Html> {
     var lines = List<Html>()
     for at in 0..min(count, messages_per_file) { lines.push("{problem.message(name, at)}<br>") }
     if count > lines.size { lines.push("and {count - lines.size} more<br>") }
-    if project.tally.stations.has(name) {
+    if counted.has(name) {
       lines.push("<i>Its earlier readings are still counted.</i>")
+    } else {
+      lines.push("<i>Nothing from it is counted.</i>")
     }
 
     sections.push("<p class='warning'>{lines}</p>\n")
   }
 
   sections
+}
+
+// The files and folders that have a problem, and yet some poles on the net.
+fn still_counted(project: Project) -> Set<Text> {
+  var names = Set<Text>()
+  for name, readings in project.tally.stations {
+    if readings.is_empty() { continue }
+    if project.problems.has(name) { names.add(name) }
+    for at, byte in name.bytes {
+      if byte == '/' and project.problems.has(name[..at]) { names.add(name[..at]) }
+    }
+  }
+
+  names
 }

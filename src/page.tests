@@ -15,7 +15,7 @@ test "each kind of pole is drawn on its own net" {
 test "a problem is shown with its first few lines, and with what's counted meanwhile" {
   var project = Project(Circle(10.0))
   lines = List.filled_by(7, at => BadLine { number: at + 1, mistake: :bad_dip })
-  _ = project.record("<b>.txt", :readings([]))
+  _ = project.record("<b>.txt", :readings([Reading { kind: :joint, strike: 10.0, dip: 20.0 }]))
   _ = project.record("<b>.txt", :problem(:bad_lines(lines)))
   expect text_of(project).contains(
     "&lt;b&gt;.txt:5: the dip must be a number from 0 to 90<br>and 2 more<br><i>Its earlier readings"
