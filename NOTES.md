@@ -2,10 +2,6 @@
 
 ## Open questions
 - **Should renumbering while the program is off count a reading twice?** The ticket gives a broken file the readings remembered for its path, and also says that renaming never counts a reading twice. Here the second wins if the last good file is found unchanged under another name. If it was also edited while the program was off, or was itself broken and is mended later, nothing links the two, and the broken file at its old path keeps the old readings until it's mended.
-- **How long may a save take?** A file that stays empty for about 4 s while it's open, as with `cat > s01.txt`, counts as empty, and a typo then keeps no readings. A half-written one counts as it stands after 2 s, or after 250 ms if it's moved. The alternative is to wait for the close, but some writers never close their files.
-- **Should a file that's written without a pause be counted?** One that changes every 10 ms or oftener is never read whole, so it keeps its earlier readings until it pauses, with no warning. The alternative is to count it as it stands, which may be halfway through a save.
-- **Is a pole a line or an arrow?** Here it's a line, as is usual on a stereonet, so the angle to a node is at most 90°, and a circle that crosses the rim goes on at the opposite side. Otherwise 000/90 and 180/90, which are one plane, would be counted at different nodes.
-- **Which strike convention do the geologists use?** SPEC.md gives no file format. Here strikes follow the right-hand rule, and a dip with a direction, such as `30SE`, is reported as a mistake and never guessed at.
 
 ## Rules that must always hold
 1. Every grid equals what a full recount of the current files would give, with a broken or unreadable file counted as its last good version. With no such file, the grids are a plain recount, whatever was remembered.
@@ -18,6 +14,8 @@
 8. Readings that grids.csv has shown are remembered, however the program ends.
 
 ## Other rules
+- A pole is a line, so its angle to a node is at most 90°, and a circle that crosses the rim goes on at the opposite side.
+- Strikes follow the right-hand rule. A dip with a direction, such as `30SE`, is reported as a mistake and never guessed at.
 - A pole exactly on the circle's edge is counted. So that rounding can't decide this, the edge is a billionth of a degree wide.
 - A radius is above 0 and at most 90°. Below 2°, a pole can fall between nodes and be counted at none.
 - Hidden files and folders are ignored. `.txt`, `bedding` and `joint` may be in any case.
@@ -26,11 +24,13 @@
 - A file or folder that can't be read is reported, and keeps its earlier readings as a broken file does.
 - A broken file's earlier readings follow it when it's renamed or moved within the project, and go when it's deleted.
 - When Linux doesn't report a move, a file is known by being unchanged, else by its name, else by its inode. Where Linux reports nothing at all, as for edits from another machine, the inode isn't used, since it may have been freed and reused in the minute between two looks.
-- Two files that are swapped in one step, as by `mv --exchange`, are reported just as one being moved over the other and back. So if both have a typo that's under 250 ms old, they get the same one's readings.
+- Two files that are swapped in one step, as by `mv --exchange`, are reported just as one being moved over the other and back. So the second loses its earlier readings if its typo is under 250 ms old. If both typos are, both files get the first one's readings, which is the one exception to rule 7 that the owner has accepted.
 - A broken file that takes a station's name, while it's there or within 250 ms of its going, is a save of that station. It keeps that station's readings, unless it brings earlier ones of its own.
 - Readings that have moved to another station's name are counted only there. A backup such as `s02.txt~` isn't a station, so it takes nothing. But if a last good version turns up unchanged under a station's name, however much later, the broken file that kept its readings loses them.
 - A file is read once it has been left alone for 250 ms, or for 2 s if its writer still has it open, and within about 5 s if it never stops changing. That look waits up to 5 s more for the end of a save that's under way, and what it finds is dropped if the file changes as it's read. One that's missing for over 250 ms during a save counts as deleted, and one that's left half written counts as it stands.
 - A file that's found empty, or gone with no report from Linux, only counts as that 2 s later, in case it's being saved or the report is still queued.
+- A save can't take long. A file that stays empty for about 4 s while it's open, as with `cat > s01.txt`, counts as empty, and a typo then keeps no readings. A half-written one counts as it stands after 2 s, or after 250 ms if it's moved.
+- A file that changes every 10 ms or oftener is never read whole, so it stays as it was counted until it pauses, with no warning.
 - The whole project is read again each minute, since Linux doesn't report some edits, such as those made from another machine on a network share.
 - A problem is reported when it appears or changes, and not at every look. The page shows each file's first five bad lines, and then "Its earlier readings are still counted" if any pole from that file or folder is on the net, or else "Nothing from it is counted".
 - If the output can't be written, the watch goes on, says so once and tries again every second.
