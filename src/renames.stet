@@ -67,9 +67,22 @@ pub fn Renames.new(remembered: Map<Text, Remembered>, stats: Map<Text, io.Stat?>
   renames
 }
 
+spec fn Renames.is_at_rest(self, name: Str) -> Bool {
+  @seen.has(name)
+    and not @by_new_name.has(name)
+    and @origins.other_home(@origins.of(name), name) is none
+}
+
 // What a typo would keep under each station's name. That includes readings which aren't counted
 // there yet, since the file is still settling.
 pub fn Renames.to_remember(self, tally: Tally) -> Map<Text, Remembered> {
+  // A station that no move has touched is remembered just as it's counted.
+  claim every name, readings in tally.stations {
+    if survey.is_station_name(name) and @is_at_rest(name) {
+      result.get(name) is some(station) and identical(station.readings, readings)
+    }
+  }
+
   var stations = Map<Text, Remembered>()
   for name in tally.stations.keys() + @by_new_name.keys() {
     if survey.is_station_name(name) and @carried(name, tally) is some(past) {
