@@ -1604,3 +1604,30 @@ test "a page that's behind because a file can't be saved isn't renewed" with sce
     expect page_age("o") is none and not page_is_live()
   })
 }
+
+test "a broken backup that's put back keeps the station's readings while the project is busy"
+    with scenarios {
+  with_watcher(_ => {
+    act(() => {
+      busy = io.open_to_write("p/busy.txt")
+      for step in 0..4 {
+        busy.add("# still here\n")
+        match step {
+          0 => save_as(:overwrites, "p/a.txt", "oops")
+          1 => rename("p/a.txt", "p/b.txt")
+          2 => {
+            rename("p/b.txt", "p/b.txt~")
+            save_as(:overwrites, "p/b.txt", "joint 120 85")
+          }
+          else => rename("p/b.txt~", "p/b.txt")
+        }
+
+        pause(700ms)
+      }
+
+      busy.close()
+    })
+
+    expect_grids([joint])
+  })
+}
