@@ -42,13 +42,17 @@ pub fn Origins.all(self) -> List<Origin> { @by_name.values() }
 
 pub fn Origins.move_to(edit self, origin: Origin?, name: Str) {
   known = origin else return
-  if @homes.get(known)?.is_final != true { @homes[known] = Home { name, is_final: false } }
+  if not @is_taken_over(known) { @homes[known] = Home { name, is_final: false } }
 }
 
 // Notes that a good file has been found here. If these readings moved here, it takes them over.
 pub fn Origins.settle(edit self, origin: Origin?, name: Str) {
   edit home = @homes.get(origin else return) else return
   if home.name == name { home.is_final = true }
+}
+
+pub fn Origins.is_taken_over(self, origin: Origin?) -> Bool {
+  origin is some(known) and @homes.get(known)?.is_final == true
 }
 
 // Where these readings have gone, if they no longer belong under this name.

@@ -117,11 +117,11 @@ fn Renames.past(self, name: Str, tally: Tally) -> Past? {
 // What a file takes along when it leaves this name. That's no readings, if they've already left.
 fn Renames.carried(self, name: Str, tally: Tally) -> Past? {
   past = try @past(name, tally)
-  if survey.is_station_name(name) and @origins.other_home(past.origin, name) is not none {
-    Past { ..past, readings: none, origin: none }
-  } else {
-    past
-  }
+  home = @origins.other_home(past.origin, name) else return past
+
+  // A file under any other name may yet take them back, unless a good file has taken them over.
+  if not survey.is_station_name(name) and not home.is_final { return past }
+  Past { ..past, readings: none, origin: none }
 }
 
 // Notes that a move has brought readings here. Other names than stations' only pass them on.
@@ -383,6 +383,8 @@ pub fn Renames.find_unchanged(edit self, findings: Map<Text, Found>) {
       @origins.settle(unchanged else own, name)
     }
   }
+
+  @by_stat.retain((_, past) => not @origins.is_taken_over(past.origin))
 }
 
 fn Renames.give_up_on_unlisted(edit self) {
