@@ -40,7 +40,8 @@ An edit shows in under a second, and an empty file in about two. A million readi
 - No count is negative.
 - Recording a good file replaces that station's readings, and recording a deleted one, or a link in its place, removes them. Recording any file leaves every other station's alone.
 - When the watcher records a file that's broken or can't be read, a station that had readings still has some. They're the same ones, unless the code that follows moves holds others for that name or that file. That it holds the right ones is only tested.
-- Readings that have moved are only taken from a station that has a problem, or that's about to be looked at again. Telling that they've moved is only tested.
+- The watcher only takes moved readings away from a station that has a problem, or that's due to be looked at again. Telling that they've moved is only tested.
+- A station that has been looked at, and that no move has touched, is listed for remembering just as it's counted. grids.csv is only saved after the step that updates .last-good has succeeded, and that step only saves durably. That the list reaches the file, and comes back at the next start, is only tested.
 - Each new problem that the watcher records is passed on to be reported.
 - The watcher takes its output to be current only if no reading or problem has changed since it was last written. That it soon writes it again, also if someone else removes or changes it, is only tested.
 - It changes files only by making and locking a folder, and by saving files named .last-good, grids.csv and stereonet.html. That those are in the output folder is checked at run time.
