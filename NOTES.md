@@ -1,7 +1,7 @@
 # Notes
 
 ## Open questions
-- **Should renumbering while the program is off count a reading twice?** The ticket gives a broken file the readings remembered for its path, and also says that renaming never counts a reading twice. Here the second wins if the last good file is found unchanged under another name. If it was also edited while the program was off, or was itself broken and is mended later, nothing links the two, and the broken file at its old path keeps the old readings until it's mended.
+None.
 
 ## Rules that must always hold
 1. Every grid equals what a full recount of the current files would give, with a broken or unreadable file counted as its last good version. With no such file, the grids are a plain recount, whatever was remembered.
@@ -12,6 +12,8 @@
 6. The program never changes my station files.
 7. Moving or renaming files never counts a reading twice.
 8. Readings that grids.csv has shown are remembered, however the program ends.
+9. Each domain's grids equal a recount of that domain alone, and at every node the domains add up to the project.
+10. Results are those of a fresh count of the same readings, whatever edits came before.
 
 ## Other rules
 - A pole is a line, so its angle to a node is at most 90°, and a circle that crosses the rim goes on at the opposite side.
@@ -25,6 +27,7 @@
 - A broken file's earlier readings follow it when it's renamed or moved within the project, and go when it's deleted.
 - When Linux doesn't report a move, a file is known by being unchanged, else by its name, else by its inode. Where Linux reports nothing at all, as for edits from another machine, the inode isn't used, since it may have been freed and reused in the minute between two looks.
 - Two files that are swapped in one step, as by `mv --exchange`, are reported just as one being moved over the other and back. So the second loses its earlier readings if its typo is under 250 ms old. If both typos are, both files get the first one's readings. The owner has accepted that exception to rule 7.
+- Renumbering while the program is off counts a station once if its last good file is found unchanged under another name. If that was also edited meanwhile, or was itself broken and is mended later, nothing links the two, and a broken file at its old path keeps the old readings until it's mended. The owner has accepted that limit on rule 7.
 - A broken file that takes a station's name, while it's there or within 250 ms of its going, is a save of that station. It keeps that station's readings, unless it brings earlier ones of its own.
 - Readings that have moved to another station's name are counted only there. A backup such as `s02.txt~` isn't a station, so it takes nothing. But if a last good version turns up unchanged under a station's name, however much later, the broken file that kept its readings loses them.
 - A file is read once it has been left alone for 250 ms, or for 2 s if its writer still has it open, and within about 5 s if it never stops changing. That look waits up to 5 s more for the end of a save that's under way, and what it finds is dropped if the file changes as it's read. One that's missing for over 250 ms during a save counts as deleted, and one that's left half written counts as it stands.
@@ -42,3 +45,14 @@
 - The watch ends if the project folder is moved or removed, or its path comes to lead to another folder. When it ends, by that or by SIGINT, SIGTERM or SIGHUP, the last whole count stays, and the page says that it's no longer live.
 - While watching, the page is renewed every 5 or 6 s, even during a long count, when it shows the last whole one. That prints nothing and touches no other file. It isn't renewed while the output can't be saved, while messages wait unread, or partway through one station, which matters if that has over a million readings.
 - Each net's colors are scaled to its own highest count.
+
+## Other rules, with `--domains`
+- Each folder directly in the project is a domain, and the files directly in it make the domain `.`. Domains go in byte order of name, and one with no station and no problem is left out.
+- A station counts in the domain of its present path, even if it's broken and keeps earlier readings. A folder that can't be read is a problem of its own domain.
+- While there are over 50 domains, only the whole project is given. Standard error says so once each time that their number goes over 50, and the exit status doesn't change.
+- S1 ≥ S2 ≥ S3 are the eigenvalues of the mean of ppᵀ over the bedding's poles. There's a mean bedding if S1 ≥ 4×S2. There's a fold axis if there are at least 5 poles, S2 ≥ 0.05 and S2 ≥ 4×S3.
+- A joint set is the joint poles within 20° of the node with the highest count, the first on a tie, among the nodes that aren't within 40° of an earlier set's. The search stops at the first with under 5 poles, or under a tenth of the joints. So the sets can depend on `--radius`. The largest is listed first, and equal ones as found.
+- Results are rounded to whole degrees, halves up, and 360 is 000. Then a dip of 00 or a plunge of 90 takes direction 000, and a dip of 90 or a plunge of 00 takes the one under 180. A value within a billionth of a limit or a half counts as exactly that.
+- A set's number of poles is written as in the summary, as in `1,200 poles`.
+- A domain's name is printed, and shown on the page, as in messages. grids.csv has it as it is, except that a byte that isn't UTF-8 becomes U+FFFD.
+- The page's marks are drawn at the rounded results.
