@@ -1,0 +1,67 @@
+// The orientation tensor of some poles, which is the mean of ppᵀ, and its principal axes.
+import arrays
+import ./sphere { Direction }
+
+// The products are added up as whole numbers of this unit's inverse. A sum of floats would depend
+// on the order of the poles, and so on the edits that came before.
+const scale = 2.0.powi(62)
+
+// Rows and columns go north, east and down.
+pub type Tensor { pub readonly pole_count: Int, sums: [[i128; 3]; 3] }
+
+// An eigenvector and its eigenvalue.
+pub data Principal { direction: Direction, value: F64 }
+
+pub fn Tensor.new() -> Tensor { Tensor { pole_count: 0, sums: [[0; 3]; 3] } }
+
+pub fn Tensor.add(edit self, pole: Direction) {
+  parts = [pole.north, pole.east, pole.down]
+  for row in 0..3 {
+    for column in 0..3 {
+      product = (parts[row] * parts[column] * scale).to_int() else panic("a pole is a unit vector")
+      @sums[row][column] += product
+    }
+  }
+
+  @pole_count += 1
+}
+
+// uᵀTv
+fn Tensor.between(self, u: Direction, v: Direction) -> F64 {
+  (left, right) = ([u.north, u.east, u.down], [v.north, v.east, v.down])
+  var total = 0.0
+  for row in 0..3 {
+    for column in 0..3 { total += left[row] * F64(@sums[row][column]) * right[column] }
+  }
+
+  total / scale / F64(@pole_count)
+}
+
+// Each sweep about doubles the digits that are right, so half as many would do.
+const sweeps = 12
+
+// S1, S2 and S3, the largest first. This is Jacobi's method, which stays accurate when two are
+// equal, as they are for a single pole or an even girdle.
+pub fn Tensor.principals(self) -> [Principal; 3] {
+  require @pole_count > 0
+
+  var axes = [
+    Direction { north: 1.0, east: 0.0, down: 0.0 },
+    Direction { north: 0.0, east: 1.0, down: 0.0 },
+    Direction { north: 0.0, east: 0.0, down: 1.0 },
+  ]
+  for _ in 0..sweeps {
+    for (first, second) in [(0, 1), (0, 2), (1, 2)] {
+      (u, v) = (axes[first], axes[second])
+      across = @between(u, v)
+      if across == 0.0 { continue }
+      angle = (2.0 * across / (@between(u, u) - @between(v, v))).atan() / 2.0
+      axes[first] = u * angle.cos() + v * angle.sin()
+      axes[second] = v * angle.cos() - u * angle.sin()
+    }
+  }
+
+  var found = arrays.map(axes, axis => Principal { direction: axis, value: @between(axis, axis) })
+  found.sort_by(principal => -principal.value)
+  found
+}
