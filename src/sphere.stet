@@ -21,6 +21,13 @@ pub fn pole(strike: Strike, dip: Dip) -> Direction {
   line(strike - 90.0, 90.0 - dip)
 }
 
+// Of the line's lower end. The trend is from -180 to 180.
+pub fn Direction.trend_and_plunge(self) -> (F64, F64) {
+  lower = if @down < 0.0 { -self } else { self }
+  level = (@north * @north + @east * @east).sqrt()
+  (lower.east.atan2(lower.north).to_degrees(), lower.down.atan2(level).to_degrees())
+}
+
 fn Direction.length_squared(self) -> F64 { @north * @north + @east * @east + @down * @down }
 
 // Whether its length is 1, but for rounding.
