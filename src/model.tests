@@ -41,3 +41,53 @@ pub fn csv(readings: [FieldReading], radius: F64) -> Text {
 
   text
 }
+
+// The lines for these readings' joint sets, from the ticket's words.
+pub fn joint_sets(readings: [Reading], radius: F64) -> List<Text> {
+  joints = readings.filter(plane => plane.kind == :joint)
+  counts = recount(joints, :joint, radius)
+  var peaks = List<Reading>(), sets = List<List<Reading>>()
+  loop {
+    var best: Int? = none
+    for at, node in nodes.all {
+      if best is some(other) and counts[other] >= counts[at] { continue }
+      if peaks.all(peak => angle_to_pole(node, peak) > 40.0 + 1e-9) { best = at }
+    }
+
+    node = nodes.all[best else break]
+    set = joints.filter(plane => angle_to_pole(node, plane) <= 20.0 + 1e-9)
+    if set.size < 5 or F64(set.size) < F64(joints.size) / 10.0 { break }
+    strike = (node.trend + 90.0) % 360.0
+    peaks.push(Reading { kind: :joint, strike, dip: 90.0 - node.plunge })
+    sets.insert(sets.count(earlier => earlier.size >= set.size), set)
+  }
+
+  sets.map(set => "joint set {mean_plane(set)}, {set.size} poles")
+}
+
+// By power iteration, which only suits a tight cluster. `up` is the mean's upward normal.
+fn mean_plane(planes: [Reading]) -> Text {
+  normals = planes.map(plane => {
+    (strike, dip) = (plane.strike.to_radians(), plane.dip.to_radians())
+    [-strike.sin() * dip.sin(), strike.cos() * dip.sin(), dip.cos()]
+  })
+
+  var up = copy normals[0]
+  for _ in 0..30 {
+    var next = [0.0; 3]
+    for normal in normals {
+      weight = normal[0] * up[0] + normal[1] * up[1] + normal[2] * up[2]
+      for at in 0..3 { next[at] += normal[at] * weight }
+    }
+
+    for at in 0..3 { up[at] = next[at] / F64(planes.size) * if next[2] < 0.0 { -1.0 } else { 1.0 } }
+  }
+
+  dip = whole(up[0].hypot(up[1]).atan2(up[2]).to_degrees())
+  var strike = whole((-up[0]).atan2(up[1]).to_degrees() + 360.0) % 360
+  if dip == 0 { strike = 0 }
+  if dip == 90 and strike >= 180 { strike -= 180 }
+  "{strike.zero_pad(3)}/{dip.zero_pad(2)}"
+}
+
+fn whole(degrees: F64) -> Int { (degrees + 1e-9).round().to_int() else panic("not an angle") }

@@ -1,6 +1,8 @@
 // The numbers that a geologist would read off a net.
 import ./attitude { Axis, Plane, margin }
-import ./sphere { Direction }
+import ./grid { Grid }
+import ./nodes
+import ./sphere { Circle, Direction }
 import ./tensor { Tensor }
 
 // Fewer poles than this show no pattern.
@@ -31,4 +33,34 @@ pub fn Bedding.lines(self) -> List<Text> {
   if @mean is some(plane) { lines.push("mean bedding {plane.text()}") }
   if @fold_axis is some(axis) { lines.push("fold axis {axis.text()}") }
   lines
+}
+
+pub data JointSet { plane: Plane, pole_count: Int }
+
+// The largest set comes first. `grid` has the counts of these same poles.
+pub fn joint_sets(poles: [Direction], grid: Grid) -> List<JointSet> {
+  claim every set in result { set.pole_count >= 5 and 10 * set.pole_count >= poles.size }
+  claim every at in 1..result.size { result[at - 1].pole_count >= result[at].pole_count }
+
+  (within_set, too_near) = (Circle(20.0), Circle(40.0))
+  var sets = List<JointSet>(), candidates = List.filled_by(nodes.all.size, at => at)
+  while candidates.max_by(at => grid.counts[at]) is some(peak) {
+    center = nodes.all[peak].direction
+    var tensor = Tensor()
+    for pole in poles {
+      if within_set.covers(center, pole) { tensor.add(pole) }
+    }
+
+    pole_count = tensor.pole_count
+    if pole_count < fewest_poles or 10 * pole_count < poles.size { break }
+    sets.push(JointSet { plane: Plane.with_pole(tensor.principals()[0].direction), pole_count })
+    candidates.retain(at => not too_near.covers(center, nodes.all[at].direction))
+  }
+
+  sets.sort_by(set => -set.pole_count)
+  sets
+}
+
+pub fn JointSet.line(self) -> Text {
+  "joint set {@plane.text()}, {@pole_count.with_noun("pole", "poles")}"
 }
