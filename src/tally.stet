@@ -1,4 +1,4 @@
-// The stations' readings, and the two grids that always equal a full recount of them.
+// The stations' readings, and the grids that always equal a full recount of them.
 import ./grid { Grid }
 import ./nodes
 import ./sphere { Circle, Direction }
@@ -9,6 +9,11 @@ pub type Tally {
   pub readonly stations: Map<Text, List<Reading>>,
   pub readonly bedding: Grid,
   pub readonly joints: Grid,
+  // Grids are only kept for a domain that has had this many readings, if that's given. Any other's
+  // are counted when they're asked for, since a project may have a folder for each station.
+  large_size: Int?,
+  large_domains: Map<Text, Nets> = Map(),
+  domain_sizes: Map<Text, Int> = Map(),
 }
   claim identical(@bedding.circle, @joints.circle)
   claim every at, count in @bedding.counts {
@@ -17,6 +22,16 @@ pub type Tally {
   claim every at, count in @joints.counts {
     count == @stations.values().sum(readings => recount(readings, :joint, @joints.circle, at))
   }
+  claim every domain, nets in @large_domains { nets.is_recount(@stations, domain, @bedding.circle) }
+
+// One domain's grids.
+pub data Nets { bedding: Grid, joints: Grid }
+
+// The folder directly in the project that a station is below, or "." if there's none.
+pub fn domain_of(name: Str) -> Str {
+  (first, rest) = name.cut('/')
+  if rest is none { "." } else { first }
+}
 
 // How many readings of one kind have their poles in the circle around the node at this index.
 spec fn recount(readings: [Reading], kind: Kind, circle: Circle, at: Int) -> Int {
@@ -26,14 +41,41 @@ spec fn recount(readings: [Reading], kind: Kind, circle: Circle, at: Int) -> Int
   })
 }
 
+// The same for all the stations in one domain.
+spec fn recount_in(
+  stations: Map<Text, List<Reading>>,
+  domain: Str,
+  kind: Kind,
+  circle: Circle,
+  at: Int,
+) -> Int {
+  stations.entry_list().sum(station => {
+    if domain_of(station.key) == domain { recount(station.value, kind, circle, at) } else { 0 }
+  })
+}
+
+spec fn Nets.is_recount(
+  self,
+  stations: Map<Text, List<Reading>>,
+  domain: Str,
+  circle: Circle,
+) -> Bool {
+  identical(@bedding.circle, circle)
+    and identical(@joints.circle, circle)
+    and every at in 0..nodes.all.size {
+      @bedding.counts[at] == recount_in(stations, domain, :bedding, circle, at)
+        and @joints.counts[at] == recount_in(stations, domain, :joint, circle, at)
+    }
+}
+
 // The circle that both grids count with.
 pub spec fn Tally.circle(self) -> Circle { @bedding.circle }
 
-pub fn Tally.new(circle: Circle) -> Tally {
+pub fn Tally.new(circle: Circle, large_size: Int? = none) -> Tally {
   claim result.stations.is_empty()
   claim identical(result.circle(), circle)
 
-  Tally { stations: Map(), bedding: Grid(circle), joints: Grid(circle) }
+  Tally { stations: Map(), bedding: Grid(circle), joints: Grid(circle), large_size }
 }
 
 // Gives a station these readings, in place of any that it had.
@@ -45,9 +87,22 @@ pub fn Tally.put(edit self, name: Str, take readings: List<Reading>) {
   }
 
   @remove(name)
-  @bedding.add(poles_of(readings, :bedding))
-  @joints.add(poles_of(readings, :joint))
+  (beds, joints) = (poles_of(readings, :bedding), poles_of(readings, :joint))
+  @bedding.add(beds)
+  @joints.add(joints)
   @stations[name] = readings
+  domain = domain_of(name)
+  if edit @large_domains.get(domain) is some(nets) {
+    nets.bedding.add(beds)
+    nets.joints.add(joints)
+  }
+
+  if @large_size is some(large) {
+    @domain_sizes.get_or_insert(domain, 0) += beds.size + joints.size
+    if @domain_sizes[domain] >= large and not @large_domains.has(domain) {
+      @large_domains[domain] = @nets_of(domain)
+    }
+  }
 }
 
 // Removes a station, if there's one of this name.
@@ -60,8 +115,45 @@ pub fn Tally.remove(edit self, name: Str) {
   }
 
   readings = @stations.swap_remove(name) else return
-  @bedding.remove(poles_of(readings, :bedding))
-  @joints.remove(poles_of(readings, :joint))
+  (beds, joints) = (poles_of(readings, :bedding), poles_of(readings, :joint))
+  @bedding.remove(beds)
+  @joints.remove(joints)
+  domain = domain_of(name)
+  if edit @large_domains.get(domain) is some(nets) {
+    nets.bedding.remove(beds)
+    nets.joints.remove(joints)
+  }
+
+  edit size = @domain_sizes.get(domain) else return
+  size -= readings.size
+  if size == 0 {
+    _ = @domain_sizes.swap_remove(domain)
+    _ = @large_domains.swap_remove(domain)
+  }
+}
+
+pub fn Tally.nets_of(self, domain: Str) -> Nets {
+  claim result.is_recount(@stations, domain, @circle())
+
+  if @large_domains.get(domain) is some(nets) { return nets }
+  var nets = Nets { bedding: Grid(@bedding.circle), joints: Grid(@joints.circle) }
+  nets.bedding.add(@poles_in(domain, :bedding))
+  nets.joints.add(@poles_in(domain, :joint))
+  nets
+}
+
+// Their order depends on the edits that have been made.
+pub fn Tally.poles_in(self, domain: Str, kind: Kind) -> List<Direction> {
+  claim every at in 0..nodes.all.size {
+    grid.share(@circle(), result, at) == recount_in(@stations, domain, kind, @circle(), at)
+  }
+
+  var poles = List<Direction>()
+  for name, readings in @stations {
+    if domain_of(name) == domain { poles.append(poles_of(readings, kind)) }
+  }
+
+  poles
 }
 
 pub fn Tally.pole_count(self, kind: Kind) -> Int {
