@@ -80,7 +80,9 @@ fn mean_plane(planes: [Reading]) -> Text {
       for at in 0..3 { next[at] += normal[at] * weight }
     }
 
-    for at in 0..3 { up[at] = next[at] / F64(planes.size) * if next[2] < 0.0 { -1.0 } else { 1.0 } }
+    for at in 0..3 {
+      up[at] = next[at] / F64(planes.size) * if next[2] < 0.0 { -1.0 } else { 1.0 }
+    }
   }
 
   dip = whole(up[0].hypot(up[1]).atan2(up[2]).to_degrees())

@@ -4,7 +4,7 @@ import ./sphere { Circle }
 import ./station { BadLine, Reading }
 import ./tally { Tally }
 
-pub type Problem = bad_lines(List<BadLine>) | unreadable(FsError)
+pub type Problem = bad_lines(List<BadLine>) | unreadable(FsError) | unreadable_folder(FsError)
 
 // What a look at one path found.
 pub type Finding =
@@ -116,17 +116,49 @@ pub fn Problem.message(self, name: Str, at: Int) -> Text {
 
   match self {
     :bad_lines(lines) => "{name}:{lines[at].number}: {lines[at].mistake.message}"
-    :unreadable(reason) => "{name}: can't be read: {reason}"
+    :unreadable(reason) | :unreadable_folder(reason) => "{name}: can't be read: {reason}"
   }
 }
 
 pub fn Project.summary(self) -> Text {
-  stations = @tally.stations.size.with_noun("station", "stations")
-  beds = @tally.pole_count(:bedding).with_noun("bedding pole", "bedding poles")
-  joints = @tally.pole_count(:joint).with_noun("joint pole", "joint poles")
+  totals = Totals {
+    stations: @tally.stations.size,
+    beds: @tally.pole_count(:bedding),
+    joints: @tally.pole_count(:joint),
+    problems: @problems.size,
+  }
+
+  totals.summary()
+}
+
+// Each domain that has a station or a problem.
+pub fn Project.domains(self) -> Map<Text, Totals> {
+  var domains = Map<Text, Totals>()
+  for name, readings in @tally.stations {
+    edit totals = domains.get_or_insert(tally.domain_of(name), Totals {})
+    totals.stations += 1
+    totals.beds += readings.count(reading => reading.kind == :bedding)
+    totals.joints += readings.count(reading => reading.kind == :joint)
+  }
+
+  for name, problem in @problems {
+    // A folder is in the same domain as its files.
+    path: Text = if problem is :unreadable_folder(_) { "{name}/" } else { name }
+    domains.get_or_insert(tally.domain_of(path), Totals {}).problems += 1
+  }
+
+  domains
+}
+
+pub data Totals { stations: Int = 0, beds: Int = 0, joints: Int = 0, problems: Int = 0 }
+
+pub fn Totals.summary(self) -> Text {
+  stations = @stations.with_noun("station", "stations")
+  beds = @beds.with_noun("bedding pole", "bedding poles")
+  joints = @joints.with_noun("joint pole", "joint poles")
   var summary = "{stations}, {beds}, {joints}"
-  if not @problems.is_empty() {
-    summary.add(", {@problems.size.with_noun("file needs", "files need")} attention")
+  if @problems > 0 {
+    summary.add(", {@problems.with_noun("file needs", "files need")} attention")
   }
 
   summary

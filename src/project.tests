@@ -43,3 +43,20 @@ test "a message names the file and the line" {
   expect typo.message_count() == 1
   expect typo.message("a/b.txt", 0) == "a/b.txt:2: the dip must be a number from 0 to 90"
 }
+
+test "each station and each problem is in the totals of one domain" {
+  var project = project_with_one_bed()
+  _ = project.record("n/a.txt", :readings([bed, joint, joint]))
+  _ = project.record("n/a.txt", :problem(typo))
+  _ = project.record("n/day 2/b.txt", :readings([]))
+  _ = project.record("n/day 3", :problem(:unreadable_folder(:denied)))
+  _ = project.record("b.txt", :problem(:unreadable(:denied)))
+  _ = project.record("c.txt", :problem(:unreadable_folder(:denied)))
+  _ = project.record("gone/a.txt", :readings([bed]))
+  _ = project.record("gone/a.txt", :no_station)
+  expect project.domains() == Map.of_pairs([
+    (".", Totals { stations: 1, beds: 1, problems: 1 }),
+    ("n", Totals { stations: 2, beds: 1, joints: 2, problems: 2 }),
+    ("c.txt", Totals { problems: 1 }),
+  ])
+}

@@ -44,7 +44,7 @@ pub fn look_at(top: Path, take names: List<Text>, meanwhile: fn()) -> Map<Text, 
       }
     } catch e {
       if name == "" or e.reason is :canceled { fail e }
-      finding_for(e.reason)
+      finding_for(e.reason, is_folder: stat?.kind == :folder or not is_station_name(name))
     }
 
     found[name] = Found { finding, stat }
@@ -81,8 +81,9 @@ pub fn still_there(top: Path, names: [Text]) -> Map<Text, io.Stat?> {
 }
 
 // With :link, a link has taken the place of a folder above the path, and links aren't followed.
-fn finding_for(reason: system.FsError) -> Finding {
-  if reason is :missing | :not_folder | :link { :no_station } else { :problem(:unreadable(reason)) }
+fn finding_for(reason: system.FsError, is_folder: Bool) -> Finding {
+  if reason is :missing | :not_folder | :link { return :no_station }
+  :problem(if is_folder { :unreadable_folder(reason) } else { :unreadable(reason) })
 }
 
 fn look(folder: io.Folder, name: Str, kind: system.FileKind, edit to_visit: List<Text>) -> Finding {
