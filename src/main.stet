@@ -1,4 +1,4 @@
-// stereonet PROJECT --out FOLDER [--radius DEGREES] [--once]
+// stereonet PROJECT --out FOLDER [--radius DEGREES] [--once] [--domains]
 import cli
 import io
 import sockets
@@ -27,6 +27,7 @@ data Options {
   out: cli.File,      // the folder to write to
   radius: Radius?,    // of the counting circle, which otherwise covers 1% of the net
   once: Bool,         // count the files and exit, without watching them
+  domains: Bool,      // also give each top folder its own nets, fold axis and joint sets
 }
 
 Options is cli.Cli {
@@ -39,8 +40,9 @@ fn count_once(
   edit out: Output,
   edit renames: Renames,
   circle: Circle,
+  has_domains: Bool,
 ) -> u8 {
-  var project = Project(circle)
+  var project = Project(circle, has_domains)
   findings = survey.look_at(top, renames.new_names() + [""], () => {})
   renames.find_unchanged(findings)
   for name, found in findings {
@@ -60,6 +62,10 @@ fn count_once(
   memory = LastGood { project: id, stations: renames.to_remember(project.tally) }
   out.save(project, memory, :not_watching)
   Console.print(project.summary())
+  if out.analysis is some(analysis) {
+    for line in analysis.lines() { Console.print(line) }
+  }
+
   if project.problems.is_empty() { 0 } else { 1 }
 }
 
@@ -77,8 +83,11 @@ fn run(options: Options) -> u8 {
   var out = Output.open(options.out.path())
   remembered = out.recall(id)
   var renames = Renames(remembered, survey.still_there(top, remembered.keys()))
-  if options.once { return count_once(top, id, edit out, edit renames, circle) }
-  watcher.run(top, id, out, renames, circle)
+  if options.once {
+    return count_once(top, id, edit out, edit renames, circle, options.domains)
+  }
+
+  watcher.run(top, id, out, renames, circle, options.domains)
   0
 }
 

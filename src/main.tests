@@ -1631,3 +1631,186 @@ test "a broken backup that's put back keeps the station's readings while the pro
     expect_grids([joint])
   })
 }
+
+fn expect_domains(arguments: Str, exit_code: Int, lines: Str, mention: Str = "") {
+  expect_count("p --out net --domains {arguments}", exit_code, lines, mention)
+}
+
+test "with --domains, --once gives results for the project and for each domain" with scenarios {
+  files: [(Str, [u8])] = [
+    (
+      "p/east/s01.txt",
+      "bedding 330 43\nbedding 330 47\njoint 090 78\njoint 090 80\njoint 090 82\n",
+    ),
+    ("p/east/day 2/s02.txt", "bedding 330 45\njoint 088 80\njoint 092 80\n"),
+    ("p/west/s03.txt", "bedding 210 43\nbedding 210 45\nbedding 210 47\njoint 090 80\n"),
+    ("p/s04.txt", "bedding 270 27\n"),
+  ]
+  with_files(files, () => {
+    expect_domains("", 0, """
+      4 stations, 7 bedding poles, 6 joint poles
+        fold axis 27 toward 000
+        joint set 090/80, 6 poles
+      .: 1 station, 1 bedding pole, 0 joint poles
+        mean bedding 270/27
+      east: 2 stations, 3 bedding poles, 5 joint poles
+        mean bedding 330/45
+        joint set 090/80, 5 poles
+      west: 1 station, 3 bedding poles, 1 joint pole
+        mean bedding 210/45
+      """)
+
+    write_file("p/east/s01.txt", "bedding 330 43\nbedding 330 470\n")
+    write_file("p/camp/README.txt", "Back by six.\n")
+    write_file("p/photos/s01.jpg", "x")
+    write_file("p/south/s05.txt", "# nothing yet\n")
+    lines = """
+      5 stations, 7 bedding poles, 6 joint poles, 2 files need attention
+        fold axis 27 toward 000
+        joint set 090/80, 6 poles
+      .: 1 station, 1 bedding pole, 0 joint poles
+        mean bedding 270/27
+      camp: 0 stations, 0 bedding poles, 0 joint poles, 1 file needs attention
+      east: 2 stations, 3 bedding poles, 5 joint poles, 1 file needs attention
+        mean bedding 330/45
+        joint set 090/80, 5 poles
+      south: 1 station, 0 bedding poles, 0 joint poles
+      west: 1 station, 3 bedding poles, 1 joint pole
+        mean bedding 210/45
+      """
+    expect_domains("--radius 10", 1, lines, "east/s01.txt:2:")
+
+    // Runs with and without the option share what's remembered.
+    expect_count("p --out net", 1, lines.lines()[0], "east/s01.txt:2:")
+    expect_domains("--radius 10", 1, lines, "east/s01.txt:2:")
+  })
+}
+
+test "domains go in byte order, and their means are rounded to whole degrees" with scenarios {
+  with_files([], () => {
+    write_file("p/flat/a.txt", "bedding 123 0\n")
+    write_file("p/half/a.txt", "bedding 010 30\nbedding 010 31\n")
+    write_file("p/North/a.txt", "bedding 359 40\nbedding 000 40\n")
+    write_file("p/upright/a.txt", "bedding 200 89\nbedding 020 89\n")
+    write_file("p/(old)/a.txt", "bedding 300 90\n")
+    write_file("p/a.txt", "bedding 100 10\nbedding 280 20\n")
+    expect_domains("", 0, """
+      6 stations, 10 bedding poles, 0 joint poles
+      (old): 1 station, 1 bedding pole, 0 joint poles
+        mean bedding 120/90
+      .: 1 station, 2 bedding poles, 0 joint poles
+        mean bedding 280/05
+      North: 1 station, 2 bedding poles, 0 joint poles
+        mean bedding 000/40
+      flat: 1 station, 1 bedding pole, 0 joint poles
+        mean bedding 000/00
+      half: 1 station, 2 bedding poles, 0 joint poles
+        mean bedding 010/31
+      upright: 1 station, 2 bedding poles, 0 joint poles
+        mean bedding 020/90
+      """)
+  })
+}
+
+test "a domain may have a mean bedding, a fold axis, both or neither" with scenarios {
+  with_files([], () => {
+    write_file("p/both/a.txt", "bedding 000 0\n".repeat(4) + "bedding 270 90\n")
+    write_file("p/few/a.txt", "bedding 000 40\nbedding 000 40\nbedding 180 40\nbedding 180 40\n")
+    write_file("p/gentle/a.txt", "bedding 000 12\nbedding 180 12\n".repeat(3))
+    write_file("p/open/a.txt", "bedding 000 13\nbedding 180 13\n".repeat(3))
+    write_file("p/scattered/a.txt", "bedding 000 0\nbedding 000 90\nbedding 090 90\n".repeat(2))
+    write_file(
+      "p/steep/a.txt",
+      "bedding 000 90\nbedding 030 90\nbedding 060 90\nbedding 090 90\nbedding 300 90\n",
+    )
+    expect_domains("", 0, """
+      6 stations, 32 bedding poles, 0 joint poles
+      both: 1 station, 5 bedding poles, 0 joint poles
+        mean bedding 000/00
+        fold axis 00 toward 090
+      few: 1 station, 4 bedding poles, 0 joint poles
+      gentle: 1 station, 6 bedding poles, 0 joint poles
+        mean bedding 000/00
+      open: 1 station, 6 bedding poles, 0 joint poles
+        mean bedding 000/00
+        fold axis 00 toward 000
+      scattered: 1 station, 6 bedding poles, 0 joint poles
+      steep: 1 station, 5 bedding poles, 0 joint poles
+        fold axis 90 toward 000
+      """)
+  })
+}
+
+test "each domain has its own joint sets" with scenarios {
+  with_files([], () => {
+    write_file(
+      "p/rim/a.txt",
+      "joint 030 86\njoint 210 86\njoint 030 88\njoint 210 88\njoint 030 90\njoint 210 90\n",
+    )
+    write_file(
+      "p/two/a.txt",
+      "joint 120 60\n".repeat(5)
+        + "joint 300 33\njoint 300 39\njoint 300 45\njoint 300 45\njoint 300 51\njoint 300 57\n",
+    )
+    write_file("p/under/a.txt", "joint 120 60\njoint 120 60\njoint 120 60\njoint 120 60\n")
+    expect_domains("", 0, """
+      3 stations, 0 bedding poles, 21 joint poles
+        joint set 120/60, 9 poles
+        joint set 030/90, 6 poles
+        joint set 300/45, 6 poles
+      rim: 1 station, 0 bedding poles, 6 joint poles
+        joint set 030/90, 6 poles
+      two: 1 station, 0 bedding poles, 11 joint poles
+        joint set 300/45, 6 poles
+        joint set 120/60, 5 poles
+      under: 1 station, 0 bedding poles, 4 joint poles
+      """)
+  })
+}
+
+test "a set needs a tenth of its own domain's joints, or of the project's" with scenarios {
+  with_files([], () => {
+    write_file("p/a/s1.txt", "joint 120 60\n".repeat(45))
+    write_file("p/a/s2.txt", "joint 300 45\n".repeat(5))
+    write_file("p/b/s3.txt", "joint 030 10\n")
+    expect_domains("", 0, """
+      3 stations, 0 bedding poles, 51 joint poles
+        joint set 120/60, 45 poles
+      a: 2 stations, 0 bedding poles, 50 joint poles
+        joint set 120/60, 45 poles
+        joint set 300/45, 5 poles
+      b: 1 station, 0 bedding poles, 1 joint pole
+      """)
+  })
+}
+
+const over_50 = "stereonet: over 50 domains, so only the whole project is given\n"
+
+test "over 50 domains, only the whole project is given" with scenarios {
+  with_files([], () => {
+    for number in 0..50 {
+      write_file("p/d{number.zero_pad(2)}/s.txt", "bedding 045 30\n")
+    }
+
+    write_file("p/photos/s01.jpg", "x")
+    fifty = run_command("p --out net --once --domains")
+    expect fifty.stdout.lines().size == 102 and fifty.stderr == ""
+
+    write_file("p/s.txt", "bedding 045 30\n")
+    expect run_command("p --out net --once --domains") == CommandResult {
+      stdout: "51 stations, 51 bedding poles, 0 joint poles\n  mean bedding 045/30\n",
+      stderr: over_50,
+    }
+
+    expect_count("p --out net", 0, "51 stations, 51 bedding poles, 0 joint poles")
+  })
+}
+
+test "a folder that can't be read is a domain, even with a station's name" with scenarios {
+  name = each("n", "n.txt")
+  with_files([("p/{name}/a.txt", "bedding 045 30\n")], () => {
+    act(() => file_details.chmod("p/{name}", 0))
+    summary = "0 stations, 0 bedding poles, 0 joint poles, 1 file needs attention"
+    expect_domains("", 1, "{summary}\n{name}: {summary}", "{name}: can't be read")
+  })
+}

@@ -1,6 +1,7 @@
 // What the program writes: the files in the output folder, and its messages.
 import io
 import printf
+import ./analysis { Analysis }
 import ./last_good { LastGood, ProjectId, Remembered }
 import ./nodes
 import ./page { Page }
@@ -20,6 +21,8 @@ pub type Output {
   saved_stats: Map<Text, io.Stat?> = Map(),
   // What was last saved in .last-good.
   remembered: LastGood? = none,
+  // Of the last count that was saved, if it has domains.
+  pub readonly analysis: Analysis? = none,
   // The page for the grids that were last saved, and when it was last written.
   page: Page? = none,
   updated: Moment = Moment.epoch(),
@@ -86,9 +89,18 @@ pub fn Output.save(edit self, project: Project, take memory: LastGood, status: p
   claim identical(@path, old @path)
 
   @remember(memory)
+  if project.has_domains { @analyze(project) }
   @write(csv_name, grids_csv(project.tally), durable: false)
   @page = Page(project)
   @renew_page(status)
+}
+
+fn Output.analyze(edit self, project: Project) {
+  had_too_many = @analysis?.has_too_many == true
+  @analysis = Analysis(project)
+  if @analysis?.has_too_many == true and not had_too_many {
+    io.print_error("stereonet: {analysis.too_many_notice}")
+  }
 }
 
 // Writes the last saved count's page again, with the present time.

@@ -13,13 +13,22 @@ pub type Finding =
   | not_file(Problem)  // a link, a pipe or a device, which has none to keep
   | no_station
 
-pub type Project { pub readonly tally: Tally, pub readonly problems: Map<Text, Problem> }
+pub type Project {
+  pub readonly tally: Tally,
+  pub readonly problems: Map<Text, Problem>,
+  // Whether --domains was given.
+  pub readonly has_domains: Bool,
+}
 
-pub fn Project.new(circle: Circle) -> Project {
+// A domain with fewer readings is counted in 2 ms, and its grids would take more memory than they.
+const large_domain = 500
+
+pub fn Project.new(circle: Circle, has_domains: Bool = false) -> Project {
   claim identical(result.tally.circle(), circle)
   claim result.tally.stations.is_empty() and result.problems.is_empty()
 
-  Project { tally: Tally(circle), problems: Map() }
+  large_size = if has_domains { large_domain } else { none }
+  Project { tally: Tally(circle, large_size), problems: Map(), has_domains }
 }
 
 // Returns whether this changed the station's readings or its problem.

@@ -8,6 +8,14 @@ import ./tensor { Tensor }
 // Fewer poles than this show no pattern.
 const fewest_poles = 5
 
+pub data Results { bedding: Bedding, joint_sets: List<JointSet> }
+
+pub fn Results.new(beds: [Direction], joints: [Direction], joint_grid: Grid) -> Results {
+  Results { bedding: Bedding(beds), joint_sets: joint_sets(joints, joint_grid) }
+}
+
+pub fn Results.lines(self) -> List<Text> { @bedding.lines() + @joint_sets.map(set => set.line()) }
+
 pub data Bedding { mean: Plane? = none, fold_axis: Axis? = none }
 
 pub fn Bedding.new(poles: [Direction]) -> Bedding {
@@ -38,7 +46,7 @@ pub fn Bedding.lines(self) -> List<Text> {
 pub data JointSet { plane: Plane, pole_count: Int }
 
 // The largest set comes first. `grid` has the counts of these same poles.
-pub fn joint_sets(poles: [Direction], grid: Grid) -> List<JointSet> {
+fn joint_sets(poles: [Direction], grid: Grid) -> List<JointSet> {
   claim every set in result { set.pole_count >= 5 and 10 * set.pole_count >= poles.size }
   claim every at in 1..result.size { result[at - 1].pole_count >= result[at].pole_count }
 

@@ -143,6 +143,12 @@ pub fn Tally.nets_of(self, domain: Str) -> Nets {
 }
 
 // Their order depends on the edits that have been made.
+pub fn Tally.poles(self, kind: Kind) -> List<Direction> {
+  var poles = List<Direction>()
+  for _, readings in @stations { poles.append(poles_of(readings, kind)) }
+  poles
+}
+
 pub fn Tally.poles_in(self, domain: Str, kind: Kind) -> List<Direction> {
   claim every at in 0..nodes.all.size {
     grid.share(@circle(), result, at) == recount_in(@stations, domain, kind, @circle(), at)

@@ -46,7 +46,14 @@ type Watcher {
   claim if @is_saved { @shown is some(project) and identical(project, @project) }
 
 // Runs until the task is canceled, or the project folder can no longer be watched.
-pub fn run(top: Path, id: ProjectId, take out: Output, take renames: Renames, circle: Circle) {
+pub fn run(
+  top: Path,
+  id: ProjectId,
+  take out: Output,
+  take renames: Renames,
+  circle: Circle,
+  has_domains: Bool,
+) {
   claim before Output.save(_, project, _, _) { identical(project.tally.circle(), circle) }
 
   // So no other code can get around the claims on `record`.
@@ -65,7 +72,7 @@ pub fn run(top: Path, id: ProjectId, take out: Output, take renames: Renames, ci
     id,
     out,
     watch,
-    project: Project(circle),
+    project: Project(circle, has_domains),
     renames,
     next_renewal,
   }

@@ -1,0 +1,64 @@
+import ./model { FieldReading }
+import ./sphere { Circle }
+
+test "names are sorted by their bytes, and printed as in messages" {
+  var project = Project(Circle(10.0), has_domains: true)
+  for name in ["é", system.decode_file_name([0x80]), "a\nb", "a", "Z", "a-b"] {
+    _ = project.record("{name}/s.txt", :readings([]))
+  }
+
+  expect Analysis(project).lines().map(line => line.cut(':').0)
+    == ["Z", "a", "a\u{fffd}b", "a-b", "\u{fffd}", "é"]
+}
+
+table Place | path: Str {
+  top       | "a.txt"
+  north     | "n/a.txt"
+  below     | "n/day 2/a.txt"
+  south     | "s/a.txt"
+}
+
+// Readings are repeated, so that they make sets, and so that a domain may be large.
+table Copies | count: Size {
+  one        | 1
+  some_more  | 5
+  hundreds   | 260
+}
+
+type Readings = List<(FieldReading, Copies)> where it.size <= 3
+
+// None deletes the file.
+type Edits = List<(Place, Readings?)> where it.size <= 6
+
+test "whatever edits came before, everything is as in a fresh count of the same readings" (
+  edits: Edits,
+) {
+  var edited = Project(Circle(10.0), has_domains: true)
+  for (place, readings) in edits {
+    _ = edited.record(place.path, match readings {
+      some(runs) =>
+        :readings(runs.flat_map(((one, copies)) => List.filled(copies.count, one.reading())))
+      none => :no_station
+    })
+  }
+
+  var fresh = Project(Circle(10.0), has_domains: true)
+  for name in edited.tally.stations.keys().reversed() {
+    _ = fresh.record(name, :readings(edited.tally.stations[name].reversed()))
+  }
+
+  analysis = Analysis(edited)
+  expect analysis == Analysis(fresh)
+
+  // Each domain is also as it would be if it were the whole project.
+  for domain in analysis.domains {
+    var alone = Project(Circle(10.0))
+    for name, readings in edited.tally.stations {
+      is_in_domain = name.starts_with("{domain.name}/") or (domain.name == "." and name == "a.txt")
+      if is_in_domain { _ = alone.record(name, :readings(readings)) }
+    }
+
+    expect domain.nets == Nets { bedding: alone.tally.bedding, joints: alone.tally.joints }
+    expect domain.summary == alone.summary() and domain.results == Analysis(alone).whole
+  }
+}
