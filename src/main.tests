@@ -1,6 +1,7 @@
 // These tests run the real main on a simulated machine.
 import file_details
 import io
+import system
 import tasks
 import unix
 import server/scenarios {
@@ -1812,5 +1813,104 @@ test "a folder that can't be read is a domain, even with a station's name" with 
     act(() => file_details.chmod("p/{name}", 0))
     summary = "0 stations, 0 bedding poles, 0 joint poles, 1 file needs attention"
     expect_domains("", 1, "{summary}\n{name}: {summary}", "{name}: can't be read")
+  })
+}
+
+test "a domain's name is quoted in grids.csv where CSV needs it" with scenarios {
+  with_files([], () => {
+    for name in [system.decode_file_name([0x80]), "-3 level", "a,b", "c \"d\"", "e\nf"] {
+      write_file("p/{name}/s.txt", "")
+    }
+
+    expect run_command("p --out o --once --domains").exit_code == 0
+    header = [
+      "trend,plunge,bedding,joints",
+      "-3 level bedding,-3 level joints",
+      `"a,b bedding","a,b joints"`,
+      `"c ""d"" bedding","c ""d"" joints"`,
+      "\"e\nf bedding\",\"e\nf joints\"",
+      "\u{fffd} bedding,\u{fffd} joints",
+    ]
+    expect read_file("o/grids.csv") is some(text) and text.starts_with("{header.join(",")}\n0,90,")
+  })
+}
+
+// Checks what the output shows after one second.
+fn expect_domain_grids(domains: [(Str, [FieldReading])]) {
+  pause(1s)
+  expect read_file("o/grids.csv") == model.domains_csv(domains, 10.0)
+}
+
+test "a moved station counts only in its new domain, even if it's broken" with scenarios {
+  (condition, copies) = (each(Condition.all), each(1, 500))
+  beds = List.filled(copies, bed)
+  with_files([("p/east/a.txt", model.file_text(beds)), ("p/west/b.txt", "joint 120 85\n")], () => {
+    watcher = start_command("p --out o --radius 10 --domains")
+    expect_domain_grids([("east", beds), ("west", [joint])])
+    expect watcher.stdout().lines().size == 1
+    if condition is not :good { act(() => save_as(:overwrites, "p/east/a.txt", "oops")) }
+    if condition is :old_typo { pause(1s) }
+    act(() => rename("p/east/a.txt", "p/west/a.txt"))
+    expect_domain_grids([("west", beds + [joint])])
+    act(() => rename("p/west/a.txt", "p/a.txt"))
+    expect_domain_grids([(".", beds), ("west", [joint])])
+    act(() => {
+      io.make_folders("p/new", durable: false)
+      rename("p/a.txt", "p/new/a.txt")
+    })
+
+    expect_domain_grids([("new", beds), ("west", [joint])])
+    act(() => rename("p/new", "p/zone"))
+    expect_domain_grids([("west", [joint]), ("zone", beds)])
+    shut_down(watcher)
+    _ = start_command("p --out o --radius 10 --domains")
+    expect_domain_grids([("west", [joint]), ("zone", beds)])
+  })
+}
+
+test "while two geologists edit at once, each one's domain ends up as a recount of it" (
+  anns: Edits,
+  bobs: Edits,
+) with scenarios {
+  with_files([("p/a.txt", "bedding 045 30\n")], () => {
+    _ = start_command("p --out o --radius 10 --domains")
+    pause(1s)
+    (ann, bob) = main_host().run_function(() => {
+      tasks.all(() => notebook.work("ann", anns, none), () => notebook.work("bob", bobs, none))
+    })
+
+    var domains: List<(Str, [FieldReading])> = [(".", [bed])]
+    (ann_readings, bob_readings) = (ann.readings(), bob.readings())
+    if ann.domain() is some(name) { domains.push((name, ann_readings)) }
+    if bob.domain() is some(name) { domains.push((name, bob_readings)) }
+    expect_domain_grids(domains)
+  })
+}
+
+test "a watch says once that it's over 50 domains, and gives them again when it isn't"
+    with scenarios {
+  with_files([], () => {
+    names = List.filled_by(50, number => "d{number.zero_pad(2)}")
+    for name in names { write_file("p/{name}/s.txt", "bedding 045 30\n") }
+    watcher = start_command("p --out o --radius 10 --domains")
+    pause(1s)
+    act(() => rename("p/d49", "p/e"))
+    pause(1s)
+    act(() => rename("p/e", "p/d49"))
+    pause(1s)
+    expect watcher.stderr() == ""
+    for times in 1..=2 {
+      act(() => io.save("p/s.txt", "joint 120 85"))
+      pause(1s)
+      act(() => io.save("p/d00/t.txt", "joint 120 85"))
+      pause(1m)
+      expect_grids(List.filled(50, bed) + [joint, joint])
+      expect watcher.stderr() == over_50.repeat(times)
+      act(() => io.remove("p/s.txt"))
+      (first, others) = ([bed, joint], [bed])
+      expect_domain_grids(
+        names.map(name => (name[..], if name == "d00" { first[..] } else { others[..] }))
+      )
+    }
   })
 }

@@ -42,6 +42,20 @@ pub fn csv(readings: [FieldReading], radius: F64) -> Text {
   text
 }
 
+// The same with --domains, for domains whose names need no quotes.
+pub fn domains_csv(domains: [(Str, [FieldReading])], radius: F64) -> Text {
+  var rows = csv(domains.flat_map(((_, readings)) => readings), radius).lines().map(row => "{row}")
+  for (name, readings) in domains {
+    for at, row in csv(readings, radius).lines() {
+      cells = row.split(',').list()
+      prefix = if at == 0 { "{name} " } else { "" }
+      rows[at].add(",{prefix}{cells[2]},{prefix}{cells[3]}")
+    }
+  }
+
+  rows.join("\n") + "\n"
+}
+
 // The lines for these readings' joint sets, from the ticket's words.
 pub fn joint_sets(readings: [Reading], radius: F64) -> List<Text> {
   joints = readings.filter(plane => plane.kind == :joint)

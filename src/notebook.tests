@@ -95,6 +95,11 @@ pub fn Notebook.readings(self) -> List<FieldReading> {
   @files.filter_map((_, file) => file.counts_as)
 }
 
+// The top folder that all the files are in, if there are any.
+pub fn Notebook.domain(self) -> Str? {
+  if @files.is_empty() { none } else { @folder.cut('/').0 }
+}
+
 // What the watcher should have said about the files that are broken now.
 pub fn Notebook.reports(self) -> List<Text> {
   broken = @files.keys().filter(slot => @files[slot].text == typo_text)

@@ -1,7 +1,9 @@
 // What the program writes: the files in the output folder, and its messages.
+import csv
 import io
 import printf
-import ./analysis { Analysis }
+import system
+import ./analysis { Analysis, Domain }
 import ./last_good { LastGood, ProjectId, Remembered }
 import ./nodes
 import ./page { Page }
@@ -76,8 +78,8 @@ pub fn Output.remember(edit self, take memory: LastGood) {
   @remembered = memory
 }
 
-// Both grids are in one file, so that a reader never gets them from different moments. That and the
-// page needn't be durable, since every run writes them afresh.
+// All the grids are in one file, so that a reader never gets them from different moments. That and
+// the page needn't be durable, since every run writes them afresh.
 pub fn Output.save(edit self, project: Project, take memory: LastGood, status: page.Status) {
   claim never uses files except [files.read, Output.open, io.Folder.save]
   claim before io.Folder.save(_, name, _, _, _) {
@@ -90,7 +92,7 @@ pub fn Output.save(edit self, project: Project, take memory: LastGood, status: p
 
   @remember(memory)
   if project.has_domains { @analyze(project) }
-  @write(csv_name, grids_csv(project.tally), durable: false)
+  @write(csv_name, grids_csv(project.tally, @analysis?.domains else []), durable: false)
   @page = Page(project)
   @renew_page(status)
 }
@@ -145,13 +147,26 @@ fn Output.is_untouched(self, name: Str) -> Bool {
   @folder.stat(name) is some(stat) and @saved_stats.get(name) == some(some(stat))
 }
 
-fn grids_csv(tally: Tally) -> Text {
-  var csv = "trend,plunge,bedding,joints\n"
-  for at, node in nodes.all {
-    csv.add("{node.trend},{node.plunge},{tally.bedding.counts[at]},{tally.joints.counts[at]}\n")
+fn grids_csv(tally: Tally, domains: [Domain]) -> Text {
+  var header = csv.Writer.for_programs(',', line_ending: :lf)
+  for title in ["trend", "plunge", "bedding", "joints"] { header.write_cell(title) }
+  for domain in domains {
+    name = system.raw_name_bytes(domain.name).utf8_lossy()
+    header.write_cell("{name} bedding")
+    header.write_cell("{name} joints")
   }
 
-  csv
+  var text = header.take_text()
+  for at, node in nodes.all {
+    text.add("{node.trend},{node.plunge},{tally.bedding.counts[at]},{tally.joints.counts[at]}")
+    for domain in domains {
+      text.add(",{domain.nets.bedding.counts[at]},{domain.nets.joints.counts[at]}")
+    }
+
+    text.push('\n')
+  }
+
+  text
 }
 
 pub fn report_problem(name: Str, problem: Problem) {
