@@ -1914,3 +1914,19 @@ test "a watch says once that it's over 50 domains, and gives them again when it 
     }
   })
 }
+
+test "the page has results and domains only with --domains, and keeps them when the watch ends"
+    with scenarios {
+  option = each("", "--domains")
+  with_files([("p/east/a.txt", "bedding 045 30\n")], () => {
+    watcher = start_command("p --out o {option}")
+    pause(1s)
+    act(() => io.save("p/east/a.txt", "bedding 050 35\n"))
+    pause(20s)
+    shut_down(watcher)
+    html = read_file("o/stereonet.html") else panic("there's no page")
+    expect html.count("mean bedding 050/35") == if option == "" { 0 } else { 2 }
+    expect html.contains("<h1>east: 1 station,") == (option != "")
+    expect watcher.stdout() == "1 station, 1 bedding pole, 0 joint poles\n".repeat(2)
+  })
+}

@@ -93,7 +93,7 @@ pub fn Output.save(edit self, project: Project, take memory: LastGood, status: p
   @remember(memory)
   if project.has_domains { @analyze(project) }
   @write(csv_name, grids_csv(project.tally, @analysis?.domains else []), durable: false)
-  @page = Page(project)
+  @page = Page(project, @analysis)
   @renew_page(status)
 }
 

@@ -1,13 +1,16 @@
 // The page for the lead's screen. It reloads itself, so it needs no server.
 import markup
 import time
+import ./analysis { Analysis, Domain }
 import ./grid { Grid }
 import ./plot
 import ./project { Project }
+import ./results { Results }
 
 pub type Status = watching | not_watching
 
 const style: Html = embed "style.html"
+const domains_style: Html = embed "domains.html"
 
 // A watcher that's killed or suspended can't mark its page, so the browser has to judge its age.
 const age_check: Html = embed "stale.html"
@@ -16,17 +19,29 @@ const age_check: Html = embed "stale.html"
 const messages_per_file = 5
 
 // All that the page shows of one count. It's kept so that the page can be written again later.
-pub type Page { summary: Text, radius: F64, figures: List<Html>, problems: List<Html> }
+pub type Page {
+  summary: Text,
+  radius: F64,
+  styles: List<Html>,
+  figures: List<Html>,
+  problems: List<Html>,
+  domains: List<Html>,
+}
 
-pub fn Page.new(project: Project) -> Page {
+// There's an analysis if --domains was given.
+pub fn Page.new(project: Project, analysis: Analysis? = none) -> Page {
+  results = analysis?.whole else Results {}
   Page {
     summary: project.summary(),
     radius: project.tally.bedding.circle.radius,
-    figures: [
-      figure("Poles to bedding", project.tally.bedding),
-      figure("Poles to joints", project.tally.joints),
-    ],
+    styles: if analysis is none { [style] } else { [style, domains_style] },
+    figures: figures(project.tally.bedding, project.tally.joints, results),
     problems: problems(project),
+    domains: match analysis {
+      none => []
+      some(given) if given.has_too_many => [too_many_warning()]
+      some(given) => given.domains.map(domain => section(domain))
+    },
   }
 }
 
@@ -48,7 +63,7 @@ pub fn Page.render(self, status: Status, now: Moment) -> Html {
     <meta http-equiv="refresh" content="2">
     <meta name="viewport" content="width=device-width">
     <title>Stereonet</title>
-    {style}
+    {@styles}
     <h1>{@summary}</h1>
     <p>Poles within {@radius.round_to(3)}° of each node. Lower hemisphere,
     equal area. Updated {time.format(Moment.from_seconds(now.seconds()))}.</p>
@@ -56,12 +71,31 @@ pub fn Page.render(self, status: Status, now: Moment) -> Html {
     <main>
     {@figures}
     </main>
-    {@problems}
+    {@problems}{@domains}
     </html>
     """
 }
 
-fn figure(title: Str, grid: Grid) -> Html { "<figure><h2>{title}</h2>{plot.draw(grid)}</figure>" }
+fn too_many_warning() -> Html {
+  "<p class='warning'>There are {analysis.too_many_notice}.</p>"
+}
+
+fn section(domain: Domain) -> Html {
+  nets = figures(domain.nets.bedding, domain.nets.joints, domain.results)
+  "<section><h1>{domain.heading()}</h1><div class='nets'>{nets}</div></section>\n"
+}
+
+fn figures(bedding: Grid, joints: Grid, results: Results) -> List<Html> {
+  (beds, sets) = (items(results.bedding.lines()), items(results.joint_sets.map(set => set.line())))
+  bed_list: Html = if beds.is_empty() { "" } else { "<ul class='results'>{beds}</ul>" }
+  set_list: Html = if sets.is_empty() { "" } else { "<ol class='results'>{sets}</ol>" }
+  [
+    "<figure><h2>Poles to bedding</h2>{plot.draw(bedding)}{bed_list}</figure>",
+    "<figure><h2>Poles to joints</h2>{plot.draw(joints)}{set_list}</figure>",
+  ]
+}
+
+fn items(lines: [Text]) -> List<Html> { lines.map(line => "<li>{line}</li>") }
 
 fn problems(project: Project) -> List<Html> {
   counted = still_counted(project)

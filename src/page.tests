@@ -1,7 +1,7 @@
 import tasks
 import ./project { Problem }
 import ./sphere { Circle }
-import ./station { BadLine, Reading }
+import ./station { BadLine, Dip, Kind, Reading, Strike }
 
 fn text_of(project: Project) -> Text { Page(project).render(:watching, Moment.epoch()).text() }
 
@@ -78,4 +78,76 @@ test "each problem says whether any pole from its file or folder is counted" (
     section = html.lines().first_where(line => line.starts_with("<p class='warning'>{name}:"))
     expect section is some(line) and line.ends_with("<br><i>{note}</i></p>")
   }
+}
+
+fn text_with_domains(project: Project) -> Text {
+  Page(project, Analysis(project)).render(:watching, Moment.epoch()).text()
+}
+
+fn readings(count: Size, kind: Kind, strike: Strike, dip: Dip) -> List<Reading> {
+  List.filled(count, Reading { kind, strike, dip })
+}
+
+// Two limbs of a fold, one of them with a joint set and the other with a typo.
+fn folded_project() -> Project {
+  var project = Project(Circle(10.0), has_domains: true)
+  _ = project.record("west/a.txt", :readings(readings(3, :bedding, 210.0, 45.0)))
+  _ = project.record("west/a.txt", :problem(typo))
+  _ = project.record("<east>/a.txt", :readings(readings(3, :bedding, 330.0, 45.0)))
+  _ = project.record("<east>/b.txt", :readings(readings(5, :joint, 90.0, 80.0)))
+  project
+}
+
+// The text of the page's headings, results and problems, in order.
+fn outline(html: Str) -> List<Text> {
+  var texts = List<Text>(), is_in_results = false
+  for piece in html.split('<') {
+    (tag, some(text)) = piece.cut('>') else continue
+    if tag.starts_with("ul") or tag.starts_with("ol") { is_in_results = tag.contains("results") }
+    if tag is "h1" | "h2" | "p class='warning'" or (tag == "li" and is_in_results) {
+      texts.push(text)
+    }
+  }
+
+  texts
+}
+
+test "the project's nets and results come first, then the problems, then each domain's" {
+  expect outline(text_with_domains(folded_project())) == [
+    "3 stations, 6 bedding poles, 5 joint poles, 1 file needs attention",
+    "Poles to bedding",
+    "fold axis 27 toward 000",
+    "Poles to joints",
+    "joint set 090/80, 5 poles",
+    "west/a.txt:1: the dip must be a number from 0 to 90",
+    "&lt;east&gt;: 2 stations, 3 bedding poles, 5 joint poles",
+    "Poles to bedding",
+    "mean bedding 330/45",
+    "Poles to joints",
+    "joint set 090/80, 5 poles",
+    "west: 1 station, 3 bedding poles, 0 joint poles, 1 file needs attention",
+    "Poles to bedding",
+    "mean bedding 210/45",
+    "Poles to joints",
+  ]
+}
+
+test "each domain's nets show its own poles" {
+  nets = text_with_domains(folded_project()).split_text("<figure>").list()[1..]
+  expect nets.map(net => net.contains("<path fill")) == [true, true, true, true, true, false]
+}
+
+test "over 50 domains, the page says so and gives only the whole project" {
+  var project = Project(Circle(10.0), has_domains: true)
+  for number in 0..51 {
+    _ = project.record("{number}/a.txt", :readings(readings(1, :bedding, 45.0, 30.0)))
+  }
+
+  expect outline(text_with_domains(project)) == [
+    "51 stations, 51 bedding poles, 0 joint poles",
+    "Poles to bedding",
+    "mean bedding 045/30",
+    "Poles to joints",
+    "There are over 50 domains, so only the whole project is given.",
+  ]
 }

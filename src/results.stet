@@ -8,7 +8,7 @@ import ./tensor { Tensor }
 // Fewer poles than this show no pattern.
 const fewest_poles = 5
 
-pub data Results { bedding: Bedding, joint_sets: List<JointSet> }
+pub data Results { bedding: Bedding = Bedding {}, joint_sets: List<JointSet> = [] }
 
 pub fn Results.new(beds: [Direction], joints: [Direction], joint_grid: Grid) -> Results {
   Results { bedding: Bedding(beds), joint_sets: joint_sets(joints, joint_grid) }
