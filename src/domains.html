@@ -5,4 +5,5 @@
   section figure { max-width: 50vh; }
   .results { display: inline-block; margin: 0; font-weight: 600; text-align: left; }
   ul.results { list-style: none; padding: 0; }
+  .marks svg { width: 1.2em; height: 1.2em; vertical-align: -0.25em; outline: none; }
 </style>

@@ -3,7 +3,7 @@ import markup
 import time
 import ./analysis { Analysis, Domain }
 import ./grid { Grid }
-import ./plot
+import ./plot { Mark }
 import ./project { Project }
 import ./results { Results }
 
@@ -90,9 +90,23 @@ fn figures(bedding: Grid, joints: Grid, results: Results) -> List<Html> {
   bed_list: Html = if beds.is_empty() { "" } else { "<ul class='results'>{beds}</ul>" }
   set_list: Html = if sets.is_empty() { "" } else { "<ol class='results'>{sets}</ol>" }
   [
-    "<figure><h2>Poles to bedding</h2>{plot.draw(bedding)}{bed_list}</figure>",
-    "<figure><h2>Poles to joints</h2>{plot.draw(joints)}{set_list}</figure>",
+    "<figure><h2>Poles to bedding</h2>{plot.draw(bedding, bedding_marks(results))}{bed_list}</figure>",
+    "<figure><h2>Poles to joints</h2>{plot.draw(joints, joint_marks(results))}{set_list}</figure>",
   ]
+}
+
+fn bedding_marks(results: Results) -> List<Mark> {
+  var marks = List<Mark>()
+  if results.bedding.fold_axis is some(axis) {
+    marks.append([:great_circle(axis), :fold_axis(axis)])
+  }
+
+  if results.bedding.mean is some(plane) { marks.push(:mean_bedding(plane)) }
+  marks
+}
+
+fn joint_marks(results: Results) -> List<Mark> {
+  List.filled_by(results.joint_sets.size, at => :joint_set(results.joint_sets[at].plane, at + 1))
 }
 
 fn items(lines: [Text]) -> List<Html> { lines.map(line => "<li>{line}</li>") }

@@ -151,3 +151,15 @@ test "over 50 domains, the page says so and gives only the whole project" {
     "There are over 50 domains, so only the whole project is given.",
   ]
 }
+
+test "each result is marked on its own net, and has an entry in that net's key" {
+  nets = text_with_domains(folded_project()).split_text("<figure>").list()[1..]
+  expect nets.map(net => net.count("translate(")) == [1, 1, 1, 1, 1, 0]
+  for at, net in nets {
+    expect net.count("fill='none' stroke='#0b4fc4'") == if at == 0 { 2 } else { 0 }
+    expect net.contains("</svg>Fold axis<") == (at == 0)
+    expect net.contains("</svg>Great circle") == (at == 0)
+    expect net.contains("</svg>Pole of the mean bedding<") == (at is 2 | 4)
+    expect net.contains("</svg>Pole of set 1<") == (at is 1 | 3)
+  }
+}

@@ -1,7 +1,9 @@
 // Draws a grid as an SVG stereonet: the lower hemisphere, in equal-area projection.
 import markup
+import ./attitude { Axis, Plane }
 import ./grid { Grid }
 import ./nodes
+import ./sphere
 
 const rim = 200.0
 
@@ -25,8 +27,15 @@ fn Bands.label(self, band: Int) -> Text {
   if low == high { low.with_commas() } else { "{low.with_commas()}–{high.with_commas()}" }
 }
 
-// The net, and below it the key to its colors.
-pub fn draw(grid: Grid) -> Html {
+// What's drawn over the counts. A joint set has its place in the list of results, from 1.
+pub type Mark =
+  | mean_bedding(Plane)
+  | fold_axis(Axis)
+  | great_circle(Axis)
+  | joint_set(Plane, number: Int)
+
+// The net, and below it the key to its colors and marks.
+pub fn draw(grid: Grid, marks: [Mark] = []) -> Html {
   bands = Bands(grid.counts.max() else panic("a grid has nodes"))
   var areas = List<Html>(), key = List<Html>()
   for band, outline in outlines(grid.counts.map(count => bands.of(count))) {
@@ -49,10 +58,73 @@ pub fn draw(grid: Grid) -> Html {
     <path d="M-208 0H208M0 -208V208"/>
     </g>
     <circle r="{rim}" fill="none" stroke="#000000" stroke-width="1.5"/>
-    <text y="-213" text-anchor="middle">N</text>
+    <text y="-213" text-anchor="middle">N</text>{marks.map(mark => mark.draw())}
     </svg>
-    <ul class="key">{key}</ul>
+    <ul class="key">{key}</ul>{key_to(marks)}
     """
+}
+
+// Blue stands out from every band's color.
+const mark_color = "#0b4fc4"
+
+fn Mark.draw(self) -> Html {
+  (trend, plunge) = match self {
+    :mean_bedding(plane) | :joint_set(plane, _) => (plane.strike - 90, 90 - plane.dip)
+    :fold_axis(axis) => (axis.trend, axis.plunge)
+    :great_circle(axis) => return stroke(great_circle(axis))
+  }
+
+  "<g transform='translate({point(distance(F64(plunge)), F64(trend))})'>{@symbol()}</g>"
+}
+
+// It's centered on the origin.
+fn Mark.symbol(self) -> Html {
+  shape: Html = match self {
+    :mean_bedding(_) => "<path d='M0 -9L9 0L0 9L-9 0Z'/>"
+    :fold_axis(_) => "<path d='M0 -10L9 5H-9Z'/>"
+    :great_circle(_) => return stroke("M-10 0H10")
+    :joint_set(_, number) => """
+      <circle r='9'/><text y='4.5' font-size='13' text-anchor='middle' fill='#ffffff' stroke='none'>{number}</text>
+      """
+  }
+
+  "<g fill='{mark_color}' stroke='#ffffff' stroke-width='1.5'>{shape}</g>"
+}
+
+fn stroke(path: Str) -> Html {
+  "<path d='{path}' fill='none' stroke='{mark_color}' stroke-width='2'/>"
+}
+
+fn Mark.meaning(self) -> Text {
+  match self {
+    :mean_bedding(_) => "Pole of the mean bedding"
+    :fold_axis(_) => "Fold axis"
+    :great_circle(_) => "Great circle at 90° to the fold axis"
+    :joint_set(_, number) => "Pole of set {number}"
+  }
+}
+
+fn key_to(marks: [Mark]) -> Html {
+  if marks.is_empty() { return "" }
+  entries: List<Html> =
+    marks.map(mark => "<li><svg viewBox='-11 -11 22 22'>{mark.symbol()}</svg>{mark.meaning()}</li>")
+  "<ul class='key marks'>{entries}</ul>"
+}
+
+// The path of the lines that are at right angles to an axis. It runs from rim to rim, or for an
+// upright axis all the way around it.
+fn great_circle(axis: Axis) -> Text {
+  level = sphere.line(F64(axis.trend + 90), 0.0)
+  steepest = sphere.line(F64(axis.trend + 180), F64(90 - axis.plunge))
+  var points = List<Text>()
+  for degrees in 0..=(if axis.plunge == 90 { 360 } else { 180 }) by 3 {
+    angle = F64(degrees).to_radians()
+    line = level * angle.cos() + steepest * angle.sin()
+    trend = line.east.atan2(line.north).to_degrees()
+    points.push(point(distance(line.down.asin().to_degrees()), trend))
+  }
+
+  "M{points.join("L")}"
 }
 
 // For each band, the path around its nodes' cells. Neighbors in a ring share one sector.

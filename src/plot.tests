@@ -29,3 +29,38 @@ test "a node's cell is drawn around it" {
 test "an empty grid is drawn as a blank net" {
   expect not draw(Grid(Circle(10.0))).text().contains("<path fill")
 }
+
+test "a plane is marked at its pole, and an axis where it points" {
+  // It dips 60° to the east, so its pole plunges 30° to the west.
+  plane = Plane.with_pole(sphere.pole(0.0, 60.0))
+  mark = each(Mark.mean_bedding(plane), :joint_set(plane, 1))
+  expect mark.draw().text().contains("translate(-141.42 -0.00)")
+  expect Mark.fold_axis(Axis.along(sphere.line(30.0, 0.0)))
+    .draw()
+    .text()
+    .contains("translate(100.00 -173.21)")
+}
+
+// The line that's drawn at this point of a path.
+fn line_at(place: Str) -> sphere.Direction {
+  [some(x), some(y)] = place.split(' ').map(word => word.to_float()) else panic("not a point")
+  from_center = 2.0 * (x.hypot(y) / rim / 2.0.sqrt()).asin()
+  sphere.line(x.atan2(-y).to_degrees(), 90.0 - from_center.to_degrees())
+}
+
+test "the great circle is at right angles to its axis, and whole" (
+  trend: attitude.Bearing,
+  plunge: attitude.Slope,
+) {
+  axis = sphere.line(F64(trend), F64(plunge))
+  lines = great_circle(Axis.along(axis))[1..].split('L').map(place => line_at(place))
+  var length = 0.0
+  for at, line in lines {
+    expect (line.north * axis.north + line.east * axis.east + line.down * axis.down).abs() < 1e-4
+    expect line.down > -1e-4
+    step = line - lines[max(at - 1, 0)]
+    length += step.north.hypot(step.east).hypot(step.down).to_degrees()
+  }
+
+  expect length.is_near(if plunge == 90 { 360.0 } else { 180.0 }, 0.1)
+}
