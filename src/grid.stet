@@ -38,6 +38,48 @@ pub fn Grid.remove(edit self, poles: [Direction]) {
   for at, node in nodes.all { @counts[at] -= count_covered(@circle, node.direction, poles) }
 }
 
+// The same as `add` on each grid, in half the time.
+pub fn add_to_both(edit one: Grid, edit other: Grid, poles: [Direction]) {
+  proved require identical(one.circle, other.circle)
+
+  claim identical(one.circle, old one.circle) and identical(other.circle, old other.circle)
+  claim every at, count in one.counts {
+    count == (old one.counts)[at] + share(one.circle, poles, at)
+  }
+
+  claim every at, count in other.counts {
+    count == (old other.counts)[at] + share(one.circle, poles, at)
+  }
+
+  for at, node in nodes.all {
+    covered = count_covered(one.circle, node.direction, poles)
+    one.counts[at] += covered
+    other.counts[at] += covered
+  }
+}
+
+// The same as `remove` on each grid, in half the time.
+pub fn remove_from_both(edit one: Grid, edit other: Grid, poles: [Direction]) {
+  proved require identical(one.circle, other.circle)
+  proved require every at, count in one.counts { count >= share(one.circle, poles, at) }
+  proved require every at, count in other.counts { count >= share(one.circle, poles, at) }
+
+  claim identical(one.circle, old one.circle) and identical(other.circle, old other.circle)
+  claim every at, count in one.counts {
+    count == (old one.counts)[at] - share(one.circle, poles, at)
+  }
+
+  claim every at, count in other.counts {
+    count == (old other.counts)[at] - share(one.circle, poles, at)
+  }
+
+  for at, node in nodes.all {
+    covered = count_covered(one.circle, node.direction, poles)
+    one.counts[at] -= covered
+    other.counts[at] -= covered
+  }
+}
+
 fn count_covered(circle: Circle, node: Direction, poles: [Direction]) -> Int {
   poles.count(pole => circle.covers(node, pole))
 }

@@ -88,13 +88,14 @@ pub fn Tally.put(edit self, name: Str, take readings: List<Reading>) {
 
   @remove(name)
   (beds, joints) = (poles_of(readings, :bedding), poles_of(readings, :joint))
-  @bedding.add(beds)
-  @joints.add(joints)
   @stations[name] = readings
   domain = domain_of(name)
   if edit @large_domains.get(domain) is some(nets) {
-    nets.bedding.add(beds)
-    nets.joints.add(joints)
+    grid.add_to_both(edit @bedding, edit nets.bedding, beds)
+    grid.add_to_both(edit @joints, edit nets.joints, joints)
+  } else {
+    @bedding.add(beds)
+    @joints.add(joints)
   }
 
   if @large_size is some(large) {
@@ -116,12 +117,13 @@ pub fn Tally.remove(edit self, name: Str) {
 
   readings = @stations.swap_remove(name) else return
   (beds, joints) = (poles_of(readings, :bedding), poles_of(readings, :joint))
-  @bedding.remove(beds)
-  @joints.remove(joints)
   domain = domain_of(name)
   if edit @large_domains.get(domain) is some(nets) {
-    nets.bedding.remove(beds)
-    nets.joints.remove(joints)
+    grid.remove_from_both(edit @bedding, edit nets.bedding, beds)
+    grid.remove_from_both(edit @joints, edit nets.joints, joints)
+  } else {
+    @bedding.remove(beds)
+    @joints.remove(joints)
   }
 
   edit size = @domain_sizes.get(domain) else return
