@@ -1,4 +1,5 @@
 // What --domains adds: the project's results, and each domain's summary, grids and results.
+import parallel
 import printf
 import system
 import ./project { Project }
@@ -20,12 +21,12 @@ pub fn Analysis.new(project: Project) -> Analysis {
   whole = Results(tally.poles(:bedding), tally.poles(:joint), tally.joints)
   totals = project.domains()
   if totals.size > most_domains { return Analysis { whole, domains: [], has_too_many: true } }
-  var domains = List<Domain>()
-  for name in totals.keys().sorted_by(name => system.raw_name_bytes(name)) {
+  names = totals.keys().sorted_by(name => system.raw_name_bytes(name))
+  domains = parallel.map(names, name => {
     nets = tally.nets_of(name)
     results = Results(tally.poles_in(name, :bedding), tally.poles_in(name, :joint), nets.joints)
-    domains.push(Domain { name, summary: totals[name].summary(), nets, results })
-  }
+    Domain { name, summary: totals[name].summary(), nets, results }
+  })
 
   Analysis { whole, domains, has_too_many: false }
 }

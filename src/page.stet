@@ -1,5 +1,6 @@
 // The page for the lead's screen. It reloads itself, so it needs no server.
 import markup
+import parallel
 import time
 import ./analysis { Analysis, Domain }
 import ./grid { Grid }
@@ -40,7 +41,7 @@ pub fn Page.new(project: Project, analysis: Analysis? = none) -> Page {
     domains: match analysis {
       none => []
       some(given) if given.has_too_many => [too_many_warning()]
-      some(given) => given.domains.map(domain => section(domain))
+      some(given) => parallel.map(given.domains, domain => section(domain))
     },
   }
 }

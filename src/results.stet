@@ -22,9 +22,7 @@ pub fn Bedding.new(poles: [Direction]) -> Bedding {
   claim if result.fold_axis is not none { poles.size >= 5 }
 
   if poles.is_empty() { return Bedding {} }
-  var tensor = Tensor()
-  for pole in poles { tensor.add(pole) }
-  [s1, s2, s3] = tensor.principals()
+  [s1, s2, s3] = Tensor(poles, _ => true).principals()
   is_cluster = at_least(s1.value, 4.0 * s2.value)
   is_girdle =
     poles.size >= fewest_poles and at_least(s2.value, 0.05) and at_least(s2.value, 4.0 * s3.value)
@@ -54,11 +52,7 @@ fn joint_sets(poles: [Direction], grid: Grid) -> List<JointSet> {
   var sets = List<JointSet>(), candidates = List.filled_by(nodes.all.size, at => at)
   while candidates.max_by(at => grid.counts[at]) is some(peak) {
     center = nodes.all[peak].direction
-    var tensor = Tensor()
-    for pole in poles {
-      if within_set.covers(center, pole) { tensor.add(pole) }
-    }
-
+    tensor = Tensor(poles, pole => within_set.covers(center, pole))
     pole_count = tensor.pole_count
     if pole_count < fewest_poles or 10 * pole_count < poles.size { break }
     sets.push(JointSet { plane: Plane.with_pole(tensor.principals()[0].direction), pole_count })

@@ -1,4 +1,5 @@
 // The stations' readings, and the grids that always equal a full recount of them.
+import parallel
 import ./grid { Grid }
 import ./nodes
 import ./sphere { Circle, Direction }
@@ -146,9 +147,7 @@ pub fn Tally.nets_of(self, domain: Str) -> Nets {
 
 // Their order depends on the edits that have been made.
 pub fn Tally.poles(self, kind: Kind) -> List<Direction> {
-  var poles = List<Direction>()
-  for _, readings in @stations { poles.append(poles_of(readings, kind)) }
-  poles
+  parallel.filled_by(@stations.size, at => poles_of(@stations.value_at(at), kind)).join([])
 }
 
 pub fn Tally.poles_in(self, domain: Str, kind: Kind) -> List<Direction> {

@@ -1,5 +1,6 @@
 // The orientation tensor of some poles, which is the mean of ppᵀ, and its principal axes.
 import arrays
+import parallel
 import ./sphere { Direction }
 
 // The products are added up as whole numbers of this unit's inverse. A sum of floats would depend
@@ -12,9 +13,26 @@ pub type Tensor { pub readonly pole_count: Int, sums: [[i128; 3]; 3] }
 // An eigenvector and its eigenvalue.
 pub data Principal { direction: Direction, value: F64 }
 
-pub fn Tensor.new() -> Tensor { Tensor { pole_count: 0, sums: [[0; 3]; 3] } }
+// Of the poles that `is_wanted` picks.
+pub fn Tensor.new(poles: [Direction], is_wanted: pure fn(Direction) -> Bool) -> Tensor {
+  parallel.fold(
+    poles.size,
+    16,
+    Tensor { pole_count: 0, sums: [[0; 3]; 3] },
+    (edit tensor, at) => if is_wanted(poles[at]) { tensor.add(poles[at]) },
+    (edit tensor, take other) => tensor.join(other),
+  )
+}
 
-pub fn Tensor.add(edit self, pole: Direction) {
+fn Tensor.join(edit self, other: Tensor) {
+  for row in 0..3 {
+    for column in 0..3 { @sums[row][column] += other.sums[row][column] }
+  }
+
+  @pole_count += other.pole_count
+}
+
+fn Tensor.add(edit self, pole: Direction) {
   parts = [pole.north, pole.east, pole.down]
   for row in 0..3 {
     for column in 0..3 {

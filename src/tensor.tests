@@ -1,10 +1,6 @@
 import ./model { FieldReading }
 
-fn tensor_of(poles: [Direction]) -> Tensor {
-  var tensor = Tensor()
-  for pole in poles { tensor.add(pole) }
-  tensor
-}
+fn tensor_of(poles: [Direction]) -> Tensor { Tensor(poles, _ => true) }
 
 fn dot(a: Direction, b: Direction) -> F64 { a.north * b.north + a.east * b.east + a.down * b.down }
 

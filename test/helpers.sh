@@ -1,9 +1,10 @@
 # Shared by the scripts, which each run in an empty folder with the built program in $PROGRAM.
 
-# start_watcher OUT: watches the folder p until the script ends.
+# start_watcher OUT [OPTION...]: watches the folder p until the script ends.
 start_watcher() {
   out=$1
-  "$PROGRAM" p --out "$out" > said 2> complained &
+  shift
+  "$PROGRAM" p --out "$out" "$@" > said 2> complained &
   watcher=$!
   trap 'kill -KILL $watcher 2> /dev/null || true' EXIT
 }
