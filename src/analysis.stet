@@ -2,9 +2,10 @@
 import parallel
 import printf
 import system
+import ./nodes
 import ./project { Project }
 import ./results { Results }
-import ./tally { Nets }
+import ./tally { Nets, Tally }
 
 const most_domains = 50
 
@@ -17,18 +18,71 @@ pub data Analysis { whole: Results, domains: List<Domain>, has_too_many: Bool }
 
 // The results are worked out afresh from the readings, so no earlier edit can leave a trace.
 pub fn Analysis.new(project: Project) -> Analysis {
-  tally = project.tally
-  whole = Results(tally.poles(:bedding), tally.poles(:joint), tally.joints)
+  claim every domain in result.domains {
+    domain.nets.is_recount(project.tally.stations, domain.name, project.tally.circle())
+  }
+
+  // No reading is left out of the domains, or is in two of them.
+  claim result.has_too_many
+    or every at in 0..nodes.all.size { add_up(result.domains, project.tally, at) }
+
+  claim result.has_too_many == (project.domains().size > 50)
+
+  counted = project.tally
+  whole = Results(counted.poles(:bedding), counted.poles(:joint), counted.joints)
   totals = project.domains()
   if totals.size > most_domains { return Analysis { whole, domains: [], has_too_many: true } }
   names = totals.keys().sorted_by(name => system.raw_name_bytes(name))
   domains = parallel.map(names, name => {
-    nets = tally.nets_of(name)
-    results = Results(tally.poles_in(name, :bedding), tally.poles_in(name, :joint), nets.joints)
+    nets = counted.nets_of(name)
+    results = Results(counted.poles_in(name, :bedding), counted.poles_in(name, :joint), nets.joints)
     Domain { name, summary: totals[name].summary(), nets, results }
   })
 
+  prove every name, _ in counted.stations {
+    names.count(each => each == tally.domain_of(name)) == 1
+  }
+
+  prove domains.map(domain => domain.name) == names
+  prove every domain in domains {
+    domain.nets.is_recount(counted.stations, domain.name, counted.circle())
+  }
+
+  prove every at in 0..nodes.all.size { add_up(domains, counted, at) } by {
+    recounts_add_up(domains, names, counted, at)
+  }
+
   Analysis { whole, domains, has_too_many: false }
+}
+
+spec fn add_up(domains: [Domain], whole: Tally, at: Int) -> Bool {
+  domains.sum(domain => domain.nets.bedding.counts[at]) == whole.bedding.counts[at]
+    and domains.sum(domain => domain.nets.joints.counts[at]) == whole.joints.counts[at]
+}
+
+proof fn recounts_add_up(domains: [Domain], names: [Text], whole: Tally, at: Int) {
+  require 0 <= at < nodes.all.size, domains.map(domain => domain.name) == names
+  require every name, _ in whole.stations {
+    names.count(each => each == tally.domain_of(name)) == 1
+  }
+
+  require every domain in domains {
+    domain.nets.is_recount(whole.stations, domain.name, whole.circle())
+  }
+
+  claim add_up(domains, whole, at)
+
+  tally.domains_add_up(whole, names, at)
+  sum_same(
+    domains,
+    domain => domain.nets.bedding.counts[at],
+    domain => tally.recount_in(whole.stations, domain.name, :bedding, whole.circle(), at),
+  )
+  sum_same(
+    domains,
+    domain => domain.nets.joints.counts[at],
+    domain => tally.recount_in(whole.stations, domain.name, :joint, whole.circle(), at),
+  )
 }
 
 // What --once prints after its summary.

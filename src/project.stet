@@ -142,6 +142,8 @@ pub fn Project.summary(self) -> Text {
 
 // Each domain that has a station or a problem.
 pub fn Project.domains(self) -> Map<Text, Totals> {
+  claim every name, _ in @tally.stations { result.has(tally.domain_of(name)) }
+
   var domains = Map<Text, Totals>()
   for name, readings in @tally.stations {
     edit totals = domains.get_or_insert(tally.domain_of(name), Totals {})

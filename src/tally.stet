@@ -43,19 +43,31 @@ spec fn recount(readings: [Reading], kind: Kind, circle: Circle, at: Int) -> Int
 }
 
 // The same for all the stations in one domain.
-spec fn recount_in(
+pub spec fn recount_in(
   stations: Map<Text, List<Reading>>,
   domain: Str,
   kind: Kind,
   circle: Circle,
   at: Int,
 ) -> Int {
-  stations.entry_list().sum(station => {
-    if domain_of(station.key) == domain { recount(station.value, kind, circle, at) } else { 0 }
-  })
+  claim result >= 0
+
+  stations.entry_list().sum(station => share_of(station, domain, kind, circle, at))
 }
 
-spec fn Nets.is_recount(
+spec fn share_of(
+  station: MapEntry<Text, List<Reading>>,
+  domain: Str,
+  kind: Kind,
+  circle: Circle,
+  at: Int,
+) -> Int {
+  claim result >= 0
+
+  if domain_of(station.key) == domain { recount(station.value, kind, circle, at) } else { 0 }
+}
+
+pub spec fn Nets.is_recount(
   self,
   stations: Map<Text, List<Reading>>,
   domain: Str,
@@ -67,6 +79,14 @@ spec fn Nets.is_recount(
       @bedding.counts[at] == recount_in(stations, domain, :bedding, circle, at)
         and @joints.counts[at] == recount_in(stations, domain, :joint, circle, at)
     }
+}
+
+// Whether the project's counts in `larger` are these, and those of the readings too.
+spec fn Tally.grows_to(self, larger: Tally, readings: [Reading]) -> Bool {
+  every at in 0..nodes.all.size {
+    larger.bedding.counts[at] == @bedding.counts[at] + recount(readings, :bedding, @circle(), at)
+      and larger.joints.counts[at] == @joints.counts[at] + recount(readings, :joint, @circle(), at)
+  }
 }
 
 // The circle that both grids count with.
@@ -87,6 +107,8 @@ pub fn Tally.put(edit self, name: Str, take readings: List<Reading>) {
     other == name or identical(@stations.get(other), (old @stations).get(other))
   }
 
+  claim (old @stations).has(name) or (old self).grows_to(self, old readings)
+
   @remove(name)
   (beds, joints) = (poles_of(readings, :bedding), poles_of(readings, :joint))
   @stations[name] = readings
@@ -99,12 +121,7 @@ pub fn Tally.put(edit self, name: Str, take readings: List<Reading>) {
     @joints.add(joints)
   }
 
-  if @large_size is some(large) {
-    @domain_sizes.get_or_insert(domain, 0) += beds.size + joints.size
-    if @domain_sizes[domain] >= large and not @large_domains.has(domain) {
-      @large_domains[domain] = @nets_of(domain)
-    }
-  }
+  @resize(domain, beds.size + joints.size)
 }
 
 // Removes a station, if there's one of this name.
@@ -116,9 +133,21 @@ pub fn Tally.remove(edit self, name: Str) {
     other == name or identical(@stations.get(other), (old @stations).get(other))
   }
 
+  claim if (old @stations).get(name) is some(removed) { @grows_to(old self, removed) }
+
   readings = @stations.swap_remove(name) else return
   (beds, joints) = (poles_of(readings, :bedding), poles_of(readings, :joint))
   domain = domain_of(name)
+  prove every other: Text {
+    every kind: Kind {
+      every at in 0..nodes.all.size {
+        recount_in(@stations, other, kind, @bedding.circle, at)
+          == recount_in(old @stations, other, kind, @bedding.circle, at)
+            - if other == domain { recount(readings, kind, @bedding.circle, at) } else { 0 }
+      }
+    }
+  }
+
   if edit @large_domains.get(domain) is some(nets) {
     grid.remove_from_both(edit @bedding, edit nets.bedding, beds)
     grid.remove_from_both(edit @joints, edit nets.joints, joints)
@@ -127,12 +156,24 @@ pub fn Tally.remove(edit self, name: Str) {
     @joints.remove(joints)
   }
 
-  edit size = @domain_sizes.get(domain) else return
-  size -= readings.size
+  @resize(domain, -readings.size)
+}
+
+// Notes that a domain has gained or lost readings, and starts or stops keeping its grids.
+fn Tally.resize(edit self, domain: Str, change: Int) {
+  claim identical(@stations, old @stations)
+  claim identical(@bedding, old @bedding) and identical(@joints, old @joints)
+
+  large = @large_size else return
+  size = (@domain_sizes.get(domain) else 0) + change
   if size == 0 {
     _ = @domain_sizes.swap_remove(domain)
     _ = @large_domains.swap_remove(domain)
+    return
   }
+
+  @domain_sizes[domain] = size
+  if size >= large and not @large_domains.has(domain) { @large_domains[domain] = @nets_of(domain) }
 }
 
 pub fn Tally.nets_of(self, domain: Str) -> Nets {
@@ -156,8 +197,15 @@ pub fn Tally.poles_in(self, domain: Str, kind: Kind) -> List<Direction> {
   }
 
   var poles = List<Direction>()
-  for name, readings in @stations {
-    if domain_of(name) == domain { poles.append(poles_of(readings, kind)) }
+  for done in 0..@stations.size {
+    invariant every at in 0..nodes.all.size {
+      grid.share(@circle(), poles, at) == @stations.entry_list()[..done]
+        .sum(station => share_of(station, domain, kind, @circle(), at))
+    }
+
+    if domain_of(@stations.key_at(done)) == domain {
+      poles.append(poles_of(@stations.value_at(done), kind))
+    }
   }
 
   poles
@@ -178,6 +226,60 @@ fn poles_of(readings: [Reading], kind: Kind) -> List<Direction> {
 
   of_kind = readings.filter(reading => reading.kind == kind)
   of_kind.map(reading => sphere.pole(reading.strike, reading.dip))
+}
+
+// Every station is in just one of these domains, so their counts add up to the project's.
+pub proof fn domains_add_up(tally: Tally, domains: [Text], at: Int) {
+  require 0 <= at < nodes.all.size
+  require every name, _ in tally.stations { domains.count(each => each == domain_of(name)) == 1 }
+
+  claim tally.bedding.counts[at]
+    == domains.sum(domain => recount_in(tally.stations, domain, :bedding, tally.circle(), at))
+  claim tally.joints.counts[at]
+    == domains.sum(domain => recount_in(tally.stations, domain, :joint, tally.circle(), at))
+
+  stations_add_up(tally.stations.entry_list(), domains, :bedding, tally.circle(), at)
+  stations_add_up(tally.stations.entry_list(), domains, :joint, tally.circle(), at)
+}
+
+proof fn stations_add_up(
+  stations: [MapEntry<Text, List<Reading>>],
+  domains: [Text],
+  kind: Kind,
+  circle: Circle,
+  at: Int,
+) {
+  require every station in stations { domains.count(each => each == domain_of(station.key)) == 1 }
+
+  claim stations.sum(station => recount(station.value, kind, circle, at))
+    == domains.sum(domain => stations.sum(station => share_of(station, domain, kind, circle, at)))
+
+  prove every station in stations {
+    recount(station.value, kind, circle, at)
+      == domains.sum(domain => share_of(station, domain, kind, circle, at))
+  } by {
+    counted_once(station, domains, kind, circle, at)
+  }
+
+  sum_by_rows_or_columns(
+    stations,
+    domains,
+    (station, domain) => share_of(station, domain, kind, circle, at),
+    station => recount(station.value, kind, circle, at),
+    domain => stations.sum(station => share_of(station, domain, kind, circle, at)),
+  )
+}
+
+proof fn counted_once(
+  station: MapEntry<Text, List<Reading>>,
+  domains: [Text],
+  kind: Kind,
+  circle: Circle,
+  at: Int,
+) {
+  claim domains.sum(domain => share_of(station, domain, kind, circle, at))
+    == domains.count(each => each == domain_of(station.key))
+      * recount(station.value, kind, circle, at)
 }
 
 // Only here for its claim: a station that comes and goes leaves every count as it was.
