@@ -73,11 +73,15 @@ proof fn recounts_add_up(domains: [Domain], names: [Text], whole: Tally, at: Int
   claim add_up(domains, whole, at)
 
   tally.domains_add_up(whole, names, at)
+
+  // Each domain's count of bedding is its recount.
   sum_same(
     domains,
     domain => domain.nets.bedding.counts[at],
     domain => tally.recount_in(whole.stations, domain.name, :bedding, whole.circle(), at),
   )
+
+  // So is its count of joints.
   sum_same(
     domains,
     domain => domain.nets.joints.counts[at],
