@@ -31,10 +31,30 @@ Each station's last good readings are remembered in **net/.last-good**, by the w
 
 An edit shows in under a second, and an empty file in about two. A million readings take about four seconds to count at the start, and about twelve if they're all changed or moved at once. Other edits wait meanwhile.
 
+## Domains
+
+With `--domains`, each folder directly in the project is a domain, and the files directly in it make the domain `.`. The project and each domain get a mean bedding, a fold axis and joint sets, where their poles show them. With `--once` these are printed:
+
+    3 stations, 6 bedding poles, 6 joint poles
+      fold axis 27 toward 000
+      joint set 090/80, 6 poles
+    east: 2 stations, 3 bedding poles, 5 joint poles
+      mean bedding 330/45
+      joint set 090/80, 5 poles
+    west: 1 station, 3 bedding poles, 1 joint pole
+      mean bedding 210/45
+
+The page shows them too, with their marks on each domain's own nets, and grids.csv gains the columns `NAME bedding` and `NAME joints` for each domain. While there are over 50 domains, only the whole project is given. [NOTES.md](NOTES.md) has the rules for each result.
+
+Among 20,000 stations in 50 domains, an edit shows in about half a second with a million readings, and in just over a second with five million. The page is then about 5 MB.
+
 ## What's proved
 
 - After any series of stations being added, replaced and removed, each count is the number of the held readings of that kind whose poles pass the angle test at that node.
-- Both grids use the circle that was made from the radius you asked for, whenever they're written out.
+- Each domain's grids are the same count of just the held stations in that domain, with the same circle. Unless there are over 50 domains, they add up to the project's at every node. Telling a station's domain from its path is only tested.
+- Each joint set has at least 5 poles and a tenth of the joint poles that were searched, and the largest comes first. A fold axis comes from at least 5 poles. Finding them is only tested.
+- A level plane or an upright axis has direction 000, and an upright plane or a level axis has one under 180.
+- The project's grids use the circle that was made from the radius you asked for, whenever they're written out.
 - For unit vectors, the angle test passes if the cosine of the angle between the two lines is above that of the circle's edge, and fails if it's below, give or take 10⁻¹⁴. Every node is a unit vector. The prover can't follow a sine, so it's only tested that poles are too, and that the edge is at the radius.
 - Adding a new station and then removing it leaves every count as it was.
 - No count is negative.
@@ -51,7 +71,9 @@ An edit shows in under a second, and an empty file in about two. A million readi
 - That poles point the right way, and that the counts agree with the true angle in degrees, on the circle's edge and across the rim too.
 - That the held readings are what the files say: parsing, deciding when to look, and carrying earlier readings through saves and moves. Drawn edits, typos and moves by two geologists at once are compared with a plain recount on a simulated disk, and drawn renumberings must never show a reading twice. Fixed cases run on a real one too, with up to 20,000 stations.
 - That .last-good holds the right readings, and that damage and other projects are told apart. Drawn days of edits, shutdowns, kills and power cuts are compared with a plain model, and a count is failed at each of its file operations.
-- The CSV, the page and the messages, and that the page is renewed, and marked when the watch ends. The tests check the time that the page gives the browser, but none runs the few lines of script that show its warning.
+- The results. Eigenvectors are checked against their definition, joint sets against a plain search, and each limit and half at its edge. After drawn edits, the results must equal those of a fresh count in another order, and each domain's those of its files alone.
+- Which domains there are, their order and their summaries, and that a moved station is in its new one.
+- The CSV, the page and the messages, and that the page is renewed, and marked when the watch ends. The tests check the time that the page gives the browser, but none runs the few lines of script that show its warning. They read back the marks, but no browser has drawn them.
 - That a second copy is kept out of the output folder, and that a link there isn't followed.
 
 In a folder that isn't watched yet, the drawn edits only save and move files, and fixed cases make, delete and rename them.

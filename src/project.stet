@@ -20,7 +20,7 @@ pub type Project {
   pub readonly has_domains: Bool,
 }
 
-// A domain with fewer readings is counted in 2 ms, and its grids would take more memory than they.
+// A domain with fewer readings can be counted in 2 ms, so it isn't worth 66 kB to keep its grids.
 const large_domain = 500
 
 pub fn Project.new(circle: Circle, has_domains: Bool = false) -> Project {
