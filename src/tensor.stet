@@ -1,5 +1,4 @@
 // The orientation tensor of some poles, which is the mean of ppᵀ, and its principal axes.
-import arrays
 import parallel
 import ./sphere { Direction }
 
@@ -79,7 +78,11 @@ pub fn Tensor.principals(self) -> [Principal; 3] {
     }
   }
 
-  var found = arrays.map(axes, axis => Principal { direction: axis, value: @between(axis, axis) })
+  var found = [@along(axes[0]), @along(axes[1]), @along(axes[2])]
   found.sort_by(principal => -principal.value)
   found
+}
+
+fn Tensor.along(self, direction: Direction) -> Principal {
+  Principal { direction, value: @between(direction, direction) }
 }
