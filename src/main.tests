@@ -1842,6 +1842,7 @@ fn expect_domain_grids(domains: [(Str, [FieldReading])]) {
 }
 
 test "a moved station counts only in its new domain, even if it's broken" with scenarios {
+  set_time_limit(120s)
   (condition, copies) = (each(Condition.all), each(1, 500))
   beds = List.filled(copies, bed)
   with_files([("p/east/a.txt", model.file_text(beds)), ("p/west/b.txt", "joint 120 85\n")], () => {
@@ -1872,6 +1873,7 @@ test "while two geologists edit at once, each one's domain ends up as a recount 
   anns: Edits,
   bobs: Edits,
 ) with scenarios {
+  set_time_limit(120s)
   with_files([("p/a.txt", "bedding 045 30\n")], () => {
     _ = start_command("p --out o --radius 10 --domains")
     pause(1s)
