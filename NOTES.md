@@ -1,7 +1,7 @@
 # Notes
 
 ## Open questions
-None.
+- Should `--readings` work with an output folder inside the project, such as `mapping/net`? The ticket doesn't say. There `readings.txt` would be a station file, so each reading would be counted again, and a station of that name would be overwritten, against rule 6. Leaving it out of the count would go against rule 1, and a later run without the option would still count it. So it's refused for now, unless the folder is hidden, as `mapping/.net` is.
 
 ## Rules that must always hold
 1. Every grid equals what a full recount of the current files would give, with a broken or unreadable file counted as its last good version. With no such file, the grids are a plain recount, whatever was remembered.
@@ -14,6 +14,7 @@ None.
 8. Readings that grids.csv has shown are remembered, however the program ends.
 9. Each domain's grids equal a recount of that domain alone, and at every node the domains add up to the project.
 10. Results are those of a fresh count of the same readings, whatever edits came before.
+11. Counted alone as a station file, `readings.txt` gives exactly the project's grids.
 
 ## Other rules
 - A pole is a line, so its angle to a node is at most 90°, and a circle that crosses the rim goes on at the opposite side.
@@ -41,7 +42,7 @@ None.
 - A project folder is the same one if it was made at the same time, and has the same real path or inode. So it may be renamed, but a copy of it is another project. On a disk that doesn't record that time, only the real path counts.
 - A `.last-good` that's damaged is reported once and replaced, and doesn't change the exit status. One that's there but can't be read stops the start with 2, so that it isn't lost. While it can't be saved, the other output isn't either.
 - At the start, the remembered stations in a folder that can't be read are each reported, as they are during a watch.
-- Only one copy may write to an output folder. If another takes over a folder that was removed, the first waits for it to end. That folder may be inside the project.
+- Only one copy may write to an output folder. If another takes over a folder that was removed, the first waits for it to end. That folder may be inside the project, though with `--readings` only if it's hidden or in a hidden folder.
 - The watch ends if the project folder is moved or removed, or its path comes to lead to another folder. When it ends, by that or by SIGINT, SIGTERM or SIGHUP, the last whole count stays, and the page says that it's no longer live.
 - While watching, the page is renewed every 5 or 6 s, even during a long count, when it shows the last whole one. That prints nothing and touches no other file. It isn't renewed while the output can't be saved, while messages wait unread, or partway through one station, which matters if that has over a million readings.
 - Each net's colors are scaled to its own highest count.
@@ -56,3 +57,10 @@ None.
 - A set's number of poles is written as in the summary, as in `1,200 poles`.
 - A domain's name is printed, and shown on the page, as in messages. grids.csv has it as it is, except that a byte that isn't UTF-8 becomes U+FFFD.
 - The page's marks are drawn at the rounded results.
+
+## Other rules, with `--readings`
+- `readings.txt` has a line for each counted reading, as in `joint 120.5 05  # north/s01.txt`, and is empty if there's none. Stations go in byte order of path, and each one's readings in the order of its file. It's the same with `--domains`.
+- The kind is in lower case. A strike has three digits before any decimal point, and a dip has two. Each has the fewest decimals that read back as the same number, and no exponent. 360 stays 360.
+- A path is written as in messages, so a line break in it becomes U+FFFD. It has ` (earlier)` after it if the file is broken or can't be read.
+- The list is saved whole, whenever grids.csv is, and is written again if someone removes or changes it. Without the option it's neither written nor removed, so an old one may be out of date.
+- An output folder where the list would be a station is refused with 2, and no file is written. If it comes to be such a folder during a watch, that's output that can't be written.
