@@ -1,4 +1,4 @@
-// stereonet PROJECT --out FOLDER [--radius DEGREES] [--once] [--domains]
+// stereonet PROJECT --out FOLDER [--radius DEGREES] [--once] [--domains] [--readings]
 import cli
 import io
 import sockets
@@ -28,6 +28,7 @@ data Options {
   radius: Radius?,    // of the counting circle, which otherwise covers 1% of the net
   once: Bool,         // count the files and exit, without watching them
   domains: Bool,      // also give each top folder its own nets, fold axis and joint sets
+  readings: Bool,     // also list every counted reading in readings.txt
 }
 
 Options is cli.Cli {
@@ -80,7 +81,8 @@ fn run(options: Options) -> u8 {
 
   // This comes first, so that a mistyped project leaves no output folder behind.
   id = ProjectId.of(top)
-  var out = Output.open(options.out.path())
+  var out = Output.open(options.out.path(), if options.readings { top } else { none })
+  out.check_place_for_list()
   remembered = out.recall(id)
   var renames = Renames(remembered, survey.still_there(top, remembered.keys()))
   if options.once {

@@ -1932,3 +1932,124 @@ test "the page has results and domains only with --domains, and keeps them when 
     expect watcher.stdout() == "1 station, 1 bedding pole, 0 joint poles\n".repeat(2)
   })
 }
+
+test "with --readings, --once lists the counted readings, and the list counts the same"
+    with scenarios {
+  files: [(Str, [u8])] = [
+    ("p/north/s01.txt", "bedding 45 30\nJOINT 120.50/5  # calcite\n"),
+    ("p/s02.txt", "bedding 050 34\n"),
+    ("p/empty.txt", "# nothing yet\n"),
+  ]
+  with_files(files, () => {
+    expect_count("p --out net --readings", 0, "3 stations, 2 bedding poles, 1 joint pole")
+    expect_count("net --out check", 0, "1 station, 2 bedding poles, 1 joint pole")
+    expect read_file("check/grids.csv") == read_file("net/grids.csv")
+
+    write_file("p/s02.txt", "bedding 050 340\n")
+    write_file("p/s03.txt", "joint 010 20\nbeding 100 20\n")
+    write_file("p/west/s04.txt", "bedding 360 32\n")
+    lines = """
+      4 stations, 3 bedding poles, 1 joint pole, 2 files need attention
+        mean bedding 033/30
+      .: 2 stations, 1 bedding pole, 0 joint poles, 2 files need attention
+        mean bedding 050/34
+      north: 1 station, 1 bedding pole, 1 joint pole
+        mean bedding 045/30
+      west: 1 station, 1 bedding pole, 0 joint poles
+        mean bedding 000/32
+      """
+    list = """
+      bedding 045 30  # north/s01.txt
+      joint 120.5 05  # north/s01.txt
+      bedding 050 34  # s02.txt (earlier)
+      bedding 360 32  # west/s04.txt
+
+      """
+    expect_domains("--readings", 1, lines, "s02.txt:1:")
+    expect read_file("net/readings.txt") == list
+    expect_count("net --out check --domains", 0, """
+      1 station, 3 bedding poles, 1 joint pole
+        mean bedding 033/30
+      .: 1 station, 3 bedding poles, 1 joint pole
+        mean bedding 033/30
+      """)
+
+    // The list is the same without --domains.
+    act(() => io.remove("net/readings.txt"))
+    expect_count("p --out net --readings", 1, lines.lines()[0], "s02.txt:1:")
+    expect read_file("net/readings.txt") == list
+
+    // Without the option, it's neither written nor removed.
+    write_file("p/s02.txt", "bedding 050 34\nbedding 052 36\n")
+    write_file("p/s03.txt", "joint 010 20\nbedding 100 20\n")
+    expect_count("p --out net", 0, "5 stations, 5 bedding poles, 2 joint poles")
+    expect_count("net --out check", 0, "1 station, 3 bedding poles, 1 joint pole")
+    expect read_file("net/readings.txt") == list and read_file("check/readings.txt") is none
+  })
+}
+
+test "the list keeps every decimal and every repeated reading" with scenarios {
+  files: [(Str, [u8])] = [
+    ("p/a.txt", "bedding 10.49999 30.4\nbedding 10.49999 30.4\njoint 0.0000001 .5\n"),
+    ("p/day #2/b.txt", "bedding 10.49999/30.8\n"),
+  ]
+  with_files(files, () => {
+    poles = "3 bedding poles, 1 joint pole"
+    expect_count("p --out net --readings --radius 10", 0, "2 stations, {poles}")
+    expect_count("net --out check --domains", 0, """
+      1 station, {poles}
+        mean bedding 010/31
+      .: 1 station, {poles}
+        mean bedding 010/31
+      """)
+  })
+}
+
+test "the list is refused wherever it would be a station, and no file is written" with scenarios {
+  (out, once) = (each("p", "./p/", "p/n", "p/new/net", "p/.h/../n", "link"), each("", "--once"))
+  with_files([("p/readings.txt", "joint 1 2"), ("p/n/readings.txt", "joint 3 4")], () => {
+    act(() => io.make_folders("p/.h"))
+    act(() => file_details.make_symlink("p/n", "link"))
+    result = run_command("p --out {out} --readings {once}")
+    expect result.exit_code == 2 and result.stdout == ""
+    expect result.stderr == list_refusal(out) + "\n"
+    expect read_file("p/readings.txt") == "joint 1 2"
+    expect read_file("p/n/readings.txt") == "joint 3 4"
+    entries = main_host().run_function(() => io.walk("p", _ => true))
+    expect entries.count(entry => entry.stat.kind is :file) == 2
+
+    // Without the option, a file of that name is a station like any other.
+    expect_count("p --out {out}", 0, "2 stations, 0 bedding poles, 2 joint poles")
+  })
+}
+
+fn list_refusal(out: Str) -> Text {
+  "stereonet: readings.txt would be a station in {out}, "
+    + "so give --out a folder outside the project, or a hidden one"
+}
+
+test "the list may go wherever the project's stations aren't looked for" with scenarios {
+  out = each(".w/p/.net", ".w/p/.h/net", ".w/p/away", ".w/p2", ".w", "n", "away")
+  with_files([(".w/p/n/a.txt", "bedding 045 30\n")], () => {
+    act(() => {
+      io.make_folders("away")
+      file_details.make_symlink("../../away", ".w/p/away")
+    })
+
+    for _ in 0..2 {
+      expect_count(".w/p --out {out} --readings", 0, "1 station, 1 bedding pole, 0 joint poles")
+      folder: Text = if out == ".w/p/away" { "away" } else { out }
+      expect read_file("{folder}/readings.txt") == "bedding 045 30  # n/a.txt\n"
+    }
+  })
+}
+
+test "a link named readings.txt doesn't lead the list to a station file" with scenarios {
+  with_files([("p/a.txt", "bedding 45 30"), ("o/notes.md", "")], () => {
+    act(() => file_details.make_symlink("../p/a.txt", "o/readings.txt"))
+    result = run_command("p --out o --once --readings")
+    expect result.exit_code == 2 and result.stderr.contains("symbolic link")
+    expect read_file("p/a.txt") == "bedding 45 30"
+    expect_count("p --out o", 0, "1 station, 1 bedding pole, 0 joint poles")
+  })
+}

@@ -5,13 +5,16 @@ import printf
 import system
 import ./analysis { Analysis, Domain }
 import ./last_good { LastGood, ProjectId, Remembered }
+import ./listing
 import ./nodes
 import ./page { Page }
 import ./project { Problem, Project }
+import ./survey
 import ./tally { Tally }
 
 const csv_name = "grids.csv"
 const page_name = "stereonet.html"
+const list_name = "readings.txt"
 const last_good_name = ".last-good"
 
 // The output folder, which no other copy can write to while this is held. A Folder follows no link,
@@ -20,6 +23,8 @@ pub type Output {
   path: Path,
   folder: io.Folder,
   lock: io.Lock,
+  // The project folder, if --readings was given.
+  listed: Path?,
   saved_stats: Map<Text, io.Stat?> = Map(),
   // What was last saved in .last-good.
   remembered: LastGood? = none,
@@ -36,15 +41,28 @@ pub Taken is Shown {
   fn text(self) -> LogLine { "another copy is writing to {@path}" }
 }
 
+pub type InProject { path: Path }
+
+pub InProject is Shown {
+  fn text(self) -> LogLine {
+    "readings.txt would be a station in {@path}, so give --out a folder outside the project, or a hidden one"
+  }
+}
+
 // Makes the folder if it's missing.
-pub fn Output.open(path: Path) -> Output {
+pub fn Output.open(path: Path, listed: Path?) -> Output {
   claim never uses files except [io.Folder.open_or_create, io.Folder.lock]
   claim before io.Folder.open_or_create(opened) { identical(opened, path) }
   claim if succeeds { identical(result.path, path) }
 
   folder = io.Folder.open_or_create(path)
   lock = folder.lock(0s) catch io.Error { reason: :busy, .. } { fail Taken { path } }
-  Output { path, folder, lock }
+  Output { path, folder, lock, listed }
+}
+
+// Fails if the list would be a station file. It would be counted again, or replace a real station.
+pub fn Output.check_place_for_list(self) {
+  if @listed is some(top) and survey.goes_into(top, @path) { fail InProject { path: @path } }
 }
 
 // What an earlier run remembered of this project. If .last-good is there but can't be read, this
@@ -69,29 +87,35 @@ pub fn Output.recall(self, project: ProjectId) -> Map<Text, Remembered> {
 pub fn Output.remember(edit self, take memory: LastGood) {
   claim never uses files except [files.read, Output.open, io.Folder.save]
   claim before io.Folder.save(_, name, _, _, durable) { name == ".last-good" and durable }
-  claim before Output.open(path) { identical(path, old @path) }
+  claim before Output.open(path, _) { identical(path, old @path) }
   claim identical(@path, old @path)
 
-  if not @is_in_place() { self = Output.open(@path) }
+  if not @is_in_place() { self = Output.open(@path, @listed) }
   if @remembered == memory and @is_untouched(last_good_name) { return }
   @write(last_good_name, memory.encode(), durable: true)
   @remembered = memory
 }
 
-// All the grids are in one file, so that a reader never gets them from different moments. That and
-// the page needn't be durable, since every run writes them afresh.
+// All the grids are in one file, so that a reader never gets them from different moments. That, the
+// list and the page needn't be durable, since they can be made again.
 pub fn Output.save(edit self, project: Project, take memory: LastGood, status: page.Status) {
   claim never uses files except [files.read, Output.open, io.Folder.save]
   claim before io.Folder.save(_, name, _, _, _) {
     name == ".last-good"
-      or (name == "grids.csv" or name == "stereonet.html") and Output.remember returned _
+      or (name == "grids.csv" or name == "stereonet.html" or name == "readings.txt")
+        and Output.remember returned _
   }
 
-  claim before Output.open(path) { identical(path, old @path) }
+  claim before Output.open(path, _) { identical(path, old @path) }
   claim identical(@path, old @path)
 
   @remember(memory)
   if project.has_domains { @analyze(project) }
+  if @listed is not none {
+    @check_place_for_list()
+    @write(list_name, listing.text(project), durable: false)
+  }
+
   @write(csv_name, grids_csv(project.tally, @analysis?.domains else []), durable: false)
   @page = Page(project, @analysis)
   @renew_page(status)

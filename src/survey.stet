@@ -80,6 +80,22 @@ pub fn still_there(top: Path, names: [Text]) -> Map<Text, io.Stat?> {
   stats
 }
 
+// Whether a look at the project goes into this folder. Comparing the two paths wouldn't do, since a
+// disk may ignore case, or be mounted twice.
+pub fn goes_into(top: Path, folder: Path) -> Bool {
+  project = io.Folder.open_to_read(top)
+  wanted = io.stat(folder) else fail io.error(folder, :missing)
+  parts = io.real_path(folder).split('/').filter(part => part != "").map(part => "{part}")
+  for start in 0..=parts.size {
+    name = parts[start..].join("/")
+    if is_hidden(name) { continue }
+    stat = project.stat(name) catch io.Error { reason: :link | :denied, .. } { continue }
+    if stat is some(found) and found.is_same_file(wanted) { return true }
+  }
+
+  false
+}
+
 // With :link, a link has taken the place of a folder above the path, and links aren't followed.
 fn finding_for(reason: system.FsError, is_folder: Bool) -> Finding {
   if reason is :missing | :not_folder | :link { return :no_station }
