@@ -327,7 +327,7 @@ test "an output folder that's removed is written again, and kept from a second c
   })
 }
 
-type OutputFile = csv | page | last_good
+type OutputFile = csv | page | last_good | list
 
 // What a backup, a cleanup or a checkout may do to the output.
 type Meddling =
@@ -344,6 +344,7 @@ fn OutputFile.path(self) -> Path {
     :csv => "o/grids.csv"
     :page => "o/stereonet.html"
     :last_good => "o/.last-good"
+    :list => "o/readings.txt"
   }
 }
 
@@ -2051,5 +2052,144 @@ test "a link named readings.txt doesn't lead the list to a station file" with sc
     expect result.exit_code == 2 and result.stderr.contains("symbolic link")
     expect read_file("p/a.txt") == "bedding 45 30"
     expect_count("p --out o", 0, "1 station, 1 bedding pole, 0 joint poles")
+  })
+}
+
+const listed_bed = "bedding 045 30  # a.txt\n"
+
+// The same as `with_watcher`, with --readings.
+fn with_listing_watcher(scene: fn(HostProcess)) {
+  with_files([("p/a.txt", "bedding 045 30\n")], () => {
+    watcher = start_command("p --out o --radius 10 --readings")
+    expect_list(listed_bed)
+    scene(watcher)
+  })
+}
+
+// Checks what the list holds after one second.
+fn expect_list(lines: Str) {
+  pause(1s)
+  expect read_file("o/readings.txt") == lines
+}
+
+test "the list follows edits, even those that leave the grids as they were" with scenarios {
+  with_listing_watcher(watcher => {
+    act(() => io.save("p/a.txt", "bedding 45 30\njoint 120 85"))
+    expect_list("bedding 045 30  # a.txt\njoint 120 85  # a.txt\n")
+    act(() => io.save("p/a.txt", "joint 120 85\nbedding 45 30"))
+    expect_list("joint 120 85  # a.txt\nbedding 045 30  # a.txt\n")
+    act(() => io.save("p/a.txt", "oops"))
+    expect_list("joint 120 85  # a.txt (earlier)\nbedding 045 30  # a.txt (earlier)\n")
+    act(() => rename("p/a.txt", "p/b.txt"))
+    expect_list("joint 120 85  # b.txt (earlier)\nbedding 045 30  # b.txt (earlier)\n")
+    act(() => io.save("p/b.txt", "joint 120 85\nbedding 45 30"))
+    expect_list("joint 120 85  # b.txt\nbedding 045 30  # b.txt\n")
+    act(() => io.remove("p/b.txt"))
+    expect_list("")
+    expect watcher.stdout().lines().size == 7
+  })
+}
+
+test "readings are earlier while their file or its folder can't be read, even after a restart"
+    with scenarios {
+  locked: Path = each("p/n", "p/n/day 2/b.txt")
+  with_listing_watcher(watcher => {
+    act(() => io.make_folders("p/n/day 2"))
+    act(() => io.save("p/n/day 2/b.txt", "joint 120 85"))
+    both = "{listed_bed}joint 120 85  # n/day 2/b.txt"
+    expect_list("{both}\n")
+    act(() => file_details.chmod(locked, 0))
+    expect_list("{both} (earlier)\n")
+    shut_down(watcher)
+    act(() => io.remove("o/readings.txt"))
+    _ = start_command("p --out o --readings")
+    expect_list("{both} (earlier)\n")
+    act(() => file_details.chmod(locked, 0o755))
+    expect_list("{both}\n")
+  })
+}
+
+test "while two geologists edit at once, the list ends up with their readings" (
+  anns: Edits,
+  bobs: Edits,
+) with scenarios {
+  set_time_limit(120s)
+  with_listing_watcher(_ => {
+    (ann, bob) = main_host().run_function(() => {
+      tasks.all(() => notebook.work("ann", anns, none), () => notebook.work("bob", bobs, none))
+    })
+
+    expect_list(listed_bed + (ann.listed() + bob.listed()).join(""))
+    expect run_command("o --out check --radius 10 --once").exit_code == 0
+    expect read_file("check/grids.csv") == read_file("o/grids.csv")
+  })
+}
+
+test "a list that's removed or changed is written again" with scenarios {
+  meddling = each(Meddling.remove(:list), :overwrite(:list, each(Editor.all)), :remove_folder)
+  with_listing_watcher(watcher => {
+    act(() => meddle(meddling))
+    pause(1s)
+    expect_list(listed_bed)
+    expect watcher.stderr() == ""
+  })
+}
+
+test "a watch without --readings leaves an old list alone, and doesn't mind its going"
+    with scenarios {
+  with_watcher(watcher => {
+    act(() => io.save("o/readings.txt", "last week's"))
+    act(() => io.save("p/b.txt", "joint 120 85"))
+    expect_list("last week's")
+    act(() => io.remove("o/readings.txt"))
+    pause(2m)
+    expect read_file("o/readings.txt") is none and watcher.stdout().lines().size == 2
+  })
+}
+
+test "while the list can't be saved, the grids stay with it, and both then catch up"
+    with scenarios {
+  with_listing_watcher(watcher => {
+    act(() => {
+      io.remove("o/readings.txt")
+      io.make_folders("o/readings.txt")
+      io.save("p/b.txt", "joint 120 85")
+    })
+
+    pause(10s)
+    expect_grids([bed])
+    act(() => io.remove("o/readings.txt"))
+    expect_grids([bed, joint])
+    expect_list("{listed_bed}joint 120 85  # b.txt\n")
+    expect watcher.stderr().lines().size == 1
+  })
+}
+
+test "a list whose folder is moved into the project isn't fed back into itself" with scenarios {
+  with_listing_watcher(watcher => {
+    unnoticed(watcher, () => {
+      rename("o", "p/o")
+      file_details.make_symlink("p/o", "o")
+    })
+
+    pause(2m)
+    expect read_file("p/o/readings.txt") == listed_bed
+    expect watcher.stderr().lines().size == 1
+  })
+}
+
+test "whenever a signal comes, it leaves a list that counts as the grids do" with scenarios {
+  (once, delay) = (each("", "--once"), 1ms * each(0..40))
+  with_files([("p/a.txt", "bedding 045 30\n")], () => {
+    expect run_command("p --out o --radius 10 --readings --once").exit_code == 0
+    write_file("p/a.txt", "joint 120 85")
+    running = start_command("p --out o --radius 10 --readings {once}")
+    pause(delay)
+    running.signal(:term)
+    _ = running.wait_for_exit(1s)
+    is_new = read_file("o/readings.txt") != listed_bed
+    expect_grids(if is_new { [joint] } else { [bed] })
+    expect read_file("o/readings.txt")
+      == if is_new { "joint 120 85  # a.txt\n" } else { listed_bed }
   })
 }

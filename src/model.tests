@@ -30,6 +30,11 @@ pub fn file_text(readings: [FieldReading]) -> Text {
   readings.map(each => "{each.kind.name} {each.strike.zero_pad(3)} {each.dip}\n").join("")
 }
 
+pub fn list_line(reading: FieldReading, path: Str, is_earlier: Bool) -> Text {
+  numbers = "{reading.strike.zero_pad(3)} {reading.dip.zero_pad(2)}"
+  "{reading.kind.name} {numbers}  # {path}{if is_earlier { " (earlier)" } else { "" }}\n"
+}
+
 // What grids.csv should hold for these readings.
 pub fn csv(readings: [FieldReading], radius: F64) -> Text {
   planes = readings.map(each => each.reading())

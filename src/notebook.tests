@@ -95,6 +95,14 @@ pub fn Notebook.readings(self) -> List<FieldReading> {
   @files.filter_map((_, file) => file.counts_as)
 }
 
+// The lines that readings.txt should have for these files.
+pub fn Notebook.listed(self) -> List<Text> {
+  @files.keys().sorted_by(slot => @name(slot)).filter_map(slot => {
+    file = @files[slot]
+    model.list_line(try file.counts_as, @name(slot), is_earlier: file.text == typo_text)
+  })
+}
+
 // The top folder that all the files are in, if there are any.
 pub fn Notebook.domain(self) -> Str? {
   if @files.is_empty() { none } else { @folder.cut('/').0 }

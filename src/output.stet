@@ -111,12 +111,20 @@ pub fn Output.save(edit self, project: Project, take memory: LastGood, status: p
 
   @remember(memory)
   if project.has_domains { @analyze(project) }
-  if @listed is not none {
+  grids = grids_csv(project.tally, @analysis?.domains else [])
+  if @listed is none {
+    @write(csv_name, grids, durable: false)
+  } else {
     @check_place_for_list()
-    @write(list_name, listing.text(project), durable: false)
+    list = listing.text(project)
+
+    // A signal between these two would leave a list that doesn't count as the grids do.
+    as_cleanup(() => {
+      @write(list_name, list, durable: false)
+      @write(csv_name, grids, durable: false)
+    })
   }
 
-  @write(csv_name, grids_csv(project.tally, @analysis?.domains else []), durable: false)
   @page = Page(project, @analysis)
   @renew_page(status)
 }
@@ -158,7 +166,8 @@ pub fn Output.mark_stopped(self) {
 // False if someone has removed, moved or changed the output since the last save, or if that can't
 // be told.
 pub fn Output.is_as_saved(self) -> Bool {
-  names = [last_good_name, csv_name, page_name]
+  var names: List<Str> = [last_good_name, csv_name, page_name]
+  if @listed is not none { names.push(list_name) }
   (@is_in_place() and names.all(name => @is_untouched(name))) catch _ { false }
 }
 
