@@ -7,14 +7,26 @@ import ./station { Reading }
 
 pub fn text(project: Project) -> Text {
   stations = project.tally.stations
-  names = stations.keys().sorted_by(name => system.raw_name_bytes(name))
+  names = in_byte_order(stations)
   parallel
     .map(names, name => lines(stations[name], comment(name, project.problems.has(name))))
     .join("")
 }
 
+fn in_byte_order(stations: Map<Text, List<Reading>>) -> List<Text> {
+  // No station is left out or listed twice.
+  claim every name: Text {
+    result.count(each => each == name) == if stations.has(name) { 1 } else { 0 }
+  }
+
+  stations.keys().sorted_by(name => system.raw_name_bytes(name))
+}
+
 // A file that has a problem gives no new readings, so any that it has are earlier ones.
 fn comment(name: Str, has_problem: Bool) -> Text {
+  // Whatever a file is called, its name stays in the comment, and can't be read as a reading.
+  claim result.starts_with("#") and every byte in result.bytes { byte != '\n' and byte != '\r' }
+
   path = printf.replace_control_chars(name)
   if has_problem { "# {path} (earlier)" } else { "# {path}" }
 }

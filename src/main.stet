@@ -76,6 +76,8 @@ fn run(options: Options) -> u8 {
     identical(project.tally.circle(), Circle(options.radius else sphere.one_percent_radius))
   }
 
+  claim before Output.save(out, _, _, _) { (out.listed is not none) == options.readings }
+
   top = options.project.path()
   circle = Circle(options.radius else sphere.one_percent_radius)
 

@@ -24,7 +24,7 @@ pub type Output {
   folder: io.Folder,
   lock: io.Lock,
   // The project folder, if --readings was given.
-  listed: Path?,
+  pub readonly listed: Path?,
   saved_stats: Map<Text, io.Stat?> = Map(),
   // What was last saved in .last-good.
   remembered: LastGood? = none,
@@ -53,7 +53,9 @@ pub InProject is Shown {
 pub fn Output.open(path: Path, listed: Path?) -> Output {
   claim never uses files except [io.Folder.open_or_create, io.Folder.lock]
   claim before io.Folder.open_or_create(opened) { identical(opened, path) }
-  claim if succeeds { identical(result.path, path) }
+  claim if succeeds {
+    identical(result.path, path) and identical(result.listed, listed)
+  }
 
   folder = io.Folder.open_or_create(path)
   lock = folder.lock(0s) catch io.Error { reason: :busy, .. } { fail Taken { path } }
@@ -62,6 +64,8 @@ pub fn Output.open(path: Path, listed: Path?) -> Output {
 
 // Fails if the list would be a station file. It would be counted again, or replace a real station.
 pub fn Output.check_place_for_list(self) {
+  claim if succeeds and @listed is not none { survey.goes_into returned false }
+
   if @listed is some(top) and survey.goes_into(top, @path) { fail InProject { path: @path } }
 }
 
@@ -88,7 +92,7 @@ pub fn Output.remember(edit self, take memory: LastGood) {
   claim never uses files except [files.read, Output.open, io.Folder.save]
   claim before io.Folder.save(_, name, _, _, durable) { name == ".last-good" and durable }
   claim before Output.open(path, _) { identical(path, old @path) }
-  claim identical(@path, old @path)
+  claim identical(@path, old @path) and identical(@listed, old @listed)
 
   if not @is_in_place() { self = Output.open(@path, @listed) }
   if @remembered == memory and @is_untouched(last_good_name) { return }
@@ -102,12 +106,15 @@ pub fn Output.save(edit self, project: Project, take memory: LastGood, status: p
   claim never uses files except [files.read, Output.open, io.Folder.save]
   claim before io.Folder.save(_, name, _, _, _) {
     name == ".last-good"
-      or (name == "grids.csv" or name == "stereonet.html" or name == "readings.txt")
+      or (name == "grids.csv" or name == "stereonet.html") and Output.remember returned _
+      or name == "readings.txt"
+        and old @listed is not none
         and Output.remember returned _
+        and Output.check_place_for_list returned _
   }
 
   claim before Output.open(path, _) { identical(path, old @path) }
-  claim identical(@path, old @path)
+  claim identical(@path, old @path) and identical(@listed, old @listed)
 
   @remember(memory)
   if project.has_domains { @analyze(project) }
@@ -141,7 +148,7 @@ fn Output.analyze(edit self, project: Project) {
 pub fn Output.renew_page(edit self, status: page.Status) {
   claim never uses files except [files.read, io.Folder.save]
   claim before io.Folder.save(_, name, _, _, _) { name == "stereonet.html" }
-  claim identical(@path, old @path)
+  claim identical(@path, old @path) and identical(@listed, old @listed)
 
   @updated = Clock.now()
   html = @page?.render(status, @updated) else return

@@ -55,6 +55,7 @@ pub fn run(
   has_domains: Bool,
 ) {
   claim before Output.save(_, project, _, _) { identical(project.tally.circle(), circle) }
+  claim before Output.save(saving, _, _, _) { identical(saving.listed, old out.listed) }
 
   // So no other code can get around the claims on `record`.
   claim never uses Project.record except [Watcher.record]
@@ -226,6 +227,7 @@ fn Watcher.drop_moved(edit self, name: Str) {
 // A full disk doesn't stop the watch, which would lose the earlier readings of broken files.
 fn Watcher.save(edit self) {
   claim before Output.save(_, project, _, _) { identical(project, old @project) }
+  claim before Output.save(out, _, _, _) { identical(out.listed, old @out.listed) }
   claim if @is_saved and not old @is_saved { Output.save returned _ }
 
   @out.save(@project, @memory(), :watching) catch e {
