@@ -62,5 +62,6 @@
 - `readings.txt` has a line for each counted reading, as in `joint 120.5 05  # north/s01.txt`, and is empty if there's none. Stations go in byte order of path, and each one's readings in the order of its file. It's the same with `--domains`.
 - The kind is in lower case. A strike has three digits before any decimal point, and a dip has two. Each has the fewest decimals that read back as the same number, and no exponent. 360 stays 360.
 - A path is written as in messages, so a line break in it becomes U+FFFD. It has ` (earlier)` after it if the file is broken or can't be read.
-- The list is saved whole, whenever grids.csv is, and is written again if someone removes or changes it. Without the option it's neither written nor removed, so an old one may be out of date.
-- An output folder where the list would be a station is refused with 2, and no file is written. If it comes to be such a folder during a watch, that's output that can't be written.
+- The list is saved whole, just before grids.csv, and is written again if someone removes or changes it. While it can't be saved, grids.csv and the page aren't either. A signal waits for both files, but `kill -9` or a failed save can leave the list a count ahead.
+- Without the option the list is neither written nor removed, so an old one may be out of date.
+- An output folder where the list would be a station is refused with 2. No file is written, though the folder is made if it was missing. If it comes to be such a folder during a watch, that's output that can't be written.

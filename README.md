@@ -48,6 +48,20 @@ The page shows them too, with their marks on each domain's own nets, and grids.c
 
 Among 20,000 stations in 50 domains, an edit shows in about half a second with a million readings, and in just over a second with five million. The page is then about 5 MB.
 
+## The list of readings
+
+With `--readings`, **net/readings.txt** lists every counted reading with its station, and is kept as current as grids.csv. It has the form of a station file, and counted alone it gives the project's grids:
+
+    bedding 045 30  # north/s01.txt
+    joint 120.5 05  # north/s01.txt
+    bedding 050 34  # s02.txt (earlier)
+
+`(earlier)` marks the readings that are kept for a file that's broken or can't be read. Without the option, the list is neither written nor removed.
+
+Inside the project the list would be a station, and every reading would count twice. So keep copies of it elsewhere. For the same reason, `--readings` exits with 2 if the output folder is in the project, unless it's hidden, as `mapping/.net` is.
+
+Among 20,000 stations, an edit shows in just over half a second with a million readings. With five million it takes about 1.2 s, or 1.7 s with `--domains` too, and the list is about 200 MB.
+
 ## What's proved
 
 - After any series of stations being added, replaced and removed, each count is the number of the held readings of that kind whose poles pass the angle test at that node.
@@ -64,7 +78,9 @@ Among 20,000 stations in 50 domains, an edit shows in about half a second with a
 - A station that has been looked at, and that no move has touched, is listed for remembering just as it's counted. grids.csv is only saved after the step that updates .last-good has succeeded, and that step only saves durably. That the list reaches the file, and comes back at the next start, is only tested.
 - Each new problem that the watcher records is passed on to be reported.
 - The watcher takes its output to be current only if no reading or problem has changed since it was last written. That it soon writes it again, also if someone else removes or changes it, is only tested.
-- It changes files only by making and locking a folder, and by saving files named .last-good, grids.csv and stereonet.html. That those are in the output folder is checked at run time.
+- readings.txt is only saved with `--readings`, and only after a check has found that the output folder isn't among the project's stations. That the check answers rightly is only tested.
+- The names that the list is made from have each held station once, and no other. A station's comment begins with `#` and has no line break, whatever its file is called. Writing the lines is only tested.
+- It changes files only by making and locking a folder, and by saving files named .last-good, grids.csv, stereonet.html and readings.txt. That those are in the output folder is checked at run time.
 
 ## What's only tested
 
@@ -73,6 +89,7 @@ Among 20,000 stations in 50 domains, an edit shows in about half a second with a
 - That .last-good holds the right readings, and that damage and other projects are told apart. Drawn days of edits, shutdowns, kills and power cuts are compared with a plain model, and a count is failed at each of its file operations.
 - The results. Eigenvectors are checked against their definition, joint sets against a plain search, and each limit and half at its edge. After drawn edits, the results must equal those of a fresh count in another order, and each domain's those of its files alone.
 - Which domains there are, their order and their summaries, and that a moved station is in its new one.
+- The list's lines, their order and their marks. Lists of drawn names and numbers must read back as the same readings and give the same grids, and after two geologists' drawn edits the list is compared with a plain model. A signal leaves it in step with grids.csv, and a reader on a real disk never finds it in part.
 - The CSV, the page and the messages, and that the page is renewed, and marked when the watch ends. The tests check the time that the page gives the browser, but none runs the few lines of script that show its warning. They read back the marks, but no browser has drawn them.
 - That a second copy is kept out of the output folder, and that a link there isn't followed.
 
