@@ -327,7 +327,7 @@ test "an output folder that's removed is written again, and kept from a second c
   })
 }
 
-type OutputFile = csv | page | last_good | list
+type OutputFile = csv | page | last_good
 
 // What a backup, a cleanup or a checkout may do to the output.
 type Meddling =
@@ -344,7 +344,6 @@ fn OutputFile.path(self) -> Path {
     :csv => "o/grids.csv"
     :page => "o/stereonet.html"
     :last_good => "o/.last-good"
-    :list => "o/readings.txt"
   }
 }
 
@@ -2126,11 +2125,20 @@ test "while two geologists edit at once, the list ends up with their readings" (
 }
 
 test "a list that's removed or changed is written again" with scenarios {
-  meddling = each(Meddling.remove(:list), :overwrite(:list, each(Editor.all)), :remove_folder)
+  editor = each(Editor.all)
   with_listing_watcher(watcher => {
-    act(() => meddle(meddling))
-    pause(1s)
-    expect_list(listed_bed)
+    for step in 0..4 {
+      act(() => match step {
+        0 => io.remove("o/readings.txt")
+        1 => save_as(editor, "o/readings.txt", "last week's")
+        2 => meddle(:remove_folder)
+        else => meddle(:replace_folder_with_copy)
+      })
+
+      pause(1s)
+      expect_list(listed_bed)
+    }
+
     expect watcher.stderr() == ""
   })
 }
