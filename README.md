@@ -64,23 +64,36 @@ Among 20,000 stations, an edit shows in just over half a second with a million r
 
 ## What's proved
 
-- After any series of stations being added, replaced and removed, each count is the number of the held readings of that kind whose poles pass the angle test at that node.
-- Each domain's grids are the same count of just the held stations in that domain, with the same circle. Unless there are over 50 domains, they add up to the project's at every node. Telling a station's domain from its path is only tested.
-- Each joint set has at least 5 poles and a tenth of the joint poles that were searched, and the largest comes first. A fold axis comes from at least 5 poles. Finding them is only tested.
-- A level plane or an upright axis has direction 000, and an upright plane or a level axis has one under 180.
-- The project's grids use the circle that was made from the radius you asked for, whenever they're written out.
-- For unit vectors, the angle test passes if the cosine of the angle between the two lines is above that of the circle's edge, and fails if it's below, give or take 10⁻¹⁴. Every node is a unit vector. The prover can't follow a sine, so it's only tested that poles are too, and that the edge is at the radius.
+These rules are about the readings that the program holds. That those are what the files say is only tested, and so is writing the counts out.
+
+The grids:
+
+- However stations are added, replaced and removed, each count equals a recount: the number of poles of that kind that pass the angle test at that node.
 - Adding a new station and then removing it leaves every count as it was.
 - No count is negative.
-- Recording a good file replaces that station's readings, and recording a deleted one, or a link in its place, removes them. Recording any file leaves every other station's alone.
-- When the watcher records a file that's broken or can't be read, a station that had readings still has some. They're the same ones, unless the code that follows moves holds others for that name or that file. That it holds the right ones is only tested.
-- The watcher only takes moved readings away from a station that has a problem, or that's due to be looked at again. Telling that they've moved is only tested.
-- A station that has been looked at, and that no move has touched, is listed for remembering just as it's counted. grids.csv is only saved after the step that updates .last-good has succeeded, and that step only saves durably. That the list reaches the file, and comes back at the next start, is only tested.
-- Each new problem that the watcher records is passed on to be reported.
-- The watcher takes its output to be current only if no reading or problem has changed since it was last written. That it soon writes it again, also if someone else removes or changes it, is only tested.
-- readings.txt is only saved with `--readings`, and only after a check has found that the output folder isn't among the project's stations. That the check answers rightly is only tested.
-- The names that the list is made from have each held station once, and no other. A station's comment begins with `#` and has no line break, whatever its file is called. Writing the lines is only tested.
-- It changes files only by making and locking a folder, and by saving files named .last-good, grids.csv, stereonet.html and readings.txt. That those are in the output folder is checked at run time.
+- The grids that are saved use the circle that was made from the radius you asked for.
+- The angle test counts a pole that's inside the circle's edge, and none that's outside, give or take 10⁻¹⁴ in the angle's cosine. That needs nodes and poles of length 1, which is proved for nodes. The prover can't follow a sine, so it's only tested for poles, as is the edge being at the radius.
+
+Domains and results:
+
+- Each domain's grids are a recount of just its own stations, with the same circle. Unless there are over 50 domains, they add up to the project's at every node. Telling a station's domain from its path is only tested.
+- Each joint set has at least 5 poles and a tenth of the joint poles that were searched, and the largest comes first. A fold axis comes from at least 5 poles. Finding them is only tested.
+- A level plane or an upright axis has direction 000, and an upright plane or a level axis has one under 180.
+
+Edits and typos. These are proved for the watch, and only tested for a whole run of `--once`:
+
+- When a good file is taken in, its readings replace that station's. A deleted file, or a link in its place, removes them. Neither step changes another station.
+- When a file is broken or can't be read, its station keeps its readings, unless the program decides that a move has given it others, or has taken them elsewhere. It can then be left with none. Those decisions are only tested, so it isn't proved that a typo never costs readings, or that a move never counts one twice.
+- Only a file that has a problem, or that's due to be read again, can lose its readings to a move in that way.
+- Each new problem is passed on to be reported.
+- The output is taken to be current only if no reading or problem has changed since it was written. That it's soon written again, also if someone else removes or changes it, is only tested.
+
+What's saved:
+
+- The readings that are picked for .last-good are the counted ones, for each station that has been read and that no move has touched. grids.csv is only saved after the step that updates .last-good has succeeded, and any save in that step is made to outlast a power cut. That the readings reach the file, and come back at the next start, is only tested.
+- readings.txt is only saved with `--readings`, and only after a check has found that it wouldn't be a station of this project. That the check answers rightly is only tested.
+- readings.txt is made from each station once, and from no other. A file's name can't add a line to it, since the comment that names it begins with `#` and has no line break. Writing the lines is only tested.
+- The program changes files only by making and locking a folder, and by saving files named .last-good, grids.csv, stereonet.html and readings.txt. That those are in the output folder is checked at run time.
 
 ## What's only tested
 
