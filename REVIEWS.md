@@ -69,3 +69,82 @@ A stray .txt file of 10 million lines, such as a point cloud, wrote 490 MB to st
 - A million readings in 20,000 stations with both options. The list gave the same grids, and so did a restart with every file broken.
 
 Not tried: files that can't be read, since the review ran as root, other kinds of disk, and the page in a browser.
+
+## 2027-01-07, of 85ceb02
+The same code again, looking where the review above didn't. Five more bugs, all seen in the built program. `--readings` was on, to show what's counted.
+
+### 1. A broken file is given the readings of a station that has left the project
+With `bedding 010 30` in p/day1/s01.txt, and `joint 200 8o` in day2/s01.txt, watch `p` and run:
+
+    cp -r day2 p/; mv p/day1 archive/
+
+**Right:** `0 stations, 0 bedding poles, 0 joint poles, 1 file needs attention`, by rule 1. day1 has gone, and day2/s01.txt has never been good.
+
+**Got:** `1 station, 1 bedding pole`, listed as `bedding 010 30  # day2/s01.txt (earlier)`. The page says "Its earlier readings are still counted", and the pole outlasts a restart.
+
+A station can lose its own readings in the same way, against rule 5. With `bedding 010 30` in p/north/s01.txt, `bedding 030 30` in p/south/s01.txt, and `bedding 030 3o` in s01.txt:
+
+    mkdir p/west; mv p/north/s01.txt archive/; mv s01.txt p/south/
+
+south/s01.txt should keep `030 30`, but it got north's `010 30`.
+
+Each failed in 6 tries of 6, on ext4 and tmpfs. The first also failed with 0.2 s between its commands, but not with 0.5 s, or in the other order. NOTES.md lets a name identify a file whose move wasn't reported, but these files came from outside, and the ones that they were taken for had left.
+
+### 2. Renaming a station in a folder that can't be read counts it twice
+With `bedding 010 30` in p/north/s01.txt, watch `p`. Then close the folder to the watcher, as another geologist might with `chmod 700`, and rename the file with the right to do so:
+
+    chmod 0 p/north; sleep 1; mv p/north/s01.txt p/north/s02.txt
+
+**Right:** `1 station, 1 bedding pole`, by rule 7. This is neither of its accepted exceptions.
+
+**Got:** `2 stations, 2 bedding poles`, with the reading under both names, in 6 tries of 6. Each further rename adds a copy, and renaming a subfolder doubles all its stations. The copies outlast the minute's reread and a restart, and only go when the folder can be read again. A rename over a minute after the `chmod` made no copy.
+
+To repeat this as root, run the watcher under `setpriv --bounding-set=-dac_override,-dac_read_search`, so that file modes apply to it.
+
+### 3. `--once` during a save costs the station its readings
+With `bedding 010 30` in p/s01.txt, counted once already:
+
+    (sleep 0.2; echo 'bedding 010 3o') > p/s01.txt &     # a save that takes 0.2 s
+    sleep 0.05; stereonet p --out net --once
+    wait; stereonet p --out net --once
+
+**Right:** the last run has `1 bedding pole`, by rule 5. NOTES.md says that a file that's found empty "only counts as that 2 s later, in case it's being saved", and doesn't except `--once`. A watch that's started at the same moment keeps the pole.
+
+**Got:** `1 station, 0 bedding poles` from both runs, in 3 tries of 3. The first exits with 0, and the earlier readings are gone for good. It takes a slow save: about 650 runs during saves by `sed -i` and vim lost nothing.
+
+### 4. In a large project, edits never show while the project folder keeps being touched
+Watch 20,000 stations of 50 readings each. Start a loop that fetches new files, here with none to fetch, and then add a line to any station:
+
+    while sleep 0.5; do cp -au inbox/. p/; done
+
+**Right:** the edit shows in about a second, as README.md says. That station was written once and left alone.
+
+**Got:** it didn't show until the loop ended, 38 to 79 s later, in 3 tries of 3. The page was renewed all the while as live, and nothing was printed. `touch p` every 0.3 s did the same. With the loop at 1 s or 2 s, edits showed in under a second.
+
+### 5. Touching the project folder as the watch starts saves an empty net
+Start a watch of 20,000 stations of 50 readings each, and 0.25 s later run `touch p`, or `cp -a inbox/. p/`.
+
+**Right:** the first count has all 20,000 stations, by rule 1. No station file changed.
+
+**Got:** `0 stations, 0 bedding poles, 0 joint poles` was printed and saved over the last run's output, with zeros in grids.csv and an empty list. The right count came about 6.5 s later. If the watch is stopped before then, the empty net stays, though .last-good is unharmed. `touch p` did it in 3 tries of 3, and in 3 of 3 with 5,000 stations, at 0.06 s and for 1.8 s.
+
+### For the owner to decide
+NOTES.md allows each of these, or leaves it unclear, and they could hurt.
+
+A broken file's earlier readings are lost for good when:
+- its folder is replaced by `mv p/north p/old; mv new p/north; rm -r p/old`, with no pause, and the new copy has the typo. They're kept if the old folder is put aside as `p/.old`, or outside the project. A file that's put aside as `s01.old.txt` and deleted loses them too.
+- it's moved into a folder that the watch has never been able to read, or is renamed in one.
+
+And:
+- Swapping two folders in one step, just after a typo in the s01.txt of each, gives both files the first one's readings. The accepted exception to rule 7 only speaks of swapping files.
+- Closing the project folder to the watcher even for a moment, as with `chmod -R 644 p; chmod -R u+X p`, ends the watch with 2. It does say why.
+- Renaming a folder of 5,000 stations and at once running `sed -i` on them all saved a count of 351, which came right within about a second.
+
+### Also tried, with nothing wrong
+- Files and folders that can't be read, listed or entered, through renames, restarts and `--once`, and an output folder that can't be written for a while.
+- Other ways to replace or swap a whole folder, a move by link and unlink, and a folder that takes a station's name.
+- Renaming, removing and moving out 20,000 station folders. The longest wait for an edit was 9 s, and the page stayed fresh.
+- `--once` while other files and folders come and go, a path of 6,000 bytes, closed or full standard streams, and odd arguments.
+- The page's SVG for one project, read back by a separate script: every node's color on both nets, and the places of the fold axis and the joint sets.
+
+Not tried: network and FAT disks, running out of watches, and the page in a browser, since there's none here.
