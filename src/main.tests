@@ -2201,3 +2201,49 @@ test "whenever a signal comes, it leaves a list that counts as the grids do" wit
       == if is_new { "joint 120 85  # a.txt\n" } else { listed_bed }
   })
 }
+
+test "a wide or a narrow circle gives the default one's joint sets, but its own grids"
+    with scenarios {
+  with_files([("p/a.txt", "joint 120 60\n".repeat(100))], () => {
+    expect_domains("--radius 25", 0, """
+      1 station, 0 bedding poles, 100 joint poles
+        joint set 120/60, 100 poles
+      .: 1 station, 0 bedding poles, 100 joint poles
+        joint set 120/60, 100 poles
+      """)
+
+    joints = List.filled(100, FieldReading { kind: :joint, strike: 120, dip: 60 })
+    expect read_file("net/grids.csv") == model.domains_csv([(".", joints)], 25.0)
+
+    act(() => io.remove("p/a.txt"))
+    write_file(
+      "p/east/a.txt",
+      "joint 120 58\n" + "joint 120 60\n".repeat(4) + "joint 120 62\nbedding 045 30\n",
+    )
+    write_file("p/west/b.txt", "joint 030 79\n" + "joint 030 81\n".repeat(3) + "joint 030 83\n")
+    expect_domains("--radius 90", 0, """
+      2 stations, 1 bedding pole, 11 joint poles
+        mean bedding 045/30
+        joint set 120/60, 6 poles
+        joint set 030/81, 5 poles
+      east: 1 station, 1 bedding pole, 6 joint poles
+        mean bedding 045/30
+        joint set 120/60, 6 poles
+      west: 1 station, 0 bedding poles, 5 joint poles
+        joint set 030/81, 5 poles
+      """)
+
+    write_file("p/west/c.txt", "joint 030 81\njoint 030 81\n")
+    expect_domains("--radius 0.001", 0, """
+      3 stations, 1 bedding pole, 13 joint poles
+        mean bedding 045/30
+        joint set 030/81, 7 poles
+        joint set 120/60, 6 poles
+      east: 1 station, 1 bedding pole, 6 joint poles
+        mean bedding 045/30
+        joint set 120/60, 6 poles
+      west: 2 stations, 0 bedding poles, 7 joint poles
+        joint set 030/81, 7 poles
+      """)
+  })
+}
