@@ -30,10 +30,8 @@ type Readings = List<(FieldReading, Copies)> where it.size <= 3
 // None deletes the file.
 type Edits = List<(Place, Readings?)> where it.size <= 6
 
-test "whatever edits came before, everything is as in a fresh count of the same readings" (
-  edits: Edits,
-) {
-  var edited = Project(Circle(10.0), has_domains: true)
+fn project_after(edits: [(Place, Readings?)], radius: sphere.Radius) -> Project {
+  var edited = Project(Circle(radius), has_domains: true)
   for (place, readings) in edits {
     _ = edited.record(place.path, match readings {
       some(runs) =>
@@ -42,6 +40,25 @@ test "whatever edits came before, everything is as in a fresh count of the same 
     })
   }
 
+  edited
+}
+
+test "the results are the same at every radius" (edits: Edits, drawn: sphere.Radius) {
+  set_time_limit(120s)
+
+  // Few drawn edits make a set by themselves.
+  joint = FieldReading { kind: :joint, strike: 120, dip: 60 }
+  first: Edits = [(:south, [(joint, :some_more)])]
+  usual = Analysis(project_after(first + edits, sphere.one_percent_radius)).lines()
+  for radius in [drawn, 90.0] {
+    expect Analysis(project_after(first + edits, radius)).lines() == usual
+  }
+}
+
+test "whatever edits came before, everything is as in a fresh count of the same readings" (
+  edits: Edits,
+) {
+  edited = project_after(edits, 10.0)
   var fresh = Project(Circle(10.0), has_domains: true)
   for name in edited.tally.stations.keys().reversed() {
     _ = fresh.record(name, :readings(edited.tally.stations[name].reversed()))

@@ -11,6 +11,11 @@ const fewest_poles = 5
 pub data Results { bedding: Bedding = Bedding {}, joint_sets: List<JointSet> = [] }
 
 pub fn Results.new(beds: [Direction], joints: [Direction], joint_grid: Grid) -> Results {
+  // So the sets depend on the poles alone, and not on the circle that the nets are drawn with.
+  proved require every at, count in joint_grid.counts {
+    count == grid.share(Circle(sphere.one_percent_radius), joints, at)
+  }
+
   Results { bedding: Bedding(beds), joint_sets: joint_sets(joints, joint_grid) }
 }
 
