@@ -1,7 +1,7 @@
 # Notes
 
 ## Open questions
-- Should `--readings` work with an output folder inside the project, such as `mapping/net`? The ticket doesn't say. There `readings.txt` would be a station file, so each reading would be counted again, and a station of that name would be overwritten, against rule 6. Leaving it out of the count would go against rule 1, and a later run without the option would still count it. So it's refused for now, unless the folder is hidden, as `mapping/.net` is.
+None.
 
 ## Rules that must always hold
 1. Every grid equals what a full recount of the current files would give, with a broken or unreadable file counted as its last good version. With no such file, the grids are a plain recount, whatever was remembered.
@@ -15,6 +15,7 @@
 9. Each domain's grids equal a recount of that domain alone, and at every node the domains add up to the project.
 10. Results are those of a fresh count of the same readings, whatever edits came before.
 11. Counted alone as a station file, `readings.txt` gives exactly the project's grids.
+12. The joint sets are the same at every radius.
 
 ## Other rules
 - A pole is a line, so its angle to a node is at most 90°, and a circle that crosses the rim goes on at the opposite side.
@@ -52,7 +53,7 @@
 - A station counts in the domain of its present path, even if it's broken and keeps earlier readings. A folder that can't be read is a problem of its own domain.
 - While there are over 50 domains, only the whole project is given. Standard error says so once each time that their number goes over 50, and the exit status doesn't change.
 - S1 ≥ S2 ≥ S3 are the eigenvalues of the mean of ppᵀ over the bedding's poles. There's a mean bedding if S1 ≥ 4×S2. There's a fold axis if there are at least 5 poles, S2 ≥ 0.05 and S2 ≥ 4×S3.
-- A joint set is the joint poles within 20° of the node with the highest count, the first on a tie, among the nodes that aren't within 40° of an earlier set's. The search stops at the first with under 5 poles, or under a tenth of the joints. So the sets can depend on `--radius`. The largest is listed first, and equal ones as found.
+- A joint set is the joint poles within 20° of the node with the highest count in the default circle, the first on a tie, among the nodes that aren't within 40° of an earlier set's. The search stops at the first with under 5 poles, or under a tenth of the joints. The largest is listed first, and equal ones as found.
 - Results are rounded to whole degrees, halves up, and 360 is 000. Then a dip of 00 or a plunge of 90 takes direction 000, and a dip of 90 or a plunge of 00 takes the one under 180. A value within a billionth of a limit or a half counts as exactly that.
 - A set's number of poles is written as in the summary, as in `1,200 poles`.
 - A domain's name is printed, and shown on the page, as in messages. grids.csv has it as it is, except that a byte that isn't UTF-8 becomes U+FFFD.

@@ -33,7 +33,7 @@ An edit shows in under a second, and an empty file in about two. A million readi
 
 ## Domains
 
-With `--domains`, each folder directly in the project is a domain, and the files directly in it make the domain `.`. The project and each domain get a mean bedding, a fold axis and joint sets, where their poles show them. With `--once` these are printed:
+With `--domains`, each folder directly in the project is a domain, and the files directly in it make the domain `.`. The project and each domain get a mean bedding, a fold axis and joint sets, where their poles show them. None of those depends on `--radius`, which only sets the circle for the grids and nets. With `--once` these are printed:
 
     3 stations, 6 bedding poles, 6 joint poles
       fold axis 27 toward 000
@@ -46,7 +46,7 @@ With `--domains`, each folder directly in the project is a domain, and the files
 
 The page shows them too, with their marks on each domain's own nets, and grids.csv gains the columns `NAME bedding` and `NAME joints` for each domain. While there are over 50 domains, only the whole project is given. [NOTES.md](NOTES.md) has the rules for each result.
 
-Among 20,000 stations in 50 domains, an edit shows in about half a second with a million readings, and in just over a second with five million. The page is then about 5 MB.
+Among 20,000 stations in 50 domains, an edit shows in about half a second with a million readings, and in just over a second with five million. The page is then about 5 MB. With `--radius` too, an edit is as quick, but the joints are counted with two circles, so a whole count takes about half as long again.
 
 ## The list of readings
 
@@ -77,6 +77,7 @@ The grids:
 Domains and results:
 
 - Each domain's grids are a recount of just its own stations, with the same circle. Unless there are over 50 domains, they add up to the project's at every node. Telling a station's domain from its path is only tested.
+- At every radius, joint sets are searched for in the default circle's count of the joint poles.
 - Each joint set has at least 5 poles and a tenth of the joint poles that were searched, and the largest comes first. A fold axis comes from at least 5 poles. Finding them is only tested.
 - A level plane or an upright axis has direction 000, and an upright plane or a level axis has one under 180.
 
@@ -100,7 +101,7 @@ What's saved:
 - That poles point the right way, and that the counts agree with the true angle in degrees, on the circle's edge and across the rim too.
 - That the held readings are what the files say: parsing, deciding when to look, and carrying earlier readings through saves and moves. Drawn edits, typos and moves by two geologists at once are compared with a plain recount on a simulated disk, and drawn renumberings must never show a reading twice. Fixed cases run on a real one too, with up to 20,000 stations.
 - That .last-good holds the right readings, and that damage and other projects are told apart. Drawn days of edits, shutdowns, kills and power cuts are compared with a plain model, and a count is failed at each of its file operations.
-- The results. Eigenvectors are checked against their definition, joint sets against a plain search, and each limit and half at its edge. After drawn edits, the results must equal those of a fresh count in another order, and each domain's those of its files alone.
+- The results. Eigenvectors are checked against their definition, joint sets against a plain search, and each limit and half at its edge. After drawn edits, the results must equal those of a fresh count in another order, and at another radius, and each domain's those of its files alone.
 - Which domains there are, their order and their summaries, and that a moved station is in its new one.
 - The list's lines, their order and their marks. Lists of drawn names and numbers must read back as the same readings and give the same grids, and after two geologists' drawn edits the list is compared with a plain model. A signal leaves it in step with grids.csv, and a reader on a real disk never finds it in part.
 - The CSV, the page and the messages, and that the page is renewed, and marked when the watch ends. The tests check the time that the page gives the browser, but none runs the few lines of script that show its warning. They read back the marks, but no browser has drawn them.

@@ -18,6 +18,8 @@ pub data Analysis { whole: Results, domains: List<Domain>, has_too_many: Bool }
 
 // The results are worked out afresh from the readings, so no earlier edit can leave a trace.
 pub fn Analysis.new(project: Project) -> Analysis {
+  proved require project.has_domains
+
   claim every domain in result.domains {
     domain.nets.is_recount(project.tally.stations, domain.name, project.tally.circle())
   }
@@ -29,14 +31,18 @@ pub fn Analysis.new(project: Project) -> Analysis {
   claim result.has_too_many == (project.domains().size > 50)
 
   counted = project.tally
-  whole = Results(counted.poles(:bedding), counted.poles(:joint), counted.joints)
+  searched = project.joint_tally()
+  whole = Results(counted.poles(:bedding), searched.poles(:joint), searched.joints)
   totals = project.domains()
   if totals.size > most_domains { return Analysis { whole, domains: [], has_too_many: true } }
   names = totals.keys().sorted_by(name => system.raw_name_bytes(name))
   domains = parallel.map(names, name => {
-    nets = counted.nets_of(name)
-    results = Results(counted.poles_in(name, :bedding), counted.poles_in(name, :joint), nets.joints)
-    Domain { name, summary: totals[name].summary(), nets, results }
+    Domain {
+      name,
+      summary: totals[name].summary(),
+      nets: counted.nets_of(name),
+      results: results_of(project, name),
+    }
   })
 
   prove every name, _ in counted.stations {
@@ -53,6 +59,14 @@ pub fn Analysis.new(project: Project) -> Analysis {
   }
 
   Analysis { whole, domains, has_too_many: false }
+}
+
+fn results_of(project: Project, domain: Str) -> Results {
+  proved require project.has_domains
+
+  searched = project.joint_tally()
+  beds = project.tally.poles_in(domain, :bedding)
+  Results(beds, searched.poles_in(domain, :joint), searched.nets_of(domain).joints)
 }
 
 spec fn add_up(domains: [Domain], whole: Tally, at: Int) -> Bool {

@@ -137,6 +137,8 @@ pub fn Output.save(edit self, project: Project, take memory: LastGood, status: p
 }
 
 fn Output.analyze(edit self, project: Project) {
+  proved require project.has_domains
+
   had_too_many = @analysis?.has_too_many == true
   @analysis = Analysis(project)
   if @analysis?.has_too_many == true and not had_too_many {

@@ -18,6 +18,21 @@ pub type Project {
   pub readonly problems: Map<Text, Problem>,
   // Whether --domains was given.
   pub readonly has_domains: Bool,
+  // The joints alone, counted with the default circle, if there are domains and `tally` has
+  // another.
+  second_tally: Tally?,
+}
+  claim if @has_domains {
+    identical((@second_tally else @tally).circle(), Circle(sphere.one_percent_radius))
+  }
+  claim if @second_tally is some(second) {
+    every name: Text {
+      identical(second.stations.get(name), @tally.stations.get(name).map(all => joints_in(all)))
+    }
+  }
+
+fn joints_in(readings: [Reading]) -> List<Reading> {
+  readings.filter(reading => reading.kind == :joint)
 }
 
 // A domain with fewer readings can be counted in 2 ms, so it isn't worth 66 kB to keep its grids.
@@ -28,7 +43,14 @@ pub fn Project.new(circle: Circle, has_domains: Bool = false) -> Project {
   claim result.tally.stations.is_empty() and result.problems.is_empty()
 
   large_size = if has_domains { large_domain } else { none }
-  Project { tally: Tally(circle, large_size), problems: Map(), has_domains }
+  usual = Circle(sphere.one_percent_radius)
+  second_tally = if has_domains and circle != usual { Tally(usual, large_size) } else { none }
+  Project { tally: Tally(circle, large_size), problems: Map(), has_domains, second_tally }
+}
+
+// Where joint sets are searched for. It has each station's joints, counted with the default circle.
+pub fn Project.joint_tally(self) -> read Tally {
+  if @second_tally is some(second) { second } else { @tally }
 }
 
 // Returns whether this changed the station's readings or its problem.
@@ -65,12 +87,12 @@ pub fn Project.record(edit self, name: Str, finding: Finding) -> Bool {
     :problem(problem) => @set_problem(name, problem)
     :not_file(problem) => {
       was_station = @tally.stations.has(name)
-      @tally.remove(name)
+      @remove(name)
       @set_problem(name, problem) or was_station
     }
     :no_station => {
       was_known = @problems.swap_remove(name) is not none or @tally.stations.has(name)
-      @tally.remove(name)
+      @remove(name)
       was_known
     }
   }
@@ -96,7 +118,11 @@ pub fn Project.set_readings(edit self, name: Str, readings: List<Reading>) -> Bo
   claim result or identical(self, old self)
 
   is_new = @tally.stations.get(name) != readings
-  if is_new { @tally.put(name, readings) }
+  if is_new {
+    @tally.put(name, readings)
+    if edit @second_tally is some(second) { second.put(name, joints_in(readings)) }
+  }
+
   is_new
 }
 
@@ -111,7 +137,12 @@ pub fn Project.drop_readings(edit self, name: Str) {
   claim identical(@problems, old @problems)
   claim identical(@tally.circle(), (old @tally).circle())
 
+  @remove(name)
+}
+
+inline fn Project.remove(edit self, name: Str) {
   @tally.remove(name)
+  if edit @second_tally is some(second) { second.remove(name) }
 }
 
 // There's a message for each bad line, and so there may be millions.

@@ -188,7 +188,24 @@ pub fn Tally.nets_of(self, domain: Str) -> Nets {
 
 // Their order depends on the edits that have been made.
 pub fn Tally.poles(self, kind: Kind) -> List<Direction> {
-  parallel.filled_by(@stations.size, at => poles_of(@stations.value_at(at), kind)).join([])
+  claim every at in 0..nodes.all.size {
+    grid.share(@circle(), result, at)
+      == @stations.values().sum(readings => recount(readings, kind, @circle(), at))
+  }
+
+  parts = parallel.filled_by(@stations.size, at => poles_of(@stations.value_at(at), kind))
+  var poles = List<Direction>()
+  poles.reserve(parts.sum(part => part.size))
+  for done, part in parts {
+    invariant every at in 0..nodes.all.size {
+      grid.share(@circle(), poles, at)
+        == @stations.values()[..done].sum(readings => recount(readings, kind, @circle(), at))
+    }
+
+    poles.extend(part)
+  }
+
+  poles
 }
 
 pub fn Tally.poles_in(self, domain: Str, kind: Kind) -> List<Direction> {

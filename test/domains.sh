@@ -20,16 +20,20 @@ start_watcher net --domains
 wait_for last_said '20,000 stations, 200,000 bedding poles, 200,000 joint poles'
 
 # The quickest edit is judged, since other scripts share the machine.
-quickest=1000
-for beds in $(seq 20 29); do
-  began=$(date +%s%3N)
-  yes 'bedding 045 30' | head -n $beds > p/10/0.txt
-  wait_for last_said "20,000 stations, 200,0$((beds - 10)) bedding poles, 199,990 joint poles"
-  took=$(($(date +%s%3N) - began))
-  echo "an edit took $took ms"
-  if [ $took -lt $quickest ]; then quickest=$took; fi
-done
-[ $quickest -lt 1000 ]
+expect_quick_edits() {
+  quickest=1000
+  for beds in $(seq 20 29); do
+    began=$(date +%s%3N)
+    yes 'bedding 045 30' | head -n $beds > p/10/0.txt
+    wait_for last_said "20,000 stations, 200,0$((beds - 10)) bedding poles, 199,990 joint poles"
+    took=$(($(date +%s%3N) - began))
+    echo "an edit took $took ms"
+    if [ $took -lt $quickest ]; then quickest=$took; fi
+  done
+  [ $quickest -lt 1000 ]
+}
+
+expect_quick_edits
 
 # A domain is renamed, another is merged away, and a 51st comes and goes.
 mv p/11 p/renamed
@@ -59,3 +63,13 @@ awk -F, 'NR > 1 {
 "$PROGRAM" p/10 --out alone --once > /dev/null
 tail -n +2 alone/grids.csv > alone.rows
 tail -n +2 net/grids.csv | cut -d, -f1,2,5,6 | cmp - alone.rows
+
+# A wide circle is as quick, and the page has the default circle's joint sets.
+kill -TERM $watcher
+expect_watcher_exit 143
+rm said
+start_watcher wide --domains --radius 30
+wait_for last_said '20,000 stations, 200,019 bedding poles, 199,990 joint poles'
+expect_quick_edits
+grep -o 'joint set [^<]*poles' printed > usual.sets
+grep -o 'joint set [^<]*poles' wide/stereonet.html | cmp - usual.sets
