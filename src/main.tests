@@ -2247,3 +2247,33 @@ test "a wide or a narrow circle gives the default one's joint sets, but its own 
       """)
   })
 }
+
+// Saves a file with the one time that `git archive` gives them all. As on ext4, it gets the inode
+// that was last freed.
+fn unpack(path: Path, text: Str) {
+  time = system.FileTime.from_seconds(1_799_000_000)
+  io.save(path, text, durable: false)
+  file_details.set_times(path, time, time)
+}
+
+// Takes the steps with a watch running, or else counts once after them.
+fn count_after(is_watched: Bool, steps: fn()) {
+  act(steps)
+  if not is_watched { _ = run_command("p --out o --radius 10 --once") }
+}
+
+test "a station that's unpacked with another's old inode, size and time takes nothing from it"
+    with scenarios {
+  is_watched = each(false, true)
+  with_files([("p/notes.md", "")], () => {
+    if is_watched { _ = start_command("p --out o --radius 10") }
+    count_after(is_watched, () => unpack("p/s01.txt", "bedding 045 30\n"))
+    expect_grids([bed])
+    count_after(is_watched, () => {
+      save_as(:replaces, "p/s01.txt", "bedding 045 3o\n")
+      unpack("p/s02.txt", "bedding 020 30\n")
+    })
+
+    expect_grids([bed, FieldReading { ..bed, strike: 20 }])
+  })
+}
