@@ -2277,3 +2277,65 @@ test "a station that's unpacked with another's old inode, size and time takes no
     expect_grids([bed, FieldReading { ..bed, strike: 20 }])
   })
 }
+
+type Packed = good | broken | gone
+type Delivery = List<(Number, Packed)> where it.size <= 3
+type Deliveries = List<Delivery> where it.size <= 4
+
+fn check_deliveries(deliveries: Deliveries, is_watched: Bool) {
+  with_files([("p/notes.md", "")], () => {
+    if is_watched { _ = start_command("p --out o --radius 10") }
+    var counted = Map<Number, FieldReading>()
+    for round, delivery in deliveries {
+      // A file's last version is the one that's looked at.
+      var versions = Map<Number, (Packed, FieldReading)>()
+      count_after(is_watched, () => {
+        for at, (number, packed) in delivery {
+          reading = FieldReading { ..bed, strike: 30 * round + 10 * at }
+          text = model.file_text([reading])
+          match packed {
+            :good => unpack("p/{number}.txt", text)
+            :broken => unpack("p/{number}.txt", text.replace(" 30\n", " 3o\n"))
+            :gone => io.remove("p/{number}.txt", durable: false)
+          }
+
+          versions[number] = (packed, reading)
+        }
+      })
+
+      for number, (packed, reading) in versions {
+        if packed is :good { counted[number] = reading }
+        if packed is :gone { _ = counted.swap_remove(number) }
+      }
+
+      expect_grids(counted.values())
+    }
+  })
+}
+
+test "whatever files of one size and time come and go, each counts as its own last good version" (
+  deliveries: Deliveries,
+  is_watched: Bool,
+) with scenarios {
+  check_deliveries(deliveries, is_watched)
+}
+
+test "so does a broken one that has another broken one's old inode" with scenarios {
+  check_deliveries([[(0, :good)], [(0, :broken)], [(0, :broken), (1, :broken)], [(1, :gone)]], true)
+}
+
+test "a typo that's just been moved isn't mistaken for a station that has its old inode"
+    with scenarios {
+  with_watcher(watcher => {
+    act(() => unpack("p/a.txt", "bedding 045 30\n"))
+    expect_grids([bed])
+    unnoticed(watcher, () => {
+      io.make_folders("p/x", durable: false)
+      rename("p/a.txt", "p/x/a.txt")
+      save_as(:replaces, "p/x/a.txt", "bedding 045 3o\n")
+      unpack("p/x/b.txt", "bedding 020 30\n")
+    })
+
+    expect_grids([bed, FieldReading { ..bed, strike: 20 }])
+  })
+}
