@@ -16,6 +16,7 @@ None.
 10. Results are those of a fresh count of the same readings, whatever edits came before.
 11. Counted alone as a station file, `readings.txt` gives exactly the project's grids.
 12. The joint sets are the same at every radius.
+13. A typo never costs a station its readings because a different station arrived.
 
 ## Other rules
 - A pole is a line, so its angle to a node is at most 90°, and a circle that crosses the rim goes on at the opposite side.
@@ -27,7 +28,8 @@ None.
 - A file with any bad line gives no new readings, even from its good lines. An empty file is a station with no readings.
 - A file or folder that can't be read is reported, and keeps its earlier readings as a broken file does.
 - A broken file's earlier readings follow it when it's renamed or moved within the project, and go when it's deleted.
-- When Linux doesn't report a move, a file is known by being unchanged, else by its name, else by its inode. Where Linux reports nothing at all, as for edits from another machine, the inode isn't used, since it may have been freed and reused in the minute between two looks.
+- A file is unchanged if it has the same inode, size, time and contents, and the same time of creation where the disk records that. Where it doesn't, a new file that matches a station's last good version in all the rest, and has the very same readings, is taken for it. That's a limit on rule 13.
+- When Linux doesn't report a move, a file is known by being unchanged, else by its inode and time of creation, else by its name, else by its inode. Where Linux reports nothing at all, as for edits from another machine, the inode isn't used by itself, since it may have been freed and reused in the minute between two looks.
 - Two files that are swapped in one step, as by `mv --exchange`, are reported just as one being moved over the other and back. So the second loses its earlier readings if its typo is under 250 ms old. If both typos are, both files get the first one's readings. The owner has accepted that exception to rule 7.
 - Renumbering while the program is off counts a station once if its last good file is found unchanged under another name. If that was also edited meanwhile, or was itself broken and is mended later, nothing links the two, and a broken file at its old path keeps the old readings until it's mended. The owner has accepted that limit on rule 7.
 - A broken file that takes a station's name, while it's there or within 250 ms of its going, is a save of that station. It keeps that station's readings, unless it brings earlier ones of its own.

@@ -99,7 +99,7 @@ What's saved:
 ## What's only tested
 
 - That poles point the right way, and that the counts agree with the true angle in degrees, on the circle's edge and across the rim too.
-- That the held readings are what the files say: parsing, deciding when to look, and carrying earlier readings through saves and moves. Drawn edits, typos and moves by two geologists at once are compared with a plain recount on a simulated disk, and drawn renumberings must never show a reading twice. Fixed cases run on a real one too, with up to 20,000 stations.
+- That the held readings are what the files say: parsing, deciding when to look, and carrying earlier readings through saves and moves. Drawn edits, typos and moves by two geologists at once are compared with a plain recount on a simulated disk, and drawn renumberings must never show a reading twice. Drawn files of one size and time, on reused inodes, must each keep their own readings. Fixed cases run on a real one too, with up to 20,000 stations.
 - That .last-good holds the right readings, and that damage and other projects are told apart. Drawn days of edits, shutdowns, kills and power cuts are compared with a plain model, and a count is failed at each of its file operations.
 - The results. Eigenvectors are checked against their definition, joint sets against a plain search, and each limit and half at its edge. After drawn edits, the results must equal those of a fresh count in another order, and at another radius, and each domain's those of its files alone.
 - Which domains there are, their order and their summaries, and that a moved station is in its new one.

@@ -2,8 +2,8 @@
 import bytes { Bytes }
 import crc
 import io
-import unix { FileInfo }
 import ./origins { Fingerprint }
+import ./stamp
 import ./station { Reading }
 
 pub data LastGood { project: ProjectId, stations: Map<Text, Remembered> }
@@ -19,12 +19,7 @@ pub data ProjectId { real_path: Text, inode: Int, created: Int? }
 pub fn ProjectId.of(top: Path) -> ProjectId {
   folder = io.Folder.open_to_read(top)
   stat = folder.stat() else fail io.error(top, :missing)
-  created = match FileInfo.id_of(folder.handle) {
-    :ok(identity) => identity.created
-    :unsupported => none
-    :failed(reason) => fail io.error(top, reason)
-  }
-
+  created = stamp.creation_time(folder.handle) catch reason { fail io.error(top, reason) }
   ProjectId { real_path: io.real_path(top), inode: stat.inode, created }
 }
 

@@ -2339,3 +2339,21 @@ test "a typo that's just been moved isn't mistaken for a station that has its ol
     expect_grids([bed, FieldReading { ..bed, strike: 20 }])
   })
 }
+
+test "an older .last-good, with no checksums, also tells a moved station from another"
+    with scenarios {
+  is_moved = each(false, true)
+  with_files([("p/notes.md", "")], () => {
+    count_after(false, () => unpack("p/a.txt", "bedding 045 30\n"))
+    var saved = last_good.decode(read_file_bytes("o/.last-good") else []) else panic("it's damaged")
+    if edit saved.stations["a.txt"].file is some(file) { file.checksum = none }
+    write_file("o/.last-good", saved.encode())
+    act(() => {
+      if is_moved { rename("p/a.txt", "p/b.txt") }
+      save_as(:replaces, "p/a.txt", "oops")
+      if not is_moved { unpack("p/b.txt", "bedding 020 30\n") }
+    })
+
+    expect_restart(if is_moved { [bed] } else { [bed, FieldReading { ..bed, strike: 20 }] })
+  })
+}

@@ -1,8 +1,8 @@
 // Finds the earlier readings of a file that has a problem, when they were kept under another name.
 //
 // There are three ways, and each covers the others' gaps. A file that was already seen with its
-// problem is known by its Stat, which a move doesn't change. One that was also edited since the
-// last look has a new Stat, and is followed by the reported rename. But Linux reports nothing in a
+// problem is known by its Stamp, which a move doesn't change. One that was also edited since the
+// last look has a new Stamp, and is followed by the reported rename. But Linux reports nothing in a
 // folder that was made or renamed a moment ago, so the files that vanish then are matched with
 // those that turn up.
 //
@@ -14,16 +14,17 @@ import unix { Change }
 import ./last_good { Remembered }
 import ./origins { Fingerprint, Origin, Origins }
 import ./pending { Pending }
+import ./stamp { Stamp }
 import ./station { Reading }
 import ./strays { Arrival, Stray }
 import ./survey { Found }
 import ./tally { Tally }
 
-// What a file was at the last look. A file that's new since then has no readings and no Stat.
+// What a file was at the last look. A file that's new since then has no readings and no Stamp.
 data Past {
   readings: List<Reading>? = none,
   origin: Origin? = none,
-  stat: io.Stat? = none,
+  stamp: Stamp? = none,
   turned_up: TurnedUp? = none,
 }
 
@@ -34,8 +35,8 @@ data TurnedUp { name: Text, was_moved: Bool }
 data Departure { from: Text, files: Map<Text, Past>, may_be_unreported: Bool }
 
 pub type Renames {
-  // Every station file at its last look, with its Stat if it could be reached.
-  seen: Map<Text, io.Stat?> = Map(),
+  // Every station file at its last look, with its Stamp if it could be reached.
+  seen: Map<Text, Stamp?> = Map(),
   // The files that have been made or renamed since then.
   by_new_name: Map<Text, Past> = Map(),
   // Names whose files have gone since then. Each keeps its readings until the next look, since this
@@ -60,8 +61,12 @@ pub fn Renames.new(remembered: Map<Text, Remembered>, stats: Map<Text, io.Stat?>
   var renames = Renames {}
   for name, station in remembered {
     stat = stats.get(name) else continue
-    origin = station.file.map(file => renames.origins.make(file))
-    renames.by_new_name[name] = Past { readings: station.readings, origin, stat }
+    checksum = stamp.checksum_of(station.readings)
+    renames.by_new_name[name] = Past {
+      readings: station.readings,
+      origin: station.file.map(file => renames.origins.make(Fingerprint { ..file, checksum })),
+      stamp: stat.map(known => Stamp { stat: known }),
+    }
   }
 
   renames
@@ -101,7 +106,13 @@ pub spec fn Renames.earlier(self, name: Str, tally: Tally) -> List<Reading>? {
 
 // The readings that this very file had, if it was already seen with a problem and is unchanged.
 pub spec fn Renames.recalled(self, found: Found) -> List<Reading>? {
-  @by_stat.get(try found.stat)?.readings
+  @unchanged_past(found)?.readings
+}
+
+fn Renames.unchanged_past(self, found: Found) -> read Past? {
+  now = try found.stamp
+  past = try @by_stat.get(now.stat)
+  if now.is_unchanged_from(try past.stamp) { past } else { none }
 }
 
 fn Renames.earlier_origin(self, name: Str) -> Origin? {
@@ -110,8 +121,8 @@ fn Renames.earlier_origin(self, name: Str) -> Origin? {
 
 fn Renames.past(self, name: Str, tally: Tally) -> Past? {
   if @by_new_name.get(name) is some(past) { return past }
-  stat = try @seen.get(name)
-  Past { readings: tally.stations.get(name), origin: @origins.of(name), stat }
+  stamp = try @seen.get(name)
+  Past { readings: tally.stations.get(name), origin: @origins.of(name), stamp }
 }
 
 // What a file takes along when it leaves this name. That's no readings, if they've already left.
@@ -257,7 +268,7 @@ fn Renames.fill(edit self, name: Str, brought: Past?, tally: Tally) {
   if past.readings is none and survey.is_station_name(name) {
     before = @past(name, tally) else Past {}
 
-    // It takes over the readings but not the Stat, which would lead to the file that was here.
+    // It takes over the readings but not the Stamp, which would lead to the file that was here.
     past = Past {
       ..past,
       readings: before.readings,
@@ -291,11 +302,10 @@ pub fn Renames.find_strays(edit self, findings: Map<Text, Found>) {
   arrivals = @by_new_name.filter_map((name, past) => {
     turned_up = try past.turned_up
     if not survey.is_station_name(name) { return none }
-    found = findings.get(name)
     Arrival {
       name,
       first_name: turned_up.name,
-      stat: if found is some(look) { look.stat } else { none },
+      stamp: findings.get(name)?.stamp,
       was_moved: turned_up.was_moved,
     }
   })
@@ -317,7 +327,7 @@ pub fn Renames.find_strays(edit self, findings: Map<Text, Found>) {
 pub fn Renames.doubtful(self, findings: Map<Text, Found>, tally: Tally) -> List<Text> {
   has_any_vanished = findings.any((name, found) => @has_vanished(name, found))
   findings.filter_map((name, found) => {
-    is_newly_empty = found.stat?.size == 0
+    is_newly_empty = found.stamp?.stat.size == 0
       and found.finding is :readings(_)
       and @past(name, tally)?.readings is not some([])
 
@@ -345,7 +355,7 @@ pub fn Renames.find_silent_moves(edit self, findings: Map<Text, Found>, tally: T
     if @has_vanished(name, found) and @carried(name, tally) is some(past) {
       vanished.push(past.as_stray(name))
     } else if @has_appeared(name, found) {
-      arrivals.push(Arrival { name, first_name: name, stat: found.stat, was_moved: false })
+      arrivals.push(Arrival { name, first_name: name, stamp: found.stamp, was_moved: false })
     }
   }
 
@@ -356,29 +366,31 @@ pub fn Renames.find_silent_moves(edit self, findings: Map<Text, Found>, tally: T
 }
 
 fn Past.as_stray(self, name: Str) -> Stray {
-  Stray { name, stat: @stat, readings: @readings, origin: @origin }
+  Stray { name, stamp: @stamp, readings: @readings, origin: @origin }
 }
 
 fn past_of(stray: Stray) -> Past {
-  Past { readings: stray.readings, origin: stray.origin, stat: stray.stat }
+  Past { readings: stray.readings, origin: stray.origin, stamp: stray.stamp }
 }
 
 // A file that's found unchanged has brought its readings along, whatever was reported. Call this
 // with the findings that are about to be recorded.
 pub fn Renames.find_unchanged(edit self, findings: Map<Text, Found>) {
   for name, found in findings {
-    if found.finding is :problem(_) and found.stat is some(stat) {
-      @bring(@by_stat.get(stat)?.origin, name)
-    }
+    if found.finding is :problem(_) { @bring(@unchanged_past(found)?.origin, name) }
   }
 
   // The good files come last, since they're counted whatever is decided here.
   held = @origins.all() + @by_new_name.filter_map((_, past) => past.origin)
   by_file = Map.of(held, origin => (origin.file, origin))
   for name, found in findings {
-    if found.finding is :readings(_) and found.stat is some(stat) {
-      (file, own) = (Fingerprint(stat), @earlier_origin(name))
-      unchanged = if own?.file == file { own } else { by_file.get(file) }
+    if found.finding is :readings(_) and found.stamp is some(now) {
+      (file, own) = (Fingerprint(now), @earlier_origin(name))
+
+      // What was remembered of it may have no time of creation.
+      undated = Fingerprint { ..file, created: none }
+      is_own = own?.file == file or own?.file == undated
+      unchanged = if is_own { own } else { by_file.get(file) else by_file.get(undated) }
       @bring(unchanged, name)
       @origins.settle(unchanged else own, name)
     }
@@ -416,18 +428,18 @@ pub fn Renames.brought_by(edit self, name: Str, found: Found, tally: Tally) -> L
   if found.finding is :no_station or not survey.is_station_name(name) {
     _ = @seen.swap_remove(name)
   } else {
-    @seen[name] = found.stat
+    @seen[name] = found.stamp
   }
 
   origin = @origin_of(name, found)
   @origins.set(name, origin)
   if found.finding is not :problem(_) { return none }
   carried = @by_new_name.get(name)?.readings
-  stat = found.stat else return carried
-  brought = @by_stat.get(stat)?.readings else carried
+  now = found.stamp else return carried
+  brought = @unchanged_past(found)?.readings else carried
   if (brought else tally.stations.get(name)) is some(readings) {
-    @by_stat[stat] = Past { readings, origin }
-    @stats[name] = stat
+    @by_stat[now.stat] = Past { readings, origin, stamp: now }
+    @stats[name] = now.stat
   }
 
   brought
@@ -436,10 +448,10 @@ pub fn Renames.brought_by(edit self, name: Str, found: Found, tally: Tally) -> L
 // Where the readings come from that a station will have, once this finding is recorded.
 fn Renames.origin_of(edit self, name: Str, found: Found) -> Origin? {
   match found.finding {
-    :readings(_) => @origins.make(Fingerprint(try found.stat))
+    :readings(_) => @origins.make(Fingerprint(try found.stamp))
     :problem(_) => {
-      stat = found.stat else return @earlier_origin(name)
-      if @by_stat.get(stat) is some(past) { return past.origin }
+      if found.stamp is none { return @earlier_origin(name) }
+      if @unchanged_past(found) is some(past) { return past.origin }
       earlier = try @earlier_origin(name)
 
       // A swap is reported as a move here and back, though it leaves a file under both names.

@@ -1,14 +1,14 @@
 // Works out which file became which, when Linux didn't report the move.
-import io
 import ./origins { Origin }
+import ./stamp { Stamp }
 import ./station { Reading }
 
 // A file that has gone from `name`, as it was at the last look.
-pub data Stray { name: Text, stat: io.Stat?, readings: List<Reading>?, origin: Origin? }
+pub data Stray { name: Text, stamp: Stamp?, readings: List<Reading>?, origin: Origin? }
 
-// A file that may be a stray. It turned up as `first_name`, and is at `name` now. Its `stat` is
+// A file that may be a stray. It turned up as `first_name`, and is at `name` now. Its `stamp` is
 // none until it has been looked at. Unless it may have just been moved, its inode means nothing.
-pub data Arrival { name: Text, first_name: Text, stat: io.Stat?, was_moved: Bool }
+pub data Arrival { name: Text, first_name: Text, stamp: Stamp?, was_moved: Bool }
 
 type Search { strays: List<Stray>, arrivals: List<Arrival>, pairs: List<(Arrival, Stray)> = [] }
 
@@ -16,28 +16,44 @@ type Search { strays: List<Stray>, arrivals: List<Arrival>, pairs: List<(Arrival
 pub fn pair_up(edit strays: List<Stray>, take arrivals: List<Arrival>) -> List<(Arrival, Stray)> {
   var search = Search { strays: replace(edit strays, []), arrivals }
 
-  // A move changes nothing in a Stat.
-  search.pair_by(stray => stray.stat, arrival => arrival.stat)
+  // A move changes nothing in a Stamp.
+  search.pair_by(
+    stray => stray.stamp?.stat,
+    arrival => arrival.stamp?.stat,
+    (before, now) => now.is_unchanged_from(before),
+  )
+
+  // A save in place keeps the inode, which is a sure sign along with the time of creation.
+  search.pair_by(stray => birth(stray.stamp), arrival => birth(arrival.stamp), (_, _) => true)
 
   // A save may change all of it, but most moves keep the file's name, and those of its folders.
   depth = search.arrivals.map(arrival => arrival.first_name.count("/")).max() else 0
   for folders in reverse 0..=depth {
-    search.pair_by(stray => ending(stray.name, folders), each => ending(each.first_name, folders))
+    search.pair_by(
+      stray => ending(stray.name, folders),
+      each => ending(each.first_name, folders),
+      (_, _) => true,
+    )
   }
 
-  // A save in place keeps the inode. This comes late, since a freed inode is soon used again.
+  // The inode by itself comes late, since a freed inode is soon used again.
   search.arrivals.retain(arrival => arrival.was_moved)
-  search.pair_by(stray => inode(stray.stat), arrival => inode(arrival.stat))
+  search.pair_by(
+    stray => inode(stray.stamp),
+    arrival => inode(arrival.stamp),
+    (before, now) => now.may_be_same_file(before),
+  )
 
   strays = take search.strays
   take search.pairs
 }
 
-// Pairs those whose keys are equal, in order.
+// Pairs those whose keys are equal, in order, unless their Stamps don't fit.
 fn Search.pair_by<K: Key + Copy + Owned>(
   edit self,
   stray_key: fn(Stray) -> K?,
   arrival_key: fn(Arrival) -> K?,
+  fits: fn(Stamp, Stamp) -> Bool,
 ) {
   var waiting = Map<K, List<Int>>()
   for at, arrival in reverse @arrivals {
@@ -46,7 +62,11 @@ fn Search.pair_by<K: Key + Copy + Owned>(
 
   var paired = Set<Text>()
   for stray in replace(edit @strays, []) {
-    if stray_key(stray) is some(key) and waiting.get_or_insert(key, []).pop() is some(at) {
+    if stray_key(stray) is some(key)
+        and edit waiting.get(key) is some(places)
+        and places.last() is some(at)
+        and fit(stray.stamp, @arrivals[at].stamp, fits) {
+      _ = places.pop()
       paired.add(@arrivals[at].name)
       @pairs.push((@arrivals[at], stray))
     } else {
@@ -57,10 +77,15 @@ fn Search.pair_by<K: Key + Copy + Owned>(
   @arrivals.retain(arrival => not paired.has(arrival.name))
 }
 
+fn fit(before: Stamp?, now: Stamp?, fits: fn(Stamp, Stamp) -> Bool) -> Bool {
+  fits(before else return true, now else return true)
+}
+
 // The file's own name, with this many of the folders above it.
 fn ending(path: Str, folders: Int) -> Text? {
   parts = path.split('/').list()
   if folders < parts.size { parts.last_items(folders + 1).join("/") } else { none }
 }
 
-fn inode(stat: io.Stat?) -> (Int, Int)? { stat.map(each => (each.device, each.inode)) }
+fn inode(stamp: Stamp?) -> (Int, Int)? { stamp.map(each => (each.stat.device, each.stat.inode)) }
+fn birth(stamp: Stamp?) -> ((Int, Int), Int)? { (try inode(stamp), try stamp?.created) }

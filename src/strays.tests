@@ -1,3 +1,4 @@
+import io
 import system { FileTime }
 import ./station { Reading }
 
@@ -7,11 +8,11 @@ type Names = List<Name> where it.size <= 4
 fn Name.path(self) -> Text { @name.replace("_", "/") + ".txt" }
 
 fn stray(name: Str) -> Stray {
-  Stray { name, stat: none, readings: List<Reading>(), origin: none }
+  Stray { name, stamp: none, readings: List<Reading>(), origin: none }
 }
 
 fn arrival(name: Str) -> Arrival {
-  Arrival { name, first_name: name, stat: none, was_moved: true }
+  Arrival { name, first_name: name, stamp: none, was_moved: true }
 }
 
 // Each pair's new name and old name.
@@ -38,34 +39,51 @@ test "no stray is lost or given out twice, and no file gets two" (from: Names, t
 
 type Inode = Int where 1 <= it <= 4
 
-// A file's `version` changes whenever it's written to.
-data File { name: Name, inode: Inode, version: Bool }
+// A file's `version` changes whenever it's written to. Files of different `birth`s have only had
+// the same inode by chance, and those of different `contents` the same size and time.
+data File { name: Name, inode: Inode, version: Bool, birth: Bool, contents: Bool }
 type Files = List<File> where it.size <= 4
 
-fn File.stat(self) -> io.Stat {
+fn File.stamp(self, has_births: Bool) -> Stamp {
   modified = FileTime.from_seconds(if @version { 1 } else { 0 })
-  io.Stat { kind: :file, size: 9, modified, device: 1, inode: @inode }
+  Stamp {
+    stat: io.Stat { kind: :file, size: 9, modified, device: 1, inode: @inode },
+    created: if not has_births { none } else if @birth { 1 } else { 0 },
+    checksum: if @contents { 1 } else { 0 },
+  }
 }
 
 fn shows_sign(arrival: Arrival, stray: Stray) -> Bool {
-  (some(now), some(before)) = (arrival.stat, stray.stat) else panic("a file has no Stat")
+  (some(now), some(before)) = (arrival.stamp, stray.stamp) else panic("a file has no Stamp")
+  is_same_inode = now.stat.inode == before.stat.inode and now.created == before.created
   now == before
     or arrival.first_name.split('/').last() == stray.name.split('/').last()
-    or (arrival.was_moved and now.inode == before.inode)
+    or (is_same_inode and (arrival.was_moved or now.created is not none))
 }
 
 test "files are paired exactly where one is unchanged, or has the other's name or inode" (
   from: Files,
   to: Files,
   was_moved: Bool,
+  has_births: Bool,
 ) {
-  var strays = from.map(file => Stray { ..stray(file.name.path()), stat: file.stat() })
+  var strays = from.map(file => Stray { ..stray(file.name.path()), stamp: file.stamp(has_births) })
   arrivals = List.filled_by(to.size, at => {
-    Arrival { ..arrival("{at}/{to[at].name.path()}"), stat: to[at].stat(), was_moved }
+    Arrival { ..arrival("{at}/{to[at].name.path()}"), stamp: to[at].stamp(has_births), was_moved }
   })
 
   found = pair_up(edit strays, arrivals)
   expect found.all(((arrival, stray)) => shows_sign(arrival, stray))
   unpaired = arrivals.filter(each => not found.any(((paired, _)) => paired == each))
   expect not unpaired.any(arrival => strays.any(stray => shows_sign(arrival, stray)))
+}
+
+test "a file that's known by its inode and its birth isn't mistaken for a namesake" {
+  moved = File { name: :a, inode: 1, version: false, birth: false, contents: false }
+  var strays: List<Stray> = [Stray { ..stray("a.txt"), stamp: moved.stamp(true) }]
+  arrivals: List<Arrival> = [
+    Arrival { ..arrival("x/a.txt"), stamp: File { ..moved, birth: true }.stamp(true) },
+    Arrival { ..arrival("x/b.txt"), stamp: File { ..moved, version: true }.stamp(true) },
+  ]
+  expect pair_up(edit strays, arrivals).map(((found, _)) => found.name) == ["x/b.txt"]
 }

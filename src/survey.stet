@@ -1,8 +1,10 @@
 // Reads the project folder.
+import crc
 import io
 import system
 import tasks
 import ./project { Finding }
+import ./stamp { Stamp }
 import ./station
 
 pub fn is_hidden(path: [u8]) -> Bool { path.split('/').any(part => part.starts_with(".")) }
@@ -21,8 +23,8 @@ pub fn any_enclosing(path: Str, test: fn(Str) -> Bool) -> Bool {
   test(path) or test("")
 }
 
-// `stat` is none if there's nothing at the path, or it can't be reached.
-pub data Found { finding: Finding, stat: io.Stat? }
+// `stamp` is none if there's nothing at the path, or it can't be reached.
+pub data Found { finding: Finding, stamp: Stamp? }
 
 // Looks at each of these paths in the project, and at all that's below those that are folders. The
 // path "" is the project folder, and a problem with that one is a failure. That can take long, so
@@ -35,19 +37,18 @@ pub fn look_at(top: Path, take names: List<Text>, meanwhile: fn()) -> Map<Text, 
     if found.has(name) { continue }
     meanwhile()
     var stat: io.Stat? = none
-    finding = {
+    found[name] = {
       stat = folder.stat(name)
       if stat is some(entry) {
-        look(folder, name, entry.kind, edit names)
+        look(folder, name, entry, edit names)
       } else {
-        Finding.no_station
+        Found { finding: :no_station, stamp: none }
       }
     } catch e {
       if name == "" or e.reason is :canceled { fail e }
-      finding_for(e.reason, is_folder: stat?.kind == :folder or not is_station_name(name))
+      finding = finding_for(e.reason, is_folder: stat?.kind == :folder or not is_station_name(name))
+      Found { finding, stamp: stat.map(entry => Stamp { stat: entry }) }
     }
-
-    found[name] = Found { finding, stat }
   }
 
   found
@@ -102,8 +103,8 @@ fn finding_for(reason: system.FsError, is_folder: Bool) -> Finding {
   :problem(if is_folder { :unreadable_folder(reason) } else { :unreadable(reason) })
 }
 
-fn look(folder: io.Folder, name: Str, kind: system.FileKind, edit to_visit: List<Text>) -> Finding {
-  if kind is :folder {
+fn look(folder: io.Folder, name: Str, stat: io.Stat, edit to_visit: List<Text>) -> Found {
+  if stat.kind is :folder {
     for entry in reverse folder.list(name) {
       path: Text = if name == "" { entry.name } else { "{name}/{entry.name}" }
       is_wanted = if entry.stat.kind is :folder {
@@ -114,17 +115,27 @@ fn look(folder: io.Folder, name: Str, kind: system.FileKind, edit to_visit: List
 
       if is_wanted { to_visit.push(path) }
     }
-
-    return :no_station
   }
 
-  if not is_station_name(name) { return :no_station }
-  if kind is :link { return :not_file(:unreadable(:link)) }
-  if kind is not :file { return :not_file(:unreadable(:not_file)) }
-  match station.parse(folder.read(name)) {
-    :readings(readings) => :readings(readings)
-    :bad_lines(lines) => :problem(:bad_lines(lines))
+  finding: Finding = match stat.kind {
+    _ if stat.kind is :folder or not is_station_name(name) => :no_station
+    :file => return read_station(folder.open(name), stat)
+    :link => :not_file(:unreadable(:link))
+    else => :not_file(:unreadable(:not_file))
   }
+
+  Found { finding, stamp: Stamp { stat } }
+}
+
+fn read_station(file: io.File, stat: io.Stat) -> Found {
+  created = stamp.creation_time(file.handle) catch reason { fail file.error(reason) }
+  contents = file.read_all()
+  (checksum, finding) = match station.parse(contents) {
+    :readings(readings) => (stamp.checksum_of(readings), Finding.readings(readings))
+    :bad_lines(lines) => (crc.crc32(0, contents), Finding.problem(:bad_lines(lines)))
+  }
+
+  Found { finding, stamp: Stamp { stat, created, checksum } }
 }
 
 test "only a visible .txt file is a station" {
