@@ -2357,3 +2357,34 @@ test "an older .last-good, with no checksums, also tells a moved station from an
     expect_restart(if is_moved { [bed] } else { [bed, FieldReading { ..bed, strike: 20 }] })
   })
 }
+
+// Starts the program this long after the steps begin, and returns once those have ended.
+fn start_during(arguments: Str, delay: Duration, steps: fn()) -> HostProcess {
+  (_, started) = tasks.all(
+    () => act(steps),
+    () => {
+      pause(delay)
+      start_command("p --out o --radius 10 {arguments}")
+    },
+  )
+
+  started
+}
+
+test "--once during a save keeps the station's readings, and reports its typo" with scenarios {
+  with_files([("p/s01.txt", "bedding 010 30\n")], () => {
+    expect_count("p --out o", 0, "1 station, 1 bedding pole, 0 joint poles")
+    first = start_during("--once", 50ms, () => {
+      file = io.open_to_write("p/s01.txt")
+      file.resize(0)
+      pause(200ms)
+      file.add("bedding 010 3o\n")
+      file.close()
+    })
+
+    summary = "1 station, 1 bedding pole, 0 joint poles, 1 file needs attention"
+    expect first.wait_for_exit(3s) == 1 and first.stdout() == "{summary}\n"
+    expect first.stderr() == "s01.txt{notebook.typo_message}\n"
+    expect_count("p --out o", 1, summary, "s01.txt:1:")
+  })
+}
