@@ -2388,3 +2388,47 @@ test "--once during a save keeps the station's readings, and reports its typo" w
     expect_count("p --out o", 1, summary, "s01.txt:1:")
   })
 }
+
+// None is a save that writes its first line, and the rest a second later.
+fn save_slowly(editor: Editor?, text: Str) {
+  if editor is some(known) { return save_as(known, "p/a.txt", text) }
+  file = io.open_to_write("p/a.txt", durable: false)
+  file.resize(0)
+  (first, rest) = text.cut('\n')
+  file.add("{first}\n")
+  pause(1s)
+  file.add(rest else "")
+  file.close()
+}
+
+type Saves = List<Editor?> where 1 <= it.size <= 3
+type Tenths = Int where 0 <= it <= 15
+
+fn check_start_during(saves: Saves, tenths: Tenths, option: Str) {
+  with_files([("p/a.txt", "bedding 045 30\njoint 120 85\n")], () => {
+    count_after(false, () => {})
+    started = start_during(option, 100ms * tenths + 20ms, () => {
+      for editor in saves { save_slowly(editor, "bedding 045 30\njoint 120 850\n") }
+    })
+
+    pause(2s)
+    expect_grids([bed, joint])
+    expect pole_counts(started).last() == (1, 1)
+    end(started, :killed)
+    count_after(false, () => {})
+    expect_grids([bed, joint])
+  })
+}
+
+test "whenever a run starts during short saves of a typo, the station keeps its readings" (
+  saves: Saves,
+  tenths: Tenths,
+  is_watched: Bool,
+) with scenarios {
+  check_start_during(saves, tenths, if is_watched { "" } else { "--once" })
+}
+
+test "so it does if the file is missing, empty or half written, even a second time" with scenarios {
+  editor: Editor? = each(none, :overwrites_slowly, :moves_aside, :deletes_first)
+  check_start_during(each([editor], [editor, editor]), 0, each("", "--once"))
+}
