@@ -15,7 +15,7 @@ It prints `1 station, 1 bedding pole, 1 joint pole`, and keeps two files current
 - **net/stereonet.html** shows both stereonets and any problems. Open it in a browser, where it reloads itself. It warns you when the watch has ended, or when it's over 30 seconds old by the browser's clock, as after `kill -9`.
 - **net/grids.csv** has a `trend,plunge,bedding,joints` row for each of 4,141 nodes, in rings 2° apart on the lower hemisphere.
 
-The counting circle covers 1% of the net (8.11°), unless you give another radius, as in `--radius 10`. With `--once` it counts the files and exits, with 1 if any has a problem. It exits with 2 if it can't start, or can't go on watching.
+The counting circle covers 1% of the net (8.11°), unless you give another radius, as in `--radius 10`. With `--once` it counts the files and exits, with 1 if any has a problem. It waits about 2 s first if a station seems to be in the middle of a save. It exits with 2 if it can't start, or can't go on watching.
 
 ## Station files
 
@@ -101,6 +101,7 @@ What's saved:
 - That poles point the right way, and that the counts agree with the true angle in degrees, on the circle's edge and across the rim too.
 - That the held readings are what the files say: parsing, deciding when to look, and carrying earlier readings through saves and moves. Drawn edits, typos and moves by two geologists at once are compared with a plain recount on a simulated disk, and drawn renumberings must never show a reading twice. Drawn files of one size and time, on reused inodes, must each keep their own readings. Fixed cases run on a real one too, with up to 20,000 stations.
 - That .last-good holds the right readings, and that damage and other projects are told apart. Drawn days of edits, shutdowns, kills and power cuts are compared with a plain model, and a count is failed at each of its file operations.
+- That a run which starts during short saves keeps the station's readings, for drawn editors and moments.
 - The results. Eigenvectors are checked against their definition, joint sets against a plain search, and each limit and half at its edge. After drawn edits, the results must equal those of a fresh count in another order, and at another radius, and each domain's those of its files alone.
 - Which domains there are, their order and their summaries, and that a moved station is in its new one.
 - The list's lines, their order and their marks. Lists of drawn names and numbers must read back as the same readings and give the same grids, and after two geologists' drawn edits the list is compared with a plain model. A signal leaves it in step with grids.csv, and a reader on a real disk never finds it in part.

@@ -7,8 +7,8 @@ import ./output { Output }
 import ./pending { Pending }
 import ./project { Project }
 import ./renames { Renames }
+import ./saves
 import ./sphere { Circle, Radius }
-import ./survey
 import ./watcher
 
 // The limits allow any change in the output folder, but that may hold the station files too.
@@ -44,9 +44,7 @@ fn count_once(
   has_domains: Bool,
 ) -> u8 {
   var project = Project(circle, has_domains)
-  findings = survey.look_at(top, renames.new_names() + [""], () => {})
-  renames.find_unchanged(findings)
-  for name, found in findings {
+  for name, found in saves.look_at_all(top, edit renames) {
     if renames.brought_by(name, found, project.tally) is some(readings) {
       _ = project.set_readings(name, readings)
     }
@@ -86,7 +84,7 @@ fn run(options: Options) -> u8 {
   var out = Output.open(options.out.path(), if options.readings { top } else { none })
   out.check_place_for_list()
   remembered = out.recall(id)
-  var renames = Renames(remembered, survey.still_there(top, remembered.keys()))
+  var renames = Renames(remembered, saves.still_there(top, remembered.keys()))
   if options.once {
     return count_once(top, id, edit out, edit renames, circle, options.domains)
   }

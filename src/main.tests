@@ -2432,3 +2432,59 @@ test "so it does if the file is missing, empty or half written, even a second ti
   editor: Editor? = each(none, :overwrites_slowly, :moves_aside, :deletes_first)
   check_start_during(each([editor], [editor, editor]), 0, each("", "--once"))
 }
+
+type Outcome = stays_empty | removed | shortened | blanked | replaced_by_other
+
+test "--once counts an emptied file as what it has become 2 s later" with scenarios {
+  outcome = each(Outcome.all)
+  with_files([("p/a.txt", "bedding 045 30\nbedding 045 30\n"), ("p/b.txt", "joint 120 85")], () => {
+    count_after(false, () => {})
+    started = start_during("--once", 50ms, () => {
+      save_as(:overwrites, "p/a.txt", "")
+      pause(1900ms)
+      match outcome {
+        :stays_empty => {}
+        :removed => io.remove("p/a.txt")
+        :shortened => save_as(:overwrites, "p/a.txt", "bedding 045 30\n")
+        :blanked => save_as(:overwrites, "p/a.txt", "# no outcrop\n")
+        :replaced_by_other => rename("p/b.txt", "p/a.txt")
+      }
+    })
+
+    expect started.wait_for_exit(1s) == 0
+    expect_grids(if outcome is :shortened { [bed, joint] } else { [joint] })
+    expect started.stdout()
+      .starts_with(if outcome is :removed { "1 station," } else { "2 stations," })
+  })
+}
+
+test "--once doesn't wait for an empty file that has nothing to lose, or for a finished edit"
+    with scenarios {
+  with_files([("p/a.txt", "bedding 045 30\njoint 120 85\n"), ("p/b.txt", "")], () => {
+    count_after(false, () => {})
+    act(() => save_as(:overwrites, "p/a.txt", "joint 120 85\n"))
+    write_file("p/c.txt", "")
+    expect start_command("p --out o --radius 10 --once").wait_for_exit(200ms) == 0
+    expect_grids([joint])
+  })
+}
+
+test "stations that are emptied together share one wait, and then lose their readings"
+    with scenarios {
+  with_files([("p/s01.txt", "bedding 010 30\n")], () => {
+    names = ["a", "b", "c", "d", "e", "f"]
+    for at, name in names { write_file("p/{name}.txt", "joint 1{at}0 40\n") }
+    expect_count("p --out net", 0, "7 stations, 1 bedding pole, 6 joint poles")
+    write_file("p/s01.txt", "bedding 010 3o\n")
+    write_file("p/s02.txt", "bedding 020 30\n")
+    (both, one) = ("8 stations, 2 bedding poles", "1 file needs attention")
+    expect_count("p --out net", 1, "{both}, 6 joint poles, {one}", "s01.txt:1:")
+
+    for name in names { write_file("p/{name}.txt", "") }
+    started = start_command("p --out net --once")
+    expect started.wait_for_exit(3s) == 1 and started.stdout() == "{both}, 0 joint poles, {one}\n"
+    write_file("p/a.txt", "joint 100 4o\n")
+    write_file("p/s01.txt", "bedding 010 30\n")
+    expect_count("p --out net", 1, "{both}, 0 joint poles, {one}", "a.txt:1:")
+  })
+}

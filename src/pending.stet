@@ -7,10 +7,10 @@ import system
 import unix { Change }
 import ./survey
 
-const settle_time = 250ms
+pub const settle_time = 250ms
 
 // This is for a file whose writer hasn't closed it. It can't be forever, since some never do.
-const open_file_time = 2s
+pub const open_file_time = 2s
 
 // A file that never stops changing is still looked at this often, though between two saves unless
 // one save takes this long by itself.

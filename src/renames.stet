@@ -337,6 +337,23 @@ pub fn Renames.doubtful(self, findings: Map<Text, Found>, tally: Tally) -> List<
   })
 }
 
+// The readings that an earlier run left for this name, until it's looked at or they turn up
+// elsewhere.
+pub fn Renames.remembered(self, name: Str) -> read List<Reading>? {
+  past = try @by_new_name.get(name)
+  if @origins.other_home(past.origin, name) is none { past.readings } else { none }
+}
+
+// Whether this finding would leave a station with fewer readings than those.
+pub fn Renames.would_shorten(self, name: Str, found: Found) -> Bool {
+  earlier = @remembered(name) else return false
+  match found.finding {
+    :readings(readings) => readings.size < earlier.size
+    :no_station => not earlier.is_empty()
+    :problem(_) | :not_file(_) => false
+  }
+}
+
 // Whether a station's file has gone from this name, with no report of it so far.
 fn Renames.has_vanished(self, name: Str, found: Found) -> Bool {
   found.finding is :no_station and @is_occupied(name)

@@ -8,6 +8,7 @@ import ./output { Output }
 import ./pending { Pending }
 import ./project { Project }
 import ./renames { Renames }
+import ./saves
 import ./sphere { Circle }
 import ./survey
 
@@ -92,7 +93,7 @@ pub fn run(
 fn is_skipped(path: [u8], is_folder: Bool) -> Bool { is_folder and survey.is_hidden(path) }
 
 fn Watcher.follow(edit self) {
-  @refresh(Set.of([""]))
+  @refresh(Set.of([""]), is_first: true)
   var next_reread = Clock.monotonic() + reread_interval
   while not tasks.is_canceled() {
     if @has_lost_top() { fail io.error(@top, :missing) }
@@ -144,7 +145,7 @@ fn Watcher.notice(edit self, change: Change, now: MonotonicTime) {
 }
 
 // Brings the project up to date with these paths, and with all that's below them.
-fn Watcher.refresh(edit self, paths: Set<Text>) {
+fn Watcher.refresh(edit self, paths: Set<Text>, is_first: Bool = false) {
   // A listing can't show the files that have gone from a folder, so those are asked for by name.
   known = @project.tally.stations.keys() + @project.problems.keys() + @renames.new_names()
   known_below = known.filter(name => survey.any_enclosing(name, path => paths.has(path)))
@@ -157,8 +158,10 @@ fn Watcher.refresh(edit self, paths: Set<Text>) {
   @renames.find_strays(findings)
 
   // That only catches the changes that have been reported by now, and that say a file is open.
+  var doubtful = @renames.doubtful(findings, @project.tally)
+  if is_first { doubtful.append(saves.under_way(@top, findings, @renames)) }
   now = Clock.monotonic()
-  for name in @renames.doubtful(findings, @project.tally) { @pending.put_off(name, now) }
+  for name in doubtful { @pending.put_off(name, now) }
   findings.retain((name, _) => not @pending.covers(name))
   @renames.find_silent_moves(findings, @project.tally)
   @renames.find_unchanged(findings)

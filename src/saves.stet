@@ -1,0 +1,76 @@
+// Waits out the saves that are under way as a run starts, of which Linux has reported nothing. Such
+// a file may be missing, empty or half written. If that were counted, and the save then brought a
+// typo, the station's earlier readings would be gone.
+import io
+import tasks
+import ./pending { open_file_time, settle_time }
+import ./renames { Renames }
+import ./survey { Found }
+
+// The same as `survey.still_there`, but a file has to stay missing to be left out.
+pub fn still_there(top: Path, names: [Text]) -> Map<Text, io.Stat?> {
+  var stats = survey.still_there(top, names)
+  missing = names.filter(name => not stats.has(name))
+  if missing.is_empty() { return stats }
+  _ = tasks.sleep(settle_time)
+  for name, stat in survey.still_there(top, missing) { stats[name] = stat }
+  stats
+}
+
+// The stations that a run's first look found with fewer readings than they had, in a file that may
+// not be whole.
+pub fn under_way(top: Path, findings: Map<Text, Found>, renames: Renames) -> List<Text> {
+  folder = io.Folder.open_to_read(top)
+  findings.filter_map((name, found) => {
+    is_at_risk = renames.would_shorten(name, found) and is_whole(folder, name, found) != true
+    if is_at_risk { name } else { none }
+  })
+}
+
+// None if that can't be told, as for another user's file.
+fn is_whole(folder: io.Folder, name: Str, found: Found) -> Bool? {
+  stat = found.stamp?.stat else return false
+  if stat.size == 0 { return false }
+
+  // In this order, a writer that has finished since the look is noticed too.
+  (is_open, now) = (folder.is_open_for_writing(name), folder.stat(name)) catch _ { return none }
+  if now == stat { is_open.map(open => not open) } else { false }
+}
+
+// Looks at the whole project for a single count. Those stations whose saves may be under way share
+// one wait, and are then looked at again.
+pub fn look_at_all(top: Path, edit renames: Renames) -> Map<Text, Found> {
+  var findings = survey.look_at(top, renames.new_names() + [""], () => {})
+  renames.find_unchanged(findings)
+  var later = look_after(open_file_time, top, under_way(top, findings, renames))
+  if later.is_empty() { return findings }
+  gone = later.filter((name, found) => found.stamp is none and findings[name].stamp is not none)
+  for name, found in look_after(settle_time, top, gone.keys()) { later[name] = found }
+
+  // A file that's found again unchanged counts as it was found, and only under that name.
+  stamps = Set.of(findings.filter_map((_, found) => found.stamp))
+  later.retain((_, found) => not (found.stamp is some(known) and stamps.has(known)))
+  renames.find_unchanged(later)
+  folder = io.Folder.open_to_read(top)
+  for name, found in later {
+    // If another save has begun, there's no more time to wait, so the station stays as it was.
+    is_in_next_save = found.stamp is not none
+      and renames.would_shorten(name, found)
+      and is_whole(folder, name, found) == false
+    findings[name] = if is_in_next_save and renames.remembered(name) is some(readings) {
+      Found { ..found, finding: :readings(readings) }
+    } else {
+      found
+    }
+  }
+
+  findings
+}
+
+// What's at these names after a wait, if there are any, and not what's below them.
+fn look_after(wait: Duration, top: Path, names: [Text]) -> Map<Text, Found> {
+  if names.is_empty() { return Map() }
+  _ = tasks.sleep(wait)
+  wanted = Set.of(names)
+  survey.look_at(top, names, () => {}).filter((name, _) => wanted.has(name))
+}
