@@ -2488,3 +2488,37 @@ test "stations that are emptied together share one wait, and then lose their rea
     expect_count("p --out net", 1, "{both}, 0 joint poles, {one}", "a.txt:1:")
   })
 }
+
+fn touch(path: Path) {
+  now = system.FileTime.of(Clock.now())
+  file_details.set_times(path, now, now)
+}
+
+// Starts a watcher, and takes these steps while its first look hangs at p/a.txt.
+fn start_disturbed(steps: fn()) -> HostProcess {
+  // With something remembered, the project is listed before it's watched, and p/n after p/a.txt.
+  is_listed_first = read_file_bytes("o/.last-good") is not none
+  main_host().set_disk_fault(:stalled(if is_listed_first { "p/n" } else { "p/a.txt" }))
+  watcher = start_command("p --out o --radius 10")
+  pause(100ms)
+  main_host().set_disk_fault(:stalled("p/a.txt"))
+  pause(150ms)
+  act(steps)
+  main_host().set_disk_fault(:ok)
+  watcher
+}
+
+test "a watch whose project folder is touched as it starts has every station in its first count"
+    with scenarios {
+  with_files([("p/a.txt", "bedding 045 30\n"), ("p/n/b.txt", "joint 120 85\n")], () => {
+    count_after(false, () => {})
+    watcher = start_disturbed(() => touch("p"))
+    for _ in 0..20 {
+      pause(50ms)
+      expect read_file("o/stereonet.html") is some(html) and html.contains("<h1>2 stations,")
+    }
+
+    expect_grids([bed, joint])
+    expect watcher.stdout() == "2 stations, 1 bedding pole, 1 joint pole\n"
+  })
+}
