@@ -2501,7 +2501,7 @@ fn start_disturbed(steps: fn()) -> HostProcess {
   main_host().set_disk_fault(:stalled(if is_listed_first { "p/n" } else { "p/a.txt" }))
   watcher = start_command("p --out o --radius 10")
   pause(100ms)
-  main_host().set_disk_fault(:stalled("p/a.txt"))
+  if is_listed_first { main_host().set_disk_fault(:stalled("p/a.txt")) }
   pause(150ms)
   act(steps)
   main_host().set_disk_fault(:ok)
@@ -2520,5 +2520,98 @@ test "a watch whose project folder is touched as it starts has every station in 
 
     expect_grids([bed, joint])
     expect watcher.stdout() == "2 stations, 1 bedding pole, 1 joint pole\n"
+  })
+}
+
+// What may happen in a project without changing its quiet stations, which hold all of its bedding.
+type Disturbance =
+  | touch_project
+  | touch_folder
+  | change_folder_mode
+  | save_other(Editor)
+  | remove_other
+  | rename_other_folder
+  | add_station
+
+type Disturbances = List<(Disturbance, Gap)> where it.size <= 4
+
+fn disturb(disturbances: Disturbances) {
+  for (disturbance, gap) in disturbances {
+    match disturbance {
+      :touch_project => touch("p")
+      :touch_folder => touch("p/n")
+      :change_folder_mode => file_details.chmod("p/n", 0o750)
+      :save_other(editor) => if io.exists("p/n/other.txt") {
+        save_as(editor, "p/n/other.txt", "joint 120 85\n")
+      }
+      :remove_other => io.remove("p/n/other.txt")
+      :rename_other_folder => if io.exists("p/s") {
+        rename("p/s", "p/t")
+      } else {
+        rename("p/t", "p/s")
+      }
+      :add_station => io.save("p/n/new.txt", "joint 120 85\n")
+    }
+
+    pause(gap.time)
+  }
+}
+
+fn with_quiet_stations(scene: fn()) {
+  files: [(Str, [u8])] = [
+    ("p/a.txt", "bedding 045 30\n"),
+    ("p/n/b.txt", "bedding 045 30\n"),
+    ("p/n/other.txt", "joint 120 85\n"),
+    ("p/s/c.txt", "joint 120 85\n"),
+  ]
+  with_files(files, scene)
+}
+
+fn expect_quiet_stations_in_every_count(watcher: HostProcess) {
+  pause(3s)
+  counts = pole_counts(watcher)
+  expect not counts.is_empty() and counts.all(((beds, _)) => beds == 2)
+}
+
+test "whatever else happens as a watch starts or later, every count has the quiet stations" (
+  during_first_look: Disturbances,
+  later: Disturbances,
+  has_run_before: Bool,
+) with scenarios {
+  with_quiet_stations(() => {
+    if has_run_before {
+      count_after(false, () => {})
+    }
+
+    watcher = start_disturbed(() => disturb(during_first_look))
+    act(() => disturb(later))
+    expect_quiet_stations_in_every_count(watcher)
+  })
+}
+
+test "the first count has a station that's empty, and one that was touched a moment ago"
+    with scenarios {
+  with_files([("p/a.txt", "bedding 045 30\n"), ("p/b.txt", ""), ("p/c.txt", "joint 1 2")], () => {
+    watcher = start_disturbed(() => touch("p/c.txt"))
+    pause(3s)
+    expect watcher.stdout() == "3 stations, 1 bedding pole, 1 joint pole\n"
+  })
+}
+
+test "a station stays in the count when it gets a hard link just as its folder is touched"
+    with scenarios {
+  with_quiet_stations(() => {
+    watcher = start_command("p --out o")
+    pause(1s)
+    act(() => {
+      file_details.make_hard_link("p/n/b.txt", "p/link.txt")
+      for _ in 0..30 {
+        pause(100ms)
+        touch("p/n")
+      }
+    })
+
+    pause(1s)
+    expect pole_counts(watcher) == [(2, 2), (3, 2)]
   })
 }
