@@ -17,6 +17,7 @@ None.
 11. Counted alone as a station file, `readings.txt` gives exactly the project's grids.
 12. The joint sets are the same at every radius.
 13. A typo never costs a station its readings because a different station arrived, or because a count ran during a short save.
+14. A good, readable station that nobody has changed or moved since the start is in every count that's printed or saved.
 
 ## Other rules
 - A pole is a line, so its angle to a node is at most 90°, and a circle that crosses the rim goes on at the opposite side.
@@ -37,6 +38,7 @@ None.
 - A file is read once it has been left alone for 250 ms, or for 2 s if its writer still has it open, and within about 5 s if it never stops changing. That look waits up to 5 s more for the end of a save that's under way, and what it finds is dropped if the file changes as it's read. One that's missing for over 250 ms during a save counts as deleted, and one that's left half written counts as it stands.
 - A file that's found empty, or gone with no report from Linux, only counts as that 2 s later, in case it's being saved or the report is still queued.
 - As a run starts, a station that's found with fewer readings than were remembered is looked at again 2 s later, if its file is empty or may still be open. With `--once` they all share one wait, and one that's then in another save keeps its readings for that run. A remembered file that's missing gets 250 ms to come back.
+- A watch leaves the last run's output as it is until it has counted every station that it found at the start. That includes the 2 s for a newly empty one. One that's changed meanwhile is waited for up to 3 s more.
 - A save can't take long. A file that stays empty for about 4 s while it's open, as with `cat > s01.txt`, counts as empty, and a typo then keeps no readings. A half-written one counts as it stands after 2 s, or after 250 ms if it's moved.
 - A file that changes every 10 ms or oftener is never read whole, so it stays as it was counted until it pauses, with no warning.
 - The whole project is read again each minute, since Linux doesn't report some edits, such as those made from another machine on a network share.

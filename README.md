@@ -29,7 +29,7 @@ The readings follow the file when it's moved. But Linux doesn't report every mov
 
 Each station's last good readings are remembered in **net/.last-good**, by the watch and by `--once`. At the start, a file that's broken or can't be read has those that were remembered for its path. So a broken file that's renamed while the program is off, or in its last half second, counts for nothing until it's mended. Another project gets nothing from that file, and replaces it.
 
-An edit shows in under a second, and an empty file in about two. A million readings take about four seconds to count at the start, and about twelve if they're all changed or moved at once. Other edits wait meanwhile.
+An edit shows in under a second, and an empty file in about two. A million readings take about four seconds to count at the start, and about twelve if they're all changed or moved at once. Other edits wait meanwhile. Until the first count is whole, the last run's output stays.
 
 ## Domains
 
@@ -102,6 +102,7 @@ What's saved:
 - That the held readings are what the files say: parsing, deciding when to look, and carrying earlier readings through saves and moves. Drawn edits, typos and moves by two geologists at once are compared with a plain recount on a simulated disk, and drawn renumberings must never show a reading twice. Drawn files of one size and time, on reused inodes, must each keep their own readings. Fixed cases run on a real one too, with up to 20,000 stations.
 - That .last-good holds the right readings, and that damage and other projects are told apart. Drawn days of edits, shutdowns, kills and power cuts are compared with a plain model, and a count is failed at each of its file operations.
 - That a run which starts during short saves keeps the station's readings, for drawn editors and moments.
+- That every count, including a watch's first, has the stations that nobody has touched, whatever is drawn to happen around them.
 - The results. Eigenvectors are checked against their definition, joint sets against a plain search, and each limit and half at its edge. After drawn edits, the results must equal those of a fresh count in another order, and at another radius, and each domain's those of its files alone.
 - Which domains there are, their order and their summaries, and that a moved station is in its new one.
 - The list's lines, their order and their marks. Lists of drawn names and numbers must read back as the same readings and give the same grids, and after two geologists' drawn edits the list is compared with a plain model. A signal leaves it in step with grids.csv, and a reader on a real disk never finds it in part.

@@ -52,7 +52,7 @@ fn count_once(
     _ = project.record(name, found.finding)
   }
 
-  for name in renames.take_left_behind(Pending()) {
+  for name in renames.take_left_behind(top, Pending()) {
     if project.problems.has(name) { project.drop_readings(name) }
   }
 

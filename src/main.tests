@@ -1395,7 +1395,7 @@ test "a watcher that's ended as it starts forgets nothing" with scenarios {
   with_watcher(first => {
     shut_down(first)
 
-    // An empty file isn't counted for 2 s, so the first grids are written without it.
+    // An empty file isn't counted for 2 s, so the watcher is ended before its first count.
     act(() => io.save("p/a.txt", ""))
     second = start_command("p --out o --radius 10")
     pause(delay)
@@ -2613,5 +2613,39 @@ test "a station stays in the count when it gets a hard link just as its folder i
 
     pause(1s)
     expect pole_counts(watcher) == [(2, 2), (3, 2)]
+  })
+}
+
+test "a station that never stops changing only holds up the first count for a while"
+    with scenarios {
+  with_quiet_stations(() => {
+    watcher = start_disturbed(() => touch("p/n/other.txt"))
+    act(() => {
+      for _ in 0..700 {
+        touch("p/n/other.txt")
+        pause(5ms)
+      }
+    })
+
+    expect pole_counts(watcher) == [(2, 1)]
+  })
+}
+
+test "touches don't hold up the first count, and a folder that's closed during it is noticed"
+    with scenarios {
+  with_quiet_stations(() => {
+    watcher = start_disturbed(() => touch("p"))
+    act(() => {
+      for _ in 0..100 {
+        touch("p")
+        pause(5ms)
+      }
+    })
+
+    expect pole_counts(watcher) == [(2, 2)]
+    shut_down(watcher)
+    second = start_disturbed(() => file_details.chmod("p/s", 0))
+    pause(1s)
+    expect second.stdout().ends_with("2 joint poles, 2 files need attention\n")
   })
 }

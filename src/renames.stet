@@ -481,17 +481,16 @@ fn Renames.origin_of(edit self, name: Str, found: Found) -> Origin? {
 
 // Call this once a look's findings are recorded. Returns the stations whose readings have moved to
 // another, and must be taken from them.
-pub fn Renames.take_left_behind(edit self, pending: Pending) -> List<Text> {
+pub fn Renames.take_left_behind(edit self, top: Path, pending: Pending) -> List<Text> {
   var names = List<Text>()
   for (name, home) in @origins.left_behind() {
-    if pending.covers(name) {
+    if @is_hard_link(name, home.name, top, pending) {
+      @origins.forget_move(name)
+      continue
+    } else if pending.covers(name) {
       // Until one end of a move has been looked at, the readings are counted where they were.
       if pending.covers(home.name) and not home.is_final { continue }
       _ = @seen.swap_remove(name)
-    } else if name != home.name and @seen.get(name) == @seen.get(home.name) {
-      // It's a hard link, and no move.
-      @origins.forget_move(name)
-      continue
     } else if @stats.swap_remove(name) is some(stat) {
       _ = @by_stat.swap_remove(stat)
     }
@@ -501,6 +500,14 @@ pub fn Renames.take_left_behind(edit self, pending: Pending) -> List<Text> {
   }
 
   names
+}
+
+// Whether one file is under both names, so that there was no move. If the first name is due to be
+// read again, that may only be because its folder was touched, so the disk is asked.
+fn Renames.is_hard_link(self, name: Str, other: Str, top: Path, pending: Pending) -> Bool {
+  if name == other or @seen.get(name) != @seen.get(other) { return false }
+  if not pending.covers(name) { return true }
+  @seen.get(name) is some(some(seen)) and survey.is_in_place(top, name, seen.stat)
 }
 
 // Call this after each look. What's known of a name is dropped once that name has settled, however

@@ -81,6 +81,11 @@ pub fn still_there(top: Path, names: [Text]) -> Map<Text, io.Stat?> {
   stats
 }
 
+// Whether this file is still at this name, unchanged. False if that can't be told.
+pub fn is_in_place(top: Path, name: Str, stat: io.Stat) -> Bool {
+  (io.Folder.open_to_read(top).stat(name) == stat) catch _ { false }
+}
+
 // Whether a look at the project goes into this folder. Comparing the two paths wouldn't do, since a
 // disk may ignore case, or be mounted twice.
 pub fn goes_into(top: Path, folder: Path) -> Bool {

@@ -3,6 +3,7 @@ import file_watch { TreeWatch }
 import io
 import tasks
 import unix { Change }
+import ./first_count { FirstCount }
 import ./last_good { LastGood, ProjectId }
 import ./output { Output }
 import ./pending { Pending }
@@ -34,6 +35,8 @@ type Watcher {
   project: Project,
   pending: Pending = Pending(),
   renames: Renames,
+  // Until this is none, nothing is saved, and the last run's output stays.
+  first_count: FirstCount? = FirstCount(),
   is_saved: Bool = false,
   // A look can change what's to be remembered, though it changes nothing that's shown.
   is_remembered: Bool = false,
@@ -93,13 +96,14 @@ pub fn run(
 fn is_skipped(path: [u8], is_folder: Bool) -> Bool { is_folder and survey.is_hidden(path) }
 
 fn Watcher.follow(edit self) {
-  @refresh(Set.of([""]), is_first: true)
+  @refresh(Set.of([""]))
   var next_reread = Clock.monotonic() + reread_interval
   while not tasks.is_canceled() {
     if @has_lost_top() { fail io.error(@top, :missing) }
     if @is_saved and not @out.is_as_saved() { @is_saved = false }
     if @is_saved and not @is_remembered { @remember() }
-    if not @is_saved { @save() }
+    @end_start_if_due()
+    if not @is_saved and @first_count is none { @save() }
     @renew_if_due()
     if @pending.is_empty() {
       wake_in = min(next_reread - Clock.monotonic(), check_interval)
@@ -115,6 +119,14 @@ fn Watcher.follow(edit self) {
     due = @pending.take_due(Clock.monotonic())
     if not due.is_empty() { @refresh(due) }
   }
+}
+
+fn Watcher.end_start_if_due(edit self) {
+  edit first = @first_count else return
+  now = Clock.monotonic()
+  if not first.is_due(@pending, now) { return }
+  for _, touch in first.touches { @pending.notice(touch, now) }
+  @first_count = none
 }
 
 // Linux doesn't report that the project's path leads elsewhere, as when a folder above it is moved.
@@ -140,16 +152,18 @@ fn Watcher.receive_for(edit self, time: Duration) {
 
 fn Watcher.notice(edit self, change: Change, now: MonotonicTime) {
   if change.kind is :watch_ended { fail io.error(@top, :missing) }
+  if edit @first_count is some(first) and first.holds_back(change) { return }
   @pending.notice(change, now)
   @renames.notice(change, @project.tally)
 }
 
 // Brings the project up to date with these paths, and with all that's below them.
-fn Watcher.refresh(edit self, paths: Set<Text>, is_first: Bool = false) {
+fn Watcher.refresh(edit self, paths: Set<Text>) {
   // A listing can't show the files that have gone from a folder, so those are asked for by name.
   known = @project.tally.stations.keys() + @project.problems.keys() + @renames.new_names()
   known_below = known.filter(name => survey.any_enclosing(name, path => paths.has(path)))
   var findings = survey.look_at(copy @top, known_below + paths.keys(), () => @renew_if_due())
+  if edit @first_count is some(first) { first.note_look(findings) }
 
   // A file that changed while it was being read may have been caught halfway through a save. It
   // will be read again, so what was found this time is dropped.
@@ -159,7 +173,7 @@ fn Watcher.refresh(edit self, paths: Set<Text>, is_first: Bool = false) {
 
   // That only catches the changes that have been reported by now, and that say a file is open.
   var doubtful = @renames.doubtful(findings, @project.tally)
-  if is_first { doubtful.append(saves.under_way(@top, findings, @renames)) }
+  if @first_count is not none { doubtful.append(saves.under_way(@top, findings, @renames)) }
   now = Clock.monotonic()
   for name in doubtful { @pending.put_off(name, now) }
   findings.retain((name, _) => not @pending.covers(name))
@@ -172,7 +186,7 @@ fn Watcher.refresh(edit self, paths: Set<Text>, is_first: Bool = false) {
     @record(name, found)
   }
 
-  for name in @renames.take_left_behind(@pending) { @drop_moved(name) }
+  for name in @renames.take_left_behind(@top, @pending) { @drop_moved(name) }
   @pending.forget_settled()
   @renames.forget_settled(@pending)
   @is_remembered = false

@@ -35,3 +35,14 @@ for file in p/7/*.txt p/0/0.txt; do echo oops >> "$file"; done
 start_watcher net
 wait_for last_said '20,000 stations, 11 bedding poles, 399,980 joint poles, 201 files need attention'
 cmp before net/grids.csv
+
+# However often the project folder is touched as a watch starts, its first count has every station.
+kill -KILL $watcher
+wait $watcher 2> /dev/null || true
+rm said
+start_watcher net
+has_counted() { touch p; [ -s said ]; }
+wait_for has_counted
+[ "$(head -n 1 said)" = \
+  '20,000 stations, 11 bedding poles, 399,980 joint poles, 201 files need attention' ]
+cmp before net/grids.csv
