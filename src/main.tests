@@ -2649,3 +2649,27 @@ test "touches don't hold up the first count, and a folder that's closed during i
     expect second.stdout().ends_with("2 joint poles, 2 files need attention\n")
   })
 }
+
+// Does what only a geologist with more rights than the watcher could.
+fn behind_closed_doors(watcher: HostProcess, steps: fn()) {
+  watcher.signal(:stop)
+  main_host().edit_disk(disk => { disk.ignores_modes = true })
+  act(steps)
+  main_host().edit_disk(disk => { disk.ignores_modes = false })
+  watcher.signal(:cont)
+}
+
+test "a station that's renamed in a folder that can't be read is counted once" with scenarios {
+  (from, to) = each(("north/day/s01.txt", "north/day/s02.txt"), ("north/day", "north/night"))
+  with_files([("p/north/day/s01.txt", "bedding 045 30\n")], () => {
+    watcher = start_command("p --out o --radius 10")
+    expect_grids([bed])
+    act(() => file_details.chmod(notebook.in_project(from.cut_last('/').0), 0))
+    expect_grids([bed])
+    behind_closed_doors(watcher, () => rename(notebook.in_project(from), notebook.in_project(to)))
+    expect_grids([bed])
+    expect watcher.stdout().lines().all(line => line.starts_with("1 station, 1 bedding pole,"))
+    shut_down(watcher)
+    expect_restart([bed])
+  })
+}
