@@ -2673,3 +2673,85 @@ test "a station that's renamed in a folder that can't be read is counted once" w
     expect_restart([bed])
   })
 }
+
+// What's done in the closed folder p/n, which has one subfolder.
+type ClosedStep =
+  | rename(Number)
+  | renumber(Number)  // A file that was never good takes its old name.
+  | move_in_or_out_of_subfolder(Number)
+  | rename_subfolder
+  | wait_for_reread
+  | restart
+
+type ClosedSteps = List<(ClosedStep, Gap)> where it.size <= 5
+
+// `places` has each station's file name, and whether it's in the subfolder.
+data ClosedFolder { subfolder: Text, places: List<(Text, Bool)> }
+
+fn ClosedFolder.path(self, number: Number) -> Path {
+  (name, is_below) = @places[number]
+  if is_below { "p/n/{@subfolder}/{name}" } else { "p/n/{name}" }
+}
+
+fn ClosedFolder.move(edit self, step: ClosedStep, new_name: Str) {
+  match step {
+    :rename(number) | :renumber(number) => {
+      from = @path(number)
+      @places[number].0 = "{new_name}.txt"
+      rename(from, @path(number))
+      if step is :renumber(_) { save_as(:overwrites, from, "oops") }
+    }
+    :move_in_or_out_of_subfolder(number) => {
+      from = @path(number)
+      @places[number] = ("{new_name}.txt", not @places[number].1)
+      rename(from, @path(number))
+    }
+    :rename_subfolder => {
+      rename("p/n/{@subfolder}", "p/n/{new_name}")
+      @subfolder = new_name
+    }
+    :wait_for_reread | :restart => {}
+  }
+}
+
+fn check_closed_folder(steps: ClosedSteps) {
+  files: [(Str, [u8])] = [
+    ("p/n/a.txt", "bedding 045 30\n"),
+    ("p/n/day/b.txt", "joint 120 85\n"),
+    ("p/n/day/c.txt", "bedding 020 30\n"),
+  ]
+  readings = [bed, joint, FieldReading { ..bed, strike: 20 }]
+  with_files(files, () => {
+    var watcher = start_command("p --out o --radius 10")
+    pause(1s)
+    act(() => file_details.chmod("p/n", 0))
+    pause(1s)
+    var closed = ClosedFolder {
+      subfolder: "day",
+      places: [("a.txt", false), ("b.txt", true), ("c.txt", true)],
+    }
+
+    for at, (step, gap) in steps {
+      behind_closed_doors(watcher, () => closed.move(step, "new{at}"))
+      pause(if step is :wait_for_reread { 1m } else { gap.time })
+      if step is :restart {
+        expect pole_counts(watcher).all(counts => counts == (2, 1))
+        end(watcher, :killed)
+        watcher = start_command("p --out o --radius 10")
+      }
+    }
+
+    expect_grids(readings)
+    expect pole_counts(watcher).all(counts => counts == (2, 1))
+    act(() => file_details.chmod("p/n", 0o755))
+    pause(2s)
+    expect_grids(readings)
+    expect pole_counts(watcher).all(counts => counts is (some(0..=2), some(0..=1)))
+  })
+}
+
+test "however stations are moved in a closed folder, every count has each reading once" (
+  steps: ClosedSteps,
+) with scenarios {
+  check_closed_folder(steps)
+}
