@@ -28,10 +28,11 @@ None.
 - Symbolic links aren't followed. A link, pipe or device with a station's name is reported, and counts for nothing even if a station had that name before.
 - A file with any bad line gives no new readings, even from its good lines. An empty file is a station with no readings.
 - A file or folder that can't be read is reported, and keeps its earlier readings as a broken file does.
+- In a folder that can't be read, a station is counted under its new name if Linux reports both ends of its move. Otherwise it stays under its old one, even if it's deleted, until the folder can be read.
 - A broken file's earlier readings follow it when it's renamed or moved within the project, and go when it's deleted.
 - A file is unchanged if it has the same inode, size, time and contents, and the same time of creation where the disk records that. Where it doesn't, a new file that matches a station's last good version in all the rest, and has the very same readings, is taken for it. That's a limit on rule 13.
 - When Linux doesn't report a move, a file is known by being unchanged, else by its inode and time of creation, else by its name, else by its inode. Where Linux reports nothing at all, as for edits from another machine, the inode isn't used by itself, since it may have been freed and reused in the minute between two looks.
-- Two files that are swapped in one step, as by `mv --exchange`, are reported just as one being moved over the other and back. So the second loses its earlier readings if its typo is under 250 ms old. If both typos are, both files get the first one's readings. The owner has accepted that exception to rule 7.
+- Two files that are swapped in one step, as by `mv --exchange`, are reported just as one being moved over the other and back. So the second loses its earlier readings if its typo is under 250 ms old. If both typos are, both files get the first one's readings. The owner has accepted that exception to rule 7. In a folder that can't be read, the second file always loses them.
 - Renumbering while the program is off counts a station once if its last good file is found unchanged under another name. If that was also edited meanwhile, or was itself broken and is mended later, nothing links the two, and a broken file at its old path keeps the old readings until it's mended. The owner has accepted that limit on rule 7.
 - A broken file that takes a station's name, while it's there or within 250 ms of its going, is a save of that station. It keeps that station's readings, unless it brings earlier ones of its own.
 - Readings that have moved to another station's name are counted only there. A backup such as `s02.txt~` isn't a station, so it takes nothing. But if a last good version turns up unchanged under a station's name, however much later, the broken file that kept its readings loses them.

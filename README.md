@@ -99,7 +99,7 @@ What's saved:
 ## What's only tested
 
 - That poles point the right way, and that the counts agree with the true angle in degrees, on the circle's edge and across the rim too.
-- That the held readings are what the files say: parsing, deciding when to look, and carrying earlier readings through saves and moves. Drawn edits, typos and moves by two geologists at once are compared with a plain recount on a simulated disk, and drawn renumberings must never show a reading twice. Drawn files of one size and time, on reused inodes, must each keep their own readings. Fixed cases run on a real one too, with up to 20,000 stations.
+- That the held readings are what the files say: parsing, deciding when to look, and carrying earlier readings through saves and moves. Drawn edits, typos and moves by two geologists at once are compared with a plain recount on a simulated disk, and drawn renumberings, and drawn moves in a folder that can't be read, must never show a reading twice. Drawn files of one size and time, on reused inodes, must each keep their own readings. Fixed cases run on a real one too, with up to 20,000 stations.
 - That .last-good holds the right readings, and that damage and other projects are told apart. Drawn days of edits, shutdowns, kills and power cuts are compared with a plain model, and a count is failed at each of its file operations.
 - That a run which starts during short saves keeps the station's readings, for drawn editors and moments.
 - That every count, including a watch's first, has the stations that nobody has touched, whatever is drawn to happen around them.

@@ -2669,6 +2669,7 @@ test "a station that's renamed in a folder that can't be read is counted once" w
     behind_closed_doors(watcher, () => rename(notebook.in_project(from), notebook.in_project(to)))
     expect_grids([bed])
     expect watcher.stdout().lines().all(line => line.starts_with("1 station, 1 bedding pole,"))
+    expect read_file("o/stereonet.html") is some(html) and not html.contains("{from}: ")
     shut_down(watcher)
     expect_restart([bed])
   })
@@ -2754,4 +2755,8 @@ test "however stations are moved in a closed folder, every count has each readin
   steps: ClosedSteps,
 ) with scenarios {
   check_closed_folder(steps)
+}
+
+test "so it has if a subfolder is renamed again just as it's looked at" with scenarios {
+  check_closed_folder([(:rename_subfolder, :as_it_settles), (:rename_subfolder, :as_it_settles)])
 }

@@ -46,6 +46,8 @@ pub type Renames {
   moved_away: Map<Int, Departure> = Map(),
   // Folders that were made or renamed, and haven't settled yet.
   new_folders: Set<Text> = Set(),
+  // Folders that were moved away, and haven't settled yet.
+  left_folders: Set<Text> = Set(),
   // The files of a renamed folder that haven't been listed under their new names.
   unlisted: Map<Text, Past> = Map(),
   strays: List<Stray> = [],
@@ -162,8 +164,13 @@ pub fn Renames.notice(edit self, change: Change, tally: Tally) {
 
 fn Renames.notice_folder(edit self, change: Change, name: Str, tally: Tally) {
   prefix = "{name}/"
-  if change.kind is :created | :moved_here { @new_folders.add(name) }
+  if change.kind is :created | :moved_here {
+    @new_folders.add(name)
+    _ = @left_folders.swap_remove(name)
+  }
+
   if change.kind is :moved_away {
+    @left_folders.add(name)
     below = (@seen.keys() + @by_new_name.keys()).filter(file => file.starts_with(prefix))
     @identify(below)
     @depart(change.move_id, name, Set.of(below).keys(), tally)
@@ -333,7 +340,12 @@ pub fn Renames.doubtful(self, findings: Map<Text, Found>, tally: Tally) -> List<
 
     // The two ends of an unreported move have to stay in one look.
     is_in_move = @has_vanished(name, found) or (has_any_vanished and @has_appeared(name, found))
-    if is_newly_empty or is_in_move { name } else { none }
+
+    // So do those of a move in a closed folder, where the readings can't be had from the file.
+    is_ahead_of_move = found.is_out_of_reach()
+      and @origins.other_home(@origins.of(name), name) is some(home)
+      and not findings.has(home.name)
+    if is_newly_empty or is_in_move or is_ahead_of_move { name } else { none }
   })
 }
 
@@ -414,6 +426,15 @@ pub fn Renames.find_unchanged(edit self, findings: Map<Text, Found>) {
   }
 
   @by_stat.retain((_, past) => not @origins.is_taken_over(past.origin))
+}
+
+// In a folder that can't be entered, every name seems to be that of a file that can't be read. One
+// that Linux says has gone is taken to have, unless its readings would then be counted nowhere.
+pub fn Renames.find_departed(self, edit findings: Map<Text, Found>, tally: Tally) {
+  for name, edit found in findings {
+    has_gone = found.is_out_of_reach() and (@left_folders.has(name) or @emptied.has(name))
+    if has_gone and @carried(name, tally)?.readings is none { found.finding = :no_station }
+  }
 }
 
 fn Renames.give_up_on_unlisted(edit self) {
@@ -505,9 +526,11 @@ pub fn Renames.take_left_behind(edit self, top: Path, pending: Pending) -> List<
 // Whether one file is under both names, so that there was no move. If the first name is due to be
 // read again, that may only be because its folder was touched, so the disk is asked.
 fn Renames.is_hard_link(self, name: Str, other: Str, top: Path, pending: Pending) -> Bool {
-  if name == other or @seen.get(name) != @seen.get(other) { return false }
-  if not pending.covers(name) { return true }
-  @seen.get(name) is some(some(seen)) and survey.is_in_place(top, name, seen.stat)
+  // Two names that can't be reached have no Stamps, which doesn't make them alike.
+  some(some(seen)) = @seen.get(name) else return false
+  name != other
+    and @seen.get(other) == some(some(seen))
+    and (not pending.covers(name) or survey.is_in_place(top, name, seen.stat))
 }
 
 // Call this after each look. What's known of a name is dropped once that name has settled, however
@@ -516,6 +539,7 @@ pub fn Renames.forget_settled(edit self, pending: Pending) {
   @by_new_name.retain((name, _) => may_change(name, pending))
   @emptied.retain(name => may_change(name, pending))
   @new_folders.retain(name => pending.covers(name))
+  @left_folders.retain(name => pending.covers(name))
   if @new_folders.is_empty() and @by_new_name.all((_, past) => past.turned_up is none) {
     @strays.clear()
   }

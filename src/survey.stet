@@ -26,6 +26,8 @@ pub fn any_enclosing(path: Str, test: fn(Str) -> Bool) -> Bool {
 // `stamp` is none if there's nothing at the path, or it can't be reached.
 pub data Found { finding: Finding, stamp: Stamp? }
 
+pub fn Found.is_out_of_reach(self) -> Bool { @stamp is none and @finding is :problem(_) }
+
 // Looks at each of these paths in the project, and at all that's below those that are folders. The
 // path "" is the project folder, and a problem with that one is a failure. That can take long, so
 // `meanwhile` is called before each path.

@@ -179,6 +179,7 @@ fn Watcher.refresh(edit self, paths: Set<Text>) {
   findings.retain((name, _) => not @pending.covers(name))
   @renames.find_silent_moves(findings, @project.tally)
   @renames.find_unchanged(findings)
+  @renames.find_departed(edit findings, @project.tally)
   for name, found in findings {
     // A signal can't wait for the end of a long count. Nothing is saved after one.
     if not tasks.yield_now() { return }
