@@ -1,7 +1,7 @@
 # Notes
 
 ## Open questions
-None.
+- Is this limit on rule 13 acceptable? On a disk that doesn't record when a file was made, a new file with a broken station's old inode, size and time, and its very same readings, can't be told from its last good version under a new name. Rules 7 and 13 then clash, and for now it's taken as moved.
 
 ## Rules that must always hold
 1. Every grid equals what a full recount of the current files would give, with a broken or unreadable file counted as its last good version. With no such file, the grids are a plain recount, whatever was remembered.
@@ -30,19 +30,19 @@ None.
 - A file or folder that can't be read is reported, and keeps its earlier readings as a broken file does.
 - In a folder that can't be read, a station is counted under its new name if Linux reports both ends of its move. Otherwise it stays under its old one, even if it's deleted, until the folder can be read.
 - A broken file's earlier readings follow it when it's renamed or moved within the project, and go when it's deleted.
-- A file is unchanged if it has the same inode, size, time and contents, and the same time of creation where the disk records that. Where it doesn't, a new file that matches a station's last good version in all the rest, and has the very same readings, is taken for it. That's a limit on rule 13.
+- A file is unchanged if it has the same inode, size, time and contents, and the same time of creation where the disk records that.
 - When Linux doesn't report a move, a file is known by being unchanged, else by its inode and time of creation, else by its name, else by its inode. Where Linux reports nothing at all, as for edits from another machine, the inode isn't used by itself, since it may have been freed and reused in the minute between two looks.
 - Two files that are swapped in one step, as by `mv --exchange`, are reported just as one being moved over the other and back. So the second loses its earlier readings if its typo is under 250 ms old. If both typos are, both files get the first one's readings. The owner has accepted that exception to rule 7. In a folder that can't be read, the second file always loses them.
 - Renumbering while the program is off counts a station once if its last good file is found unchanged under another name. If that was also edited meanwhile, or was itself broken and is mended later, nothing links the two, and a broken file at its old path keeps the old readings until it's mended. The owner has accepted that limit on rule 7.
 - A broken file that takes a station's name, while it's there or within 250 ms of its going, is a save of that station. It keeps that station's readings, unless it brings earlier ones of its own.
 - Readings that have moved to another station's name are counted only there. A backup such as `s02.txt~` isn't a station, so it takes nothing. But if a last good version turns up unchanged under a station's name, however much later, the broken file that kept its readings loses them.
-- A file is read once it has been left alone for 250 ms, or for 2 s if its writer still has it open, and within about 5 s if it never stops changing. That look waits up to 5 s more for the end of a save that's under way, and what it finds is dropped if the file changes as it's read. One that's missing for over 250 ms during a save counts as deleted, and one that's left half written counts as it stands.
+- A file is read once it has been left alone for 250 ms, or for 2 s if its writer still has it open, and within about 5 s if it never stops changing. That look waits up to 5 s more for the end of a save that's under way, and what it finds is dropped if the file changes as it's read. One that's missing for over 250 ms during a save counts as deleted, and one that's left half written counts as it stands, even if it's cut short in a number.
 - A file that's found empty, or gone with no report from Linux, only counts as that 2 s later, in case it's being saved or the report is still queued.
 - As a run starts, a station that's found with fewer readings than were remembered is looked at again 2 s later, if its file is empty or may still be open. With `--once` they all share one wait, and one that's then in another save keeps its readings for that run. A remembered file that's missing gets 250 ms to come back.
 - A watch leaves the last run's output as it is until it has counted every station that it found at the start. That includes the 2 s for a newly empty one. One that's changed meanwhile is waited for up to 3 s more.
 - A save can't take long. A file that stays empty for about 4 s while it's open, as with `cat > s01.txt`, counts as empty, and a typo then keeps no readings. A half-written one counts as it stands after 2 s, or after 250 ms if it's moved.
 - A file that changes every 10 ms or oftener is never read whole, so it stays as it was counted until it pauses, with no warning.
-- The whole project is read again each minute, since Linux doesn't report some edits, such as those made from another machine on a network share.
+- The whole project is read again each minute, since Linux doesn't report some edits, such as those made from another machine on a network share, or through a hard link outside the project.
 - A problem is reported when it appears or changes, and not at every look. The page shows each file's first five bad lines, and then "Its earlier readings are still counted" if any pole from that file or folder is on the net, or else "Nothing from it is counted".
 - If the output can't be written, the watch goes on, says so once and tries again every second.
 - Output that someone removes, moves or overwrites is written again in about a second. A link with an output file's name is refused.
@@ -53,6 +53,20 @@ None.
 - The watch ends if the project folder is moved or removed, or its path comes to lead to another folder. When it ends, by that or by SIGINT, SIGTERM or SIGHUP, the last whole count stays, and the page says that it's no longer live.
 - While watching, the page is renewed every 5 or 6 s, even during a long count, when it shows the last whole one. That prints nothing and touches no other file. It isn't renewed while the output can't be saved, while messages wait unread, or partway through one station, which matters if that has over a million readings.
 - Each net's colors are scaled to its own highest count.
+
+## Limits
+README.md has the main ones. Besides those above, a broken file's earlier readings are lost for good when:
+- it's given a name that isn't a station's, such as `a.txt.off`, or its folder a hidden one, and that's undone a second later.
+- one run with the same `--out` names another folder. Nothing says that `.last-good` was replaced.
+- its good version is put aside under a station's name and at once deleted, as by `mv p/north p/old; mv new p/north; rm -r p/old`.
+- it's moved into a folder that the watch has never been able to read, or is renamed in one.
+
+And:
+- Swapping two folders in one step, just after a typo in a file of the same name in each, gives both files the first one's readings.
+- Renaming a folder of thousands of stations, and at once rewriting them all, can count too few for about a second.
+- Closing the project folder to the watcher, even for a moment, ends the watch with 2.
+- A `readings.txt` that gets into the project is counted like any station. That includes one from a run on a part of the project, or in an output folder that's moved there.
+- Every bad line is reported, so a stray text file of millions of lines floods standard error, and holds up edits and the page meanwhile.
 
 ## Other rules, with `--domains`
 - Each folder directly in the project is a domain, and the files directly in it make the domain `.`. Domains go in byte order of name, and one with no station and no problem is left out.

@@ -27,7 +27,7 @@ A file with a mistake keeps its earlier readings until it's mended, and each bad
 
 The readings follow the file when it's moved. But Linux doesn't report every move, such as one into a folder that was made a moment ago, and a file is then known only by being unchanged, by its name or by its inode. A broken file with none of these signs counts for nothing until it's mended. [NOTES.md](NOTES.md) has the details.
 
-Each station's last good readings are remembered in **net/.last-good**, by the watch and by `--once`. At the start, a file that's broken or can't be read has those that were remembered for its path. So a broken file that's renamed while the program is off, or in its last half second, counts for nothing until it's mended. Another project gets nothing from that file, and replaces it.
+Each station's last good readings are remembered in **net/.last-good**, by the watch and by `--once`. At the start, a file that's broken or can't be read has those that were remembered for its path. So a broken file that's renamed while the program is off, or in its last half second, or whose folder is, counts for nothing until it's mended. Another project gets nothing from that file, and replaces it.
 
 An edit shows in under a second, and an empty file in about two. A million readings take about four seconds to count at the start, and about twelve if they're all changed or moved at once. Other edits wait meanwhile. Until the first count is whole, the last run's output stays.
 
@@ -62,6 +62,15 @@ Inside the project the list would be a station, and every reading would count tw
 
 Among 20,000 stations, an edit shows in just over half a second with a million readings. With five million it takes about 1.2 s, or 1.7 s with `--domains` too, and the list is about 200 MB.
 
+## Limits
+
+- A link to a folder of stations is left out without a word.
+- Since a file may be known by its name alone, a broken one that arrives from outside can get the readings of a namesake that has just left.
+- Moving thousands of folders into a new one can count too many for some seconds.
+- In a very large project, edits wait while the project folder keeps being touched.
+
+[NOTES.md](NOTES.md) has some smaller ones.
+
 ## What's proved
 
 These rules are about the readings that the program holds. That those are what the files say is only tested, and so is writing the counts out.
@@ -77,7 +86,7 @@ The grids:
 Domains and results:
 
 - Each domain's grids are a recount of just its own stations, with the same circle. Unless there are over 50 domains, they add up to the project's at every node. Telling a station's domain from its path is only tested.
-- At every radius, joint sets are searched for in the default circle's count of the joint poles.
+- At every radius, joint sets are searched for in the default circle's count of the joint poles. That they then come out the same is only tested.
 - Each joint set has at least 5 poles and a tenth of the joint poles that were searched, and the largest comes first. A fold axis comes from at least 5 poles. Finding them is only tested.
 - A level plane or an upright axis has direction 000, and an upright plane or a level axis has one under 180.
 
