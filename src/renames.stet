@@ -377,7 +377,7 @@ fn Renames.has_appeared(self, name: Str, found: Found) -> Bool {
 }
 
 // Linux says nothing at all of a move from another machine, or when its queue overflows. Such a
-// file may have vanished a minute before another was made, so it takes a name to link the two.
+// file may have vanished a minute before another was made, so an inode alone can't link them.
 pub fn Renames.find_silent_moves(edit self, findings: Map<Text, Found>, tally: Tally) {
   var vanished = List<Stray>(), arrivals = List<Arrival>()
   for name, found in findings {
@@ -508,7 +508,9 @@ pub fn Renames.take_left_behind(edit self, top: Path, pending: Pending) -> List<
     if @is_hard_link(name, home.name, top, pending) {
       @origins.forget_move(name)
       continue
-    } else if pending.covers(name) {
+    }
+
+    if pending.covers(name) {
       // Until one end of a move has been looked at, the readings are counted where they were.
       if pending.covers(home.name) and not home.is_final { continue }
       _ = @seen.swap_remove(name)

@@ -7,7 +7,8 @@ import ./station { Reading }
 pub data Stray { name: Text, stamp: Stamp?, readings: List<Reading>?, origin: Origin? }
 
 // A file that may be a stray. It turned up as `first_name`, and is at `name` now. Its `stamp` is
-// none until it has been looked at. Unless it may have just been moved, its inode means nothing.
+// none until it has been looked at. Unless it may have just been moved, its inode alone means
+// nothing.
 pub data Arrival { name: Text, first_name: Text, stamp: Stamp?, was_moved: Bool }
 
 type Search { strays: List<Stray>, arrivals: List<Arrival>, pairs: List<(Arrival, Stray)> = [] }
