@@ -65,9 +65,9 @@ fn Search.pair_by<K: Key + Copy + Owned>(
   for stray in replace(edit @strays, []) {
     if stray_key(stray) is some(key)
         and edit waiting.get(key) is some(places)
-        and places.last() is some(at)
-        and fit(stray.stamp, @arrivals[at].stamp, fits) {
-      _ = places.pop()
+        and places.find_last_where(at => fit(stray.stamp, @arrivals[at].stamp, fits))
+          is some(place) {
+      at = places.remove(place)
       paired.add(@arrivals[at].name)
       @pairs.push((@arrivals[at], stray))
     } else {

@@ -87,3 +87,13 @@ test "a file that's known by its inode and its birth isn't mistaken for a namesa
   ]
   expect pair_up(edit strays, arrivals).map(((found, _)) => found.name) == ["x/b.txt"]
 }
+
+test "an unchanged file is found behind another that had its Stat for a moment" {
+  file = File { name: :a, inode: 1, version: false, birth: false, contents: false }
+  var strays: List<Stray> = [Stray { ..stray("a.txt"), stamp: file.stamp(false) }]
+  arrivals: List<Arrival> = [
+    Arrival { ..arrival("b.txt"), stamp: File { ..file, contents: true }.stamp(false) },
+    Arrival { ..arrival("c.txt"), stamp: file.stamp(false) },
+  ]
+  expect pair_up(edit strays, arrivals).map(((found, _)) => found.name) == ["c.txt"]
+}
