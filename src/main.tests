@@ -51,6 +51,47 @@ test "a broken file is reported by line, and the others are counted" with scenar
   })
 }
 
+test "case, tabs, a byte-order mark and any line ending are accepted" with scenarios {
+  files: [(Str, [u8])] = [
+    ("p/S01.TXT", "\u{feff}Bedding 045 30\r\nJOINT\t120/85\r\n"),
+    ("p/s02.txt", "bedding 360 90 # rim\rbedding 0 0\r\rjoint 7. .5"),
+    ("p/.s03.txt", "bedding 010 10\n"),
+    ("p/.old/s04.txt", "oops\n"),
+    ("p/s02.txt~", "joint 010 10\n"),
+    ("p/notes.md", "oops\n"),
+    ("p/day.txt/s05.txt", "joint 200 70\n"),
+  ]
+  with_files(files, () => {
+    expect_count("p --out net", 0, "3 stations, 3 bedding poles, 3 joint poles")
+  })
+}
+
+test "a direction, an exponent, a sign or a spaced slash is a mistake, and isn't guessed at"
+    with scenarios {
+  files: [(Str, [u8])] = [
+    ("p/a.txt", "bedding 045 30\r\n\r\n# checked\r\nbedding 045 30SE\r\n"),
+    ("p/b.txt", "joint 10E1 30\n"),
+    ("p/c.txt", "joint -0 30\n"),
+    ("p/d.txt", "joint 360.1 30\n"),
+    ("p/e.txt", "joint 120 / 85\n"),
+    ("p/f.txt", "joint 120 85\n"),
+  ]
+  with_files(files, () => {
+    expect run_command("p --out net --once") == CommandResult {
+      exit_code: 1,
+      stdout: "1 station, 0 bedding poles, 1 joint pole, 5 files need attention\n",
+      stderr: """
+        a.txt:4: the dip must be a number from 0 to 90
+        b.txt:1: the strike must be a number from 0 to 360
+        c.txt:1: the strike must be a number from 0 to 360
+        d.txt:1: the strike must be a number from 0 to 360
+        e.txt:1: expected a strike and a dip, as in "bedding 045 30"
+
+        """,
+    }
+  })
+}
+
 test "what can't be read is reported, and a link isn't followed" with scenarios {
   with_files([("p/a.txt", "bedding 045 30\n"), ("p/b.txt", ""), ("p/n/c.txt", "")], () => {
     main_host().run_function(() => {
@@ -1275,6 +1316,57 @@ test "each count with --once remembers for the next, in its own output folder an
       "s01.txt:1:",
     )
     expect_count("p --out net", 1, "1 station, 1 bedding pole, 0 joint poles, {two}", "s01.txt:2:")
+  })
+}
+
+test "an output folder in the project remembers through other options and refused runs"
+    with scenarios {
+  files: [(Str, [u8])] = [
+    ("p/east/s01.txt", "joint 120 58\njoint 120 60\njoint 120 62\nbedding 045 30\n"),
+    ("p/east/s02.txt", "joint 120 59\njoint 120 61\n"),
+    ("p/west/s03.txt", "joint 120 60\n"),
+  ]
+  with_files(files, () => {
+    expect_count("p --out p/.net --readings --domains --radius 30", 0, """
+      3 stations, 1 bedding pole, 6 joint poles
+        mean bedding 045/30
+        joint set 120/60, 6 poles
+      east: 2 stations, 1 bedding pole, 5 joint poles
+        mean bedding 045/30
+        joint set 120/60, 5 poles
+      west: 1 station, 0 bedding poles, 1 joint pole
+      """)
+
+    write_file("p/east/s02.txt", "joint 120 59\njoint 120 6l\n")
+    typo = "east/s02.txt:2:"
+    with_typo = """
+      3 stations, 1 bedding pole, 6 joint poles, 1 file needs attention
+        mean bedding 045/30
+        joint set 120/60, 6 poles
+      east: 2 stations, 1 bedding pole, 5 joint poles, 1 file needs attention
+        mean bedding 045/30
+        joint set 120/60, 5 poles
+      west: 1 station, 0 bedding poles, 1 joint pole
+      """
+    expect_count("p --out p/.net --readings --domains --radius 30", 1, with_typo, typo)
+
+    for (arguments, mention) in [("p --radius 90.1", "radius"), ("q", "no such file or folder")] {
+      refused = run_command("{arguments} --out p/.net --once")
+      expect refused.exit_code == 2 and refused.stdout == "" and refused.stderr.contains(mention)
+    }
+
+    write_file("p/east/s01.txt", "joint 120 58\njoint 120 62\n")
+    shortened = """
+      3 stations, 0 bedding poles, 5 joint poles, 1 file needs attention
+        joint set 120/60, 5 poles
+      east: 2 stations, 0 bedding poles, 4 joint poles, 1 file needs attention
+      west: 1 station, 0 bedding poles, 1 joint pole
+      """
+    expect_count("p --out p/.net --domains --radius 30", 1, shortened, typo)
+
+    // Another output folder remembers nothing, and the hidden list isn't a station.
+    forgotten = "2 stations, 0 bedding poles, 3 joint poles, 1 file needs attention"
+    expect_count("p --out p", 1, forgotten, typo)
   })
 }
 
