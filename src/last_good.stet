@@ -2,8 +2,7 @@
 import bytes { Bytes }
 import crc
 import io
-import ./origins { Fingerprint }
-import ./stamp
+import ./stamp { Fingerprint }
 import ./station { Reading }
 
 pub data LastGood { project: ProjectId, stations: Map<Text, Remembered> }

@@ -1,22 +1,6 @@
 // Tells one station's readings from another's, so that those which have moved are only counted
 // under their new name. Equal readings can't show that, since two stations may well agree.
-import ./stamp { Stamp }
-
-// A good file's Stamp, as it's saved. That leaves out its device's number, which can change at a
-// restart. An older .last-good has no `created` and no `checksum`.
-pub data Fingerprint {
-  inode: Int,
-  size: Int,
-  modified: (Int, Int),
-  created: Int? = none,
-  checksum: u32? = none,
-}
-
-pub fn Fingerprint.new(stamp: Stamp) -> Fingerprint {
-  Stamp { stat, created, checksum } = stamp
-  modified = (stat.modified.seconds, stat.modified.subsecond_nanos)
-  Fingerprint { inode: stat.inode, size: stat.size, modified, created, checksum }
-}
+import ./stamp { Fingerprint }
 
 // One reading of a good file. The file isn't enough by itself, since it may have several names.
 pub data Origin { id: Int, file: Fingerprint }

@@ -12,9 +12,9 @@ import io
 import system
 import unix { Change }
 import ./last_good { Remembered }
-import ./origins { Fingerprint, Origin, Origins }
+import ./origins { Origin, Origins }
 import ./pending { Pending }
-import ./stamp { Stamp }
+import ./stamp { Fingerprint, Stamp }
 import ./station { Reading }
 import ./strays { Arrival, Stray }
 import ./survey { Found }
@@ -414,12 +414,9 @@ pub fn Renames.find_unchanged(edit self, findings: Map<Text, Found>) {
   by_file = Map.of(held, origin => (origin.file, origin))
   for name, found in findings {
     if found.finding is :readings(_) and found.stamp is some(now) {
-      (file, own) = (Fingerprint(now), @earlier_origin(name))
-
-      // What was remembered of it may have no time of creation.
-      undated = Fingerprint { ..file, created: none }
-      is_own = own?.file == file or own?.file == undated
-      unchanged = if is_own { own } else { by_file.get(file) else by_file.get(undated) }
+      (files, own) = (now.possible_fingerprints(), @earlier_origin(name))
+      is_own = own is some(origin) and files.has(origin.file)
+      unchanged = if is_own { own } else { files.filter_map(file => by_file.get(file)).first() }
       @bring(unchanged, name)
       @origins.settle(unchanged else own, name)
     }
@@ -486,7 +483,7 @@ pub fn Renames.brought_by(edit self, name: Str, found: Found, tally: Tally) -> L
 // Where the readings come from that a station will have, once this finding is recorded.
 fn Renames.origin_of(edit self, name: Str, found: Found) -> Origin? {
   match found.finding {
-    :readings(_) => @origins.make(Fingerprint(try found.stamp))
+    :readings(_) => @origins.make(try found.stamp?.fingerprint())
     :problem(_) => {
       if found.stamp is none { return @earlier_origin(name) }
       if @unchanged_past(found) is some(past) { return past.origin }

@@ -1,5 +1,14 @@
 // Tells whether a file is one that was seen before. A Stat isn't enough, since the files of one
 // archive may have the same size and time, and a freed inode is soon used again.
+//
+// That takes two types. A Stamp is what a look finds, of any file. It has the whole Stat, which is
+// compared with others from the same run. A Fingerprint is what's saved in .last-good, of a good
+// file. It has to leave out the device's number, which can change at a restart, and its layout has
+// to go on opening old files.
+//
+// Either may lack a time of creation. Two Stamps are compared directly, so `agree` passes over what
+// one of them lacks. A Fingerprint is looked up as a key, which has to match exactly, so
+// `possible_fingerprints` gives each key to try.
 import crc
 import io
 import system
@@ -20,6 +29,27 @@ pub fn Stamp.is_unchanged_from(self, other: Stamp) -> Bool {
 }
 
 fn agree<T: Equal>(one: T?, other: T?) -> Bool { one is none or other is none or one == other }
+
+// An older .last-good has no `created` and no `checksum`.
+pub data Fingerprint {
+  inode: Int,
+  size: Int,
+  modified: (Int, Int),
+  created: Int? = none,
+  checksum: u32? = none,
+}
+
+pub fn Stamp.fingerprint(self) -> Fingerprint {
+  Stamp { stat, created, checksum } = self
+  modified = (stat.modified.seconds, stat.modified.subsecond_nanos)
+  Fingerprint { inode: stat.inode, size: stat.size, modified, created, checksum }
+}
+
+// What may have been kept of this file, if it's unchanged. The surer one comes first.
+pub fn Stamp.possible_fingerprints(self) -> [Fingerprint; 2] {
+  exact = @fingerprint()
+  [exact, Fingerprint { ..exact, created: none }]
+}
 
 // In nanoseconds since 1970, if the disk records it.
 pub fn creation_time(handle: system.OpenFile) -> Int? {
