@@ -40,7 +40,7 @@ fn is_whole(folder: io.Folder, name: Str, found: Found) -> Bool? {
 // Looks at the whole project for a single count. Those stations whose saves may be under way share
 // one wait, and are then looked at again.
 pub fn look_at_all(top: Path, edit renames: Renames) -> Map<Text, Found> {
-  var findings = survey.look_at(top, renames.new_names() + [""], () => {})
+  var findings = survey.look_at(top, renames.roster.new_names() + [""], () => {})
   renames.find_unchanged(findings)
   var later = look_after(open_file_time, top, under_way(top, findings, renames))
   if later.is_empty() { return findings }

@@ -160,7 +160,7 @@ fn Watcher.notice(edit self, change: Change, now: MonotonicTime) {
 // Brings the project up to date with these paths, and with all that's below them.
 fn Watcher.refresh(edit self, paths: Set<Text>) {
   // A listing can't show the files that have gone from a folder, so those are asked for by name.
-  known = @project.tally.stations.keys() + @project.problems.keys() + @renames.new_names()
+  known = @project.tally.stations.keys() + @project.problems.keys() + @renames.roster.new_names()
   known_below = known.filter(name => survey.any_enclosing(name, path => paths.has(path)))
   var findings = survey.look_at(copy @top, known_below + paths.keys(), () => @renew_if_due())
   if edit @first_count is some(first) { first.note_look(findings) }
@@ -202,7 +202,7 @@ fn Watcher.record(edit self, name: Str, found: survey.Found) {
   claim @project.tally.stations.get(name) == match found.finding {
     :readings(readings) => readings
     :problem(_) =>
-      (old @renames).recalled(found) else (old @renames).earlier(name, (old @project).tally)
+      (old @renames).recalled(found) else (old @renames).roster.earlier(name, (old @project).tally)
     :not_file(_) | :no_station => none
   }
 

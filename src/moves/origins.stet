@@ -1,6 +1,6 @@
 // Tells one station's readings from another's, so that those which have moved are only counted
 // under their new name. Equal readings can't show that, since two stations may well agree.
-import ./stamp { Fingerprint }
+import ../stamp { Fingerprint }
 
 // One reading of a good file. The file isn't enough by itself, since it may have several names.
 pub data Origin { id: Int, file: Fingerprint }

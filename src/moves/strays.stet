@@ -1,10 +1,9 @@
 // Works out which file became which, when Linux didn't report the move.
-import ./origins { Origin }
-import ./stamp { Stamp }
-import ./station { Reading }
+import ../stamp { Stamp }
+import ./roster { Past }
 
 // A file that has gone from `name`, as it was at the last look.
-pub data Stray { name: Text, stamp: Stamp?, readings: List<Reading>?, origin: Origin? }
+pub data Stray { name: Text, past: Past }
 
 // A file that may be a stray. It turned up as `first_name`, and is at `name` now. Its `stamp` is
 // none until it has been looked at. Unless it may have just been moved, its inode alone means
@@ -19,13 +18,13 @@ pub fn pair_up(edit strays: List<Stray>, take arrivals: List<Arrival>) -> List<(
 
   // A move changes nothing in a Stamp.
   search.pair_by(
-    stray => stray.stamp?.stat,
+    stray => stray.past.stamp?.stat,
     arrival => arrival.stamp?.stat,
     (before, now) => now.is_unchanged_from(before),
   )
 
   // A save in place keeps the inode, which is a sure sign along with the time of creation.
-  search.pair_by(stray => birth(stray.stamp), arrival => birth(arrival.stamp), (_, _) => true)
+  search.pair_by(stray => birth(stray.past.stamp), arrival => birth(arrival.stamp), (_, _) => true)
 
   // A save may change all of it, but most moves keep the file's name, and those of its folders.
   depth = search.arrivals.map(arrival => arrival.first_name.count("/")).max() else 0
@@ -40,7 +39,7 @@ pub fn pair_up(edit strays: List<Stray>, take arrivals: List<Arrival>) -> List<(
   // The inode by itself comes late, since a freed inode is soon used again.
   search.arrivals.retain(arrival => arrival.was_moved)
   search.pair_by(
-    stray => inode(stray.stamp),
+    stray => inode(stray.past.stamp),
     arrival => inode(arrival.stamp),
     (before, now) => now.may_be_same_file(before),
   )
@@ -65,7 +64,7 @@ fn Search.pair_by<K: Key + Copy + Owned>(
   for stray in replace(edit @strays, []) {
     if stray_key(stray) is some(key)
         and edit waiting.get(key) is some(places)
-        and places.find_last_where(at => fit(stray.stamp, @arrivals[at].stamp, fits))
+        and places.find_last_where(at => fit(stray.past.stamp, @arrivals[at].stamp, fits))
           is some(place) {
       at = places.remove(place)
       paired.add(@arrivals[at].name)

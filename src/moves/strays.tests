@@ -1,14 +1,14 @@
 import io
 import system { FileTime }
-import ./station { Reading }
+import ../station { Reading }
 
 type Name = a | b | north_a | south_a
 type Names = List<Name> where it.size <= 4
 
 fn Name.path(self) -> Text { @name.replace("_", "/") + ".txt" }
 
-fn stray(name: Str) -> Stray {
-  Stray { name, stamp: none, readings: List<Reading>(), origin: none }
+fn stray(name: Str, stamp: Stamp? = none) -> Stray {
+  Stray { name, past: Past { readings: List<Reading>(), stamp } }
 }
 
 fn arrival(name: Str) -> Arrival {
@@ -54,7 +54,7 @@ fn File.stamp(self, has_births: Bool) -> Stamp {
 }
 
 fn shows_sign(arrival: Arrival, stray: Stray) -> Bool {
-  (some(now), some(before)) = (arrival.stamp, stray.stamp) else panic("a file has no Stamp")
+  (some(now), some(before)) = (arrival.stamp, stray.past.stamp) else panic("a file has no Stamp")
   is_same_inode = now.stat.inode == before.stat.inode and now.created == before.created
   now == before
     or arrival.first_name.split('/').last() == stray.name.split('/').last()
@@ -67,7 +67,7 @@ test "files are paired exactly where one is unchanged, or has the other's name o
   was_moved: Bool,
   has_births: Bool,
 ) {
-  var strays = from.map(file => Stray { ..stray(file.name.path()), stamp: file.stamp(has_births) })
+  var strays = from.map(file => stray(file.name.path(), file.stamp(has_births)))
   arrivals = List.filled_by(to.size, at => {
     Arrival { ..arrival("{at}/{to[at].name.path()}"), stamp: to[at].stamp(has_births), was_moved }
   })
@@ -80,7 +80,7 @@ test "files are paired exactly where one is unchanged, or has the other's name o
 
 test "a file that's known by its inode and its birth isn't mistaken for a namesake" {
   moved = File { name: :a, inode: 1, version: false, birth: false, contents: false }
-  var strays: List<Stray> = [Stray { ..stray("a.txt"), stamp: moved.stamp(true) }]
+  var strays: List<Stray> = [stray("a.txt", moved.stamp(true))]
   arrivals: List<Arrival> = [
     Arrival { ..arrival("x/a.txt"), stamp: File { ..moved, birth: true }.stamp(true) },
     Arrival { ..arrival("x/b.txt"), stamp: File { ..moved, version: true }.stamp(true) },
@@ -90,7 +90,7 @@ test "a file that's known by its inode and its birth isn't mistaken for a namesa
 
 test "an unchanged file is found behind another that had its Stat for a moment" {
   file = File { name: :a, inode: 1, version: false, birth: false, contents: false }
-  var strays: List<Stray> = [Stray { ..stray("a.txt"), stamp: file.stamp(false) }]
+  var strays: List<Stray> = [stray("a.txt", file.stamp(false))]
   arrivals: List<Arrival> = [
     Arrival { ..arrival("b.txt"), stamp: File { ..file, contents: true }.stamp(false) },
     Arrival { ..arrival("c.txt"), stamp: file.stamp(false) },
