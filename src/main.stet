@@ -45,11 +45,12 @@ fn count_once(
 ) -> u8 {
   var project = Project(circle, has_domains)
   for name, found in saves.look_at_all(top, edit renames) {
-    if renames.brought_by(name, found, project.tally) is some(readings) {
+    if renames.brought_by(name, found) is some(readings) {
       _ = project.set_readings(name, readings)
     }
 
     _ = project.record(name, found.finding)
+    renames.note_look(name, found, project.tally)
   }
 
   for name in renames.take_left_behind(top, Pending()) {

@@ -13,6 +13,7 @@ import system
 import unix { Change }
 import ./last_good { Remembered }
 import ./moves/roster { Past, Roster, TurnedUp }
+import ./moves/unchanged { Unchanged }
 import ./pending { Pending }
 import ./stamp { Fingerprint, Stamp }
 import ./station { Reading }
@@ -34,9 +35,7 @@ pub type Renames {
   // The files of a renamed folder that haven't been listed under their new names.
   unlisted: Map<Text, Past> = Map(),
   strays: List<Stray> = [],
-  by_stat: Map<io.Stat, Past> = Map(),
-  // The Stat of each file that has a problem now.
-  stats: Map<Text, io.Stat> = Map(),
+  pub readonly unchanged: Unchanged = Unchanged(),
 }
 
 // Starts with an earlier run's readings, for the files that `stats` says are still there. They're
@@ -80,17 +79,6 @@ pub fn Renames.to_remember(self, tally: Tally) -> Map<Text, Remembered> {
   }
 
   stations
-}
-
-// The readings that this very file had, if it was already seen with a problem and is unchanged.
-pub spec fn Renames.recalled(self, found: Found) -> List<Reading>? {
-  @unchanged_past(found)?.readings
-}
-
-fn Renames.unchanged_past(self, found: Found) -> read Past? {
-  now = try found.stamp
-  past = try @by_stat.get(now.stat)
-  if now.is_unchanged_from(try past.stamp) { past } else { none }
 }
 
 pub fn Renames.notice(edit self, change: Change, tally: Tally) {
@@ -294,29 +282,6 @@ pub fn Renames.find_silent_moves(edit self, findings: Map<Text, Found>, tally: T
   }
 }
 
-// A file that's found unchanged has brought its readings along, whatever was reported. Call this
-// with the findings that are about to be recorded.
-pub fn Renames.find_unchanged(edit self, findings: Map<Text, Found>) {
-  for name, found in findings {
-    if found.finding is :problem(_) { @roster.bring(@unchanged_past(found)?.origin, name) }
-  }
-
-  // The good files come last, since they're counted whatever is decided here.
-  held = @roster.origins.all() + @roster.by_new_name.filter_map((_, past) => past.origin)
-  by_file = Map.of(held, origin => (origin.file, origin))
-  for name, found in findings {
-    if found.finding is :readings(_) and found.stamp is some(now) {
-      (files, own) = (now.possible_fingerprints(), @roster.earlier_origin(name))
-      is_own = own is some(origin) and files.has(origin.file)
-      unchanged = if is_own { own } else { files.filter_map(file => by_file.get(file)).first() }
-      @roster.bring(unchanged, name)
-      @roster.origins.settle(unchanged else own, name)
-    }
-  }
-
-  @by_stat.retain((_, past) => not @roster.origins.is_taken_over(past.origin))
-}
-
 // In a folder that can't be entered, every name seems to be that of a file that can't be read. One
 // that Linux says has gone is taken to have, unless its readings would then be counted nowhere.
 pub fn Renames.find_departed(self, edit findings: Map<Text, Found>, tally: Tally) {
@@ -339,31 +304,20 @@ fn add_strays(edit all: List<Stray>, files: Map<Text, Past>) {
   }
 }
 
-// Call this for each finding before it's recorded. Returns the readings that the file brought with
-// it, if it has a problem and so can't speak for itself.
-pub fn Renames.brought_by(edit self, name: Str, found: Found, tally: Tally) -> List<Reading>? {
-  claim if found.finding is :problem(_) {
-    identical(
-      result else tally.stations.get(name),
-      (old self).recalled(found) else (old @roster).earlier(name, tally),
-    )
-  } else {
-    result is none
-  }
+pub fn Renames.find_unchanged(edit self, findings: Map<Text, Found>) {
+  @unchanged.find_moves(findings, edit @roster)
+}
 
-  _ = @stats.swap_remove(name)
-  unchanged: Past? = @unchanged_past(found)
-  @roster.note_look(name, found, unchanged)
+// The readings that a file has brought with it, if it has a problem and so can't speak for itself.
+pub fn Renames.brought_by(self, name: Str, found: Found) -> List<Reading>? {
   if found.finding is not :problem(_) { return none }
-  carried = @roster.by_new_name.get(name)?.readings
-  now = found.stamp else return carried
-  brought = @unchanged_past(found)?.readings else carried
-  if (brought else tally.stations.get(name)) is some(readings) {
-    @by_stat[now.stat] = Past { readings, origin: @roster.origins.of(name), stamp: now }
-    @stats[name] = now.stat
-  }
+  @unchanged.past_of(found)?.readings else @roster.by_new_name.get(name)?.readings
+}
 
-  brought
+// Notes a finding that has been recorded.
+pub fn Renames.note_look(edit self, name: Str, found: Found, tally: Tally) {
+  @roster.note_look(name, found, @unchanged.past_of(found))
+  @unchanged.note_look(name, found, @roster, tally)
 }
 
 // Call this once a look's findings are recorded. Returns the stations whose readings have moved to
@@ -371,9 +325,7 @@ pub fn Renames.brought_by(edit self, name: Str, found: Found, tally: Tally) -> L
 pub fn Renames.take_left_behind(edit self, top: Path, pending: Pending) -> List<Text> {
   names = @roster.take_left_behind(top, pending)
   for name in names {
-    if not pending.covers(name) and @stats.swap_remove(name) is some(stat) {
-      _ = @by_stat.swap_remove(stat)
-    }
+    if not pending.covers(name) { @unchanged.forget(name) }
   }
 
   names
@@ -389,10 +341,7 @@ pub fn Renames.forget_settled(edit self, pending: Pending) {
     @strays.clear()
   }
 
-  if not pending.is_empty() { return }
-
-  // No file is between two names now.
-  @moved_away.clear()
-  in_use = Set.of(@stats.values())
-  @by_stat.retain((stat, _) => in_use.has(stat))
+  // When all is quiet, no file is between two names.
+  if pending.is_empty() { @moved_away.clear() }
+  @unchanged.forget_settled(pending)
 }

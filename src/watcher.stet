@@ -201,8 +201,8 @@ fn Watcher.record(edit self, name: Str, found: survey.Found) {
 
   claim @project.tally.stations.get(name) == match found.finding {
     :readings(readings) => readings
-    :problem(_) =>
-      (old @renames).recalled(found) else (old @renames).roster.earlier(name, (old @project).tally)
+    :problem(_) => (old @renames).unchanged.recalled(found)
+      else (old @renames).roster.earlier(name, (old @project).tally)
     :not_file(_) | :no_station => none
   }
 
@@ -217,7 +217,7 @@ fn Watcher.record(edit self, name: Str, found: survey.Found) {
     any output.report_problem(file, reported) returned _ { file == name and reported == problem }
   }
 
-  if @renames.brought_by(name, found, @project.tally) is some(readings) {
+  if @renames.brought_by(name, found) is some(readings) {
     if @project.set_readings(name, readings) { @is_saved = false }
   }
 
@@ -227,6 +227,8 @@ fn Watcher.record(edit self, name: Str, found: survey.Found) {
       output.report_problem(name, problem)
     }
   }
+
+  @renames.note_look(name, found, @project.tally)
 }
 
 fn Watcher.drop_moved(edit self, name: Str) {
