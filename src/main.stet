@@ -3,6 +3,7 @@ import cli
 import io
 import sockets
 import ./last_good { LastGood, ProjectId }
+import ./memory
 import ./output { Output }
 import ./pending { Pending }
 import ./project { Project }
@@ -59,7 +60,7 @@ fn count_once(
 
   renames.forget_settled(Pending())
   for name, problem in project.problems { output.report_problem(name, problem) }
-  memory = LastGood { project: id, stations: renames.to_remember(project.tally) }
+  memory = LastGood { project: id, stations: memory.to_remember(renames.roster, project.tally) }
   out.save(project, memory, :not_watching)
   Console.print(project.summary())
   if out.analysis is some(analysis) {
@@ -85,7 +86,7 @@ fn run(options: Options) -> u8 {
   var out = Output.open(options.out.path(), if options.readings { top } else { none })
   out.check_place_for_list()
   remembered = out.recall(id)
-  var renames = Renames(remembered, saves.still_there(top, remembered.keys()))
+  var renames = Renames(memory.restore(remembered, saves.still_there(top, remembered.keys())))
   if options.once {
     return count_once(top, id, edit out, edit renames, circle, options.domains)
   }

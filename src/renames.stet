@@ -8,14 +8,11 @@
 //
 // A file that takes a vacated name keeps that name's readings, since it may be a save. If those
 // turn out to have gone to another station's name, they're taken back.
-import io
 import system
 import unix { Change }
-import ./last_good { Remembered }
 import ./moves/roster { Past, Roster, TurnedUp }
 import ./moves/unchanged { Unchanged }
 import ./pending { Pending }
-import ./stamp { Fingerprint, Stamp }
 import ./station { Reading }
 import ./moves/strays { Arrival, Stray }
 import ./survey { Found }
@@ -38,48 +35,7 @@ pub type Renames {
   pub readonly unchanged: Unchanged = Unchanged(),
 }
 
-// Starts with an earlier run's readings, for the files that `stats` says are still there. They're
-// held as if they'd been moved there, so they only count if a look finds a problem.
-pub fn Renames.new(remembered: Map<Text, Remembered>, stats: Map<Text, io.Stat?>) -> Renames {
-  var renames = Renames {}
-  for name, station in remembered {
-    stat = stats.get(name) else continue
-    checksum = stamp.checksum_of(station.readings)
-    past = Past {
-      readings: station.readings,
-      origin: station.file.map(file => renames.roster.origins.make(Fingerprint {
-        ..file,
-        checksum,
-      })),
-      stamp: stat.map(known => Stamp { stat: known }),
-    }
-
-    renames.roster.put(name, past)
-  }
-
-  renames
-}
-
-// What a typo would keep under each station's name. That includes readings which aren't counted
-// there yet, since the file is still settling.
-pub fn Renames.to_remember(self, tally: Tally) -> Map<Text, Remembered> {
-  // A station that no move has touched is remembered just as it's counted.
-  claim every name, readings in tally.stations {
-    if survey.is_station_name(name) and @roster.is_at_rest(name) {
-      result.get(name) is some(station) and identical(station.readings, readings)
-    }
-  }
-
-  var stations = Map<Text, Remembered>()
-  for name in tally.stations.keys() + @roster.by_new_name.keys() {
-    if survey.is_station_name(name) and @roster.carried(name, tally) is some(past) {
-      readings = past.readings else continue
-      stations[name] = Remembered { readings, file: past.origin?.file }
-    }
-  }
-
-  stations
-}
+pub fn Renames.new(take roster: Roster) -> Renames { Renames { roster } }
 
 pub fn Renames.notice(edit self, change: Change, tally: Tally) {
   // Only a move can change a station's earlier readings.
@@ -245,23 +201,6 @@ pub fn Renames.doubtful(self, findings: Map<Text, Found>, tally: Tally) -> List<
       and not findings.has(home.name)
     if is_newly_empty or is_in_move or is_ahead_of_move { name } else { none }
   })
-}
-
-// The readings that an earlier run left for this name, until it's looked at or they turn up
-// elsewhere.
-pub fn Renames.remembered(self, name: Str) -> read List<Reading>? {
-  past = try @roster.by_new_name.get(name)
-  if @roster.origins.other_home(past.origin, name) is none { past.readings } else { none }
-}
-
-// Whether this finding would leave a station with fewer readings than those.
-pub fn Renames.would_shorten(self, name: Str, found: Found) -> Bool {
-  earlier = @remembered(name) else return false
-  match found.finding {
-    :readings(readings) => readings.size < earlier.size
-    :no_station => not earlier.is_empty()
-    :problem(_) | :not_file(_) => false
-  }
 }
 
 // Linux says nothing at all of a move from another machine, or when its queue overflows. Such a

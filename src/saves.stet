@@ -3,6 +3,8 @@
 // typo, the station's earlier readings would be gone.
 import io
 import tasks
+import ./memory
+import ./moves/roster { Roster }
 import ./pending { open_file_time, settle_time }
 import ./renames { Renames }
 import ./survey { Found }
@@ -19,10 +21,10 @@ pub fn still_there(top: Path, names: [Text]) -> Map<Text, io.Stat?> {
 
 // The stations that a run's first look found with fewer readings than they had, in a file that may
 // not be whole.
-pub fn under_way(top: Path, findings: Map<Text, Found>, renames: Renames) -> List<Text> {
+pub fn under_way(top: Path, findings: Map<Text, Found>, roster: Roster) -> List<Text> {
   folder = io.Folder.open_to_read(top)
   findings.filter_map((name, found) => {
-    is_at_risk = renames.would_shorten(name, found) and is_whole(folder, name, found) != true
+    is_at_risk = memory.would_shorten(roster, name, found) and is_whole(folder, name, found) != true
     if is_at_risk { name } else { none }
   })
 }
@@ -42,7 +44,7 @@ fn is_whole(folder: io.Folder, name: Str, found: Found) -> Bool? {
 pub fn look_at_all(top: Path, edit renames: Renames) -> Map<Text, Found> {
   var findings = survey.look_at(top, renames.roster.new_names() + [""], () => {})
   renames.find_unchanged(findings)
-  var later = look_after(open_file_time, top, under_way(top, findings, renames))
+  var later = look_after(open_file_time, top, under_way(top, findings, renames.roster))
   if later.is_empty() { return findings }
   gone = later.filter((name, found) => found.stamp is none and findings[name].stamp is not none)
   for name, found in look_after(settle_time, top, gone.keys()) { later[name] = found }
@@ -55,9 +57,10 @@ pub fn look_at_all(top: Path, edit renames: Renames) -> Map<Text, Found> {
   for name, found in later {
     // If another save has begun, there's no more time to wait, so the station stays as it was.
     is_in_next_save = found.stamp is not none
-      and renames.would_shorten(name, found)
+      and memory.would_shorten(renames.roster, name, found)
       and is_whole(folder, name, found) == false
-    findings[name] = if is_in_next_save and renames.remembered(name) is some(readings) {
+    findings[name] = if is_in_next_save
+        and memory.restored(renames.roster, name) is some(readings) {
       Found { ..found, finding: :readings(readings) }
     } else {
       found

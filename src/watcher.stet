@@ -5,6 +5,7 @@ import tasks
 import unix { Change }
 import ./first_count { FirstCount }
 import ./last_good { LastGood, ProjectId }
+import ./memory
 import ./output { Output }
 import ./pending { Pending }
 import ./project { Project }
@@ -173,7 +174,10 @@ fn Watcher.refresh(edit self, paths: Set<Text>) {
 
   // That only catches the changes that have been reported by now, and that say a file is open.
   var doubtful = @renames.doubtful(findings, @project.tally)
-  if @first_count is not none { doubtful.append(saves.under_way(@top, findings, @renames)) }
+  if @first_count is not none {
+    doubtful.append(saves.under_way(@top, findings, @renames.roster))
+  }
+
   now = Clock.monotonic()
   for name in doubtful { @pending.put_off(name, now) }
   findings.retain((name, _) => not @pending.covers(name))
@@ -280,7 +284,7 @@ fn Watcher.renew_if_due(edit self) {
 }
 
 fn Watcher.memory(self) -> LastGood {
-  LastGood { project: @id, stations: @renames.to_remember(@project.tally) }
+  LastGood { project: @id, stations: memory.to_remember(@renames.roster, @project.tally) }
 }
 
 fn Watcher.mark_stopped(self) {
