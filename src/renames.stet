@@ -14,7 +14,7 @@ import ./moves/roster { Past, Roster, TurnedUp }
 import ./moves/unchanged { Unchanged }
 import ./pending { Pending }
 import ./station { Reading }
-import ./moves/strays { Arrival, Stray }
+import ./moves/strays { Strays }
 import ./survey { Found }
 import ./tally { Tally }
 
@@ -22,7 +22,7 @@ import ./tally { Tally }
 data Departure { from: Text, files: Map<Text, Past>, may_be_unreported: Bool }
 
 pub type Renames {
-  pub readonly roster: Roster = Roster(),
+  pub roster: Roster = Roster(),
   // Each rename whose second half hasn't come, by its `move_id`.
   moved_away: Map<Int, Departure> = Map(),
   // Folders that were made or renamed, and haven't settled yet.
@@ -31,7 +31,7 @@ pub type Renames {
   left_folders: Set<Text> = Set(),
   // The files of a renamed folder that haven't been listed under their new names.
   unlisted: Map<Text, Past> = Map(),
-  strays: List<Stray> = [],
+  strays: Strays = Strays(),
   pub readonly unchanged: Unchanged = Unchanged(),
 }
 
@@ -155,30 +155,11 @@ pub fn Renames.find_strays(edit self, findings: Map<Text, Found>) {
   @give_up_on_unlisted()
   for move_id in @moved_away.keys() {
     if @moved_away[move_id].may_be_unreported and @moved_away.swap_remove(move_id) is some(left) {
-      add_strays(edit @strays, left.files)
+      @strays.add(left.files)
     }
   }
 
-  if @strays.is_empty() { return }
-  arrivals = @roster.by_new_name.filter_map((name, past) => {
-    turned_up = try past.turned_up
-    if not survey.is_station_name(name) { return none }
-    Arrival {
-      name,
-      first_name: turned_up.name,
-      stamp: findings.get(name)?.stamp,
-      was_moved: turned_up.was_moved,
-    }
-  })
-
-  for (arrival, stray) in strays.pair_up(edit @strays, arrivals) {
-    // Since it vanished, its readings may have been found with the file whose name it had taken.
-    home = @roster.origins.other_home(stray.past.origin, stray.name)
-    is_outdated = home is some(other) and not @roster.by_new_name.has(other.name)
-    if not is_outdated { @roster.bring(stray.past.origin, arrival.name) }
-    @roster.rule_out_as_stray(arrival.name)
-    if stray.past.readings is not none { @roster.identify(arrival.name, stray.past) }
-  }
+  @strays.find_moves(findings, edit @roster)
 }
 
 // The names whose findings would cost a station its readings if they weren't to last. A file that
@@ -203,24 +184,6 @@ pub fn Renames.doubtful(self, findings: Map<Text, Found>, tally: Tally) -> List<
   })
 }
 
-// Linux says nothing at all of a move from another machine, or when its queue overflows. Such a
-// file may have vanished a minute before another was made, so an inode alone can't link them.
-pub fn Renames.find_silent_moves(edit self, findings: Map<Text, Found>, tally: Tally) {
-  var vanished = List<Stray>(), arrivals = List<Arrival>()
-  for name, found in findings {
-    if @roster.has_vanished(name, found) and @roster.carried(name, tally) is some(past) {
-      vanished.push(Stray { name, past })
-    } else if @roster.has_appeared(name, found) {
-      arrivals.push(Arrival { name, first_name: name, stamp: found.stamp, was_moved: false })
-    }
-  }
-
-  if vanished.is_empty() { return }
-  for (arrival, stray) in strays.pair_up(edit vanished, arrivals) {
-    @roster.identify(arrival.name, stray.past)
-  }
-}
-
 // In a folder that can't be entered, every name seems to be that of a file that can't be read. One
 // that Linux says has gone is taken to have, unless its readings would then be counted nowhere.
 pub fn Renames.find_departed(self, edit findings: Map<Text, Found>, tally: Tally) {
@@ -231,16 +194,8 @@ pub fn Renames.find_departed(self, edit findings: Map<Text, Found>, tally: Tally
 }
 
 fn Renames.give_up_on_unlisted(edit self) {
-  add_strays(edit @strays, @unlisted)
+  @strays.add(@unlisted)
   @unlisted.clear()
-}
-
-// A file that had only just turned up is left out, since its first departure still stands for it.
-fn add_strays(edit all: List<Stray>, files: Map<Text, Past>) {
-  for name, past in files {
-    is_lost_already = past.readings is none and past.turned_up?.was_moved == true
-    if survey.is_station_name(name) and not is_lost_already { all.push(Stray { name, past }) }
-  }
 }
 
 pub fn Renames.find_unchanged(edit self, findings: Map<Text, Found>) {
@@ -276,9 +231,7 @@ pub fn Renames.forget_settled(edit self, pending: Pending) {
   @roster.forget_settled(pending)
   @new_folders.retain(name => pending.covers(name))
   @left_folders.retain(name => pending.covers(name))
-  if @new_folders.is_empty() and @roster.by_new_name.all((_, past) => past.turned_up is none) {
-    @strays.clear()
-  }
+  if @new_folders.is_empty() { @strays.give_up(@roster) }
 
   // When all is quiet, no file is between two names.
   if pending.is_empty() { @moved_away.clear() }

@@ -6,6 +6,7 @@ import unix { Change }
 import ./first_count { FirstCount }
 import ./last_good { LastGood, ProjectId }
 import ./memory
+import ./moves/strays
 import ./output { Output }
 import ./pending { Pending }
 import ./project { Project }
@@ -181,7 +182,7 @@ fn Watcher.refresh(edit self, paths: Set<Text>) {
   now = Clock.monotonic()
   for name in doubtful { @pending.put_off(name, now) }
   findings.retain((name, _) => not @pending.covers(name))
-  @renames.find_silent_moves(findings, @project.tally)
+  strays.find_silent_moves(findings, edit @renames.roster, @project.tally)
   @renames.find_unchanged(findings)
   @renames.find_departed(edit findings, @project.tally)
   for name, found in findings {

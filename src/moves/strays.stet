@@ -1,19 +1,83 @@
-// Works out which file became which, when Linux didn't report the move.
+// Works out which file became which, when Linux didn't report the move. It reports nothing in a
+// folder that was made or renamed a moment ago, so the files that vanish then are matched with
+// those that turn up.
 import ../stamp { Stamp }
-import ./roster { Past }
+import ../survey { Found }
+import ../tally { Tally }
+import ./roster { Past, Roster }
 
 // A file that has gone from `name`, as it was at the last look.
-pub data Stray { name: Text, past: Past }
+data Stray { name: Text, past: Past }
 
 // A file that may be a stray. It turned up as `first_name`, and is at `name` now. Its `stamp` is
 // none until it has been looked at. Unless it may have just been moved, its inode alone means
 // nothing.
-pub data Arrival { name: Text, first_name: Text, stamp: Stamp?, was_moved: Bool }
+data Arrival { name: Text, first_name: Text, stamp: Stamp?, was_moved: Bool }
+
+pub type Strays { unpaired: List<Stray> = [] }
+
+pub fn Strays.new() -> Strays { Strays {} }
+
+// A file that had only just turned up is left out, since its first departure still stands for it.
+pub fn Strays.add(edit self, files: Map<Text, Past>) {
+  for name, past in files {
+    is_lost_already = past.readings is none and past.turned_up?.was_moved == true
+    if survey.is_station_name(name) and not is_lost_already { @unpaired.push(Stray { name, past }) }
+  }
+}
+
+// Pairs the strays with the files that have turned up. One that isn't among the findings can only
+// be known by its name.
+pub fn Strays.find_moves(edit self, findings: Map<Text, Found>, edit roster: Roster) {
+  if @unpaired.is_empty() { return }
+  arrivals = roster.by_new_name.filter_map((name, past) => {
+    turned_up = try past.turned_up
+    if not survey.is_station_name(name) { return none }
+    Arrival {
+      name,
+      first_name: turned_up.name,
+      stamp: findings.get(name)?.stamp,
+      was_moved: turned_up.was_moved,
+    }
+  })
+
+  for (arrival, stray) in pair_up(edit @unpaired, arrivals) {
+    // Since it vanished, its readings may have been found with the file whose name it had taken.
+    home = roster.origins.other_home(stray.past.origin, stray.name)
+    is_outdated = home is some(other) and not roster.by_new_name.has(other.name)
+    if not is_outdated { roster.bring(stray.past.origin, arrival.name) }
+    roster.rule_out_as_stray(arrival.name)
+    if stray.past.readings is not none { roster.identify(arrival.name, stray.past) }
+  }
+}
+
+// Drops the strays, unless a file that has turned up may still be one of them.
+pub fn Strays.give_up(edit self, roster: Roster) {
+  if roster.by_new_name.all((_, past) => past.turned_up is none) { @unpaired.clear() }
+}
+
+// Linux says nothing at all of a move from another machine, or when its queue overflows. Such a
+// file may have vanished a minute before another was made, so an inode alone can't link them.
+pub fn find_silent_moves(findings: Map<Text, Found>, edit roster: Roster, tally: Tally) {
+  var vanished = List<Stray>(), arrivals = List<Arrival>()
+  for name, found in findings {
+    if roster.has_vanished(name, found) and roster.carried(name, tally) is some(past) {
+      vanished.push(Stray { name, past })
+    } else if roster.has_appeared(name, found) {
+      arrivals.push(Arrival { name, first_name: name, stamp: found.stamp, was_moved: false })
+    }
+  }
+
+  if vanished.is_empty() { return }
+  for (arrival, stray) in pair_up(edit vanished, arrivals) {
+    roster.identify(arrival.name, stray.past)
+  }
+}
 
 type Search { strays: List<Stray>, arrivals: List<Arrival>, pairs: List<(Arrival, Stray)> = [] }
 
 // Takes out each stray that it finds among the arrivals. The surest signs go first.
-pub fn pair_up(edit strays: List<Stray>, take arrivals: List<Arrival>) -> List<(Arrival, Stray)> {
+fn pair_up(edit strays: List<Stray>, take arrivals: List<Arrival>) -> List<(Arrival, Stray)> {
   var search = Search { strays: replace(edit strays, []), arrivals }
 
   // A move changes nothing in a Stamp.
