@@ -156,7 +156,7 @@ fn Watcher.notice(edit self, change: Change, now: MonotonicTime) {
   if change.kind is :watch_ended { fail io.error(@top, :missing) }
   if edit @first_count is some(first) and first.holds_back(change) { return }
   @pending.notice(change, now)
-  @renames.notice(change, @project.tally)
+  @renames.reported.notice(change, edit @renames.roster, @project.tally)
 }
 
 // Brings the project up to date with these paths, and with all that's below them.
@@ -171,7 +171,7 @@ fn Watcher.refresh(edit self, paths: Set<Text>) {
   // will be read again, so what was found this time is dropped.
   @receive_for(10ms)
   findings.retain((name, _) => not @pending.covers(name))
-  @renames.find_strays(findings)
+  @renames.reported.find_strays(findings, edit @renames.roster)
 
   // That only catches the changes that have been reported by now, and that say a file is open.
   var doubtful = @renames.doubtful(findings, @project.tally)
@@ -184,7 +184,7 @@ fn Watcher.refresh(edit self, paths: Set<Text>) {
   findings.retain((name, _) => not @pending.covers(name))
   strays.find_silent_moves(findings, edit @renames.roster, @project.tally)
   @renames.find_unchanged(findings)
-  @renames.find_departed(edit findings, @project.tally)
+  @renames.reported.find_departed(edit findings, @renames.roster, @project.tally)
   for name, found in findings {
     // A signal can't wait for the end of a long count. Nothing is saved after one.
     if not tasks.yield_now() { return }
