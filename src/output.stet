@@ -1,9 +1,9 @@
 // What the program writes: the files in the output folder, and its messages.
-import csv
 import io
 import printf
 import system
 import ./analysis { Analysis, Domain }
+import ./grids_csv
 import ./last_good { LastGood, ProjectId, Remembered }
 import ./listing
 import ./nodes
@@ -118,7 +118,7 @@ pub fn Output.save(edit self, project: Project, take memory: LastGood, status: p
 
   @remember(memory)
   if project.has_domains { @analyze(project) }
-  grids = grids_csv(project.tally, @analysis?.domains else [])
+  grids = grids_csv.text(project.tally, @analysis?.domains else [])
   if @listed is none {
     @write(csv_name, grids, durable: false)
   } else {
@@ -187,28 +187,6 @@ fn Output.is_in_place(self) -> Bool {
 
 fn Output.is_untouched(self, name: Str) -> Bool {
   @folder.stat(name) is some(stat) and @saved_stats.get(name) == some(some(stat))
-}
-
-fn grids_csv(tally: Tally, domains: [Domain]) -> Text {
-  var header = csv.Writer.for_programs(',', line_ending: :lf)
-  for title in ["trend", "plunge", "bedding", "joints"] { header.write_cell(title) }
-  for domain in domains {
-    name = system.raw_name_bytes(domain.name).utf8_lossy()
-    header.write_cell("{name} bedding")
-    header.write_cell("{name} joints")
-  }
-
-  var text = header.take_text()
-  for at, node in nodes.all {
-    text.add("{node.trend},{node.plunge},{tally.bedding.counts[at]},{tally.joints.counts[at]}")
-    for domain in domains {
-      text.add(",{domain.nets.bedding.counts[at]},{domain.nets.joints.counts[at]}")
-    }
-
-    text.push('\n')
-  }
-
-  text
 }
 
 pub fn report_problem(name: Str, problem: Problem) {
