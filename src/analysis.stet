@@ -18,7 +18,7 @@ pub data Analysis { whole: Results, domains: List<Domain>, has_too_many: Bool }
 
 // The results are worked out afresh from the readings, so no earlier edit can leave a trace.
 pub fn Analysis.new(project: Project) -> Analysis {
-  proved require project.has_domains
+  proved require project.grouping is :by_domain
 
   claim every domain in result.domains {
     domain.nets.is_recount(project.tally.stations, domain.name, project.tally.circle())
@@ -31,7 +31,7 @@ pub fn Analysis.new(project: Project) -> Analysis {
   claim result.has_too_many == (project.domains().size > 50)
 
   counted = project.tally
-  searched = project.joint_tally()
+  searched = project.tally_to_search()
   whole = Results(counted.poles(:bedding), searched.poles(:joint), searched.joints)
   totals = project.domains()
   if totals.size > most_domains { return Analysis { whole, domains: [], has_too_many: true } }
@@ -62,9 +62,9 @@ pub fn Analysis.new(project: Project) -> Analysis {
 }
 
 fn results_of(project: Project, domain: Str) -> Results {
-  proved require project.has_domains
+  proved require project.grouping is :by_domain
 
-  searched = project.joint_tally()
+  searched = project.tally_to_search()
   beds = project.tally.poles_in(domain, :bedding)
   Results(beds, searched.poles_in(domain, :joint), searched.nets_of(domain).joints)
 }

@@ -2,7 +2,7 @@ import ./model { FieldReading }
 import ./sphere { Circle }
 
 test "names are sorted by their bytes, and printed as in messages" {
-  var project = Project(Circle(10.0), has_domains: true)
+  var project = Project(Circle(10.0), :by_domain)
   for name in ["é", system.decode_file_name([0x80]), "a\nb", "a", "Z", "a-b"] {
     _ = project.record("{name}/s.txt", :readings([]))
   }
@@ -31,7 +31,7 @@ type Readings = List<(FieldReading, Copies)> where it.size <= 3
 type Edits = List<(Place, Readings?)> where it.size <= 6
 
 fn project_after(edits: [(Place, Readings?)], radius: sphere.Radius) -> Project {
-  var edited = Project(Circle(radius), has_domains: true)
+  var edited = Project(Circle(radius), :by_domain)
   for (place, readings) in edits {
     _ = edited.record(place.path, match readings {
       some(runs) =>
@@ -59,7 +59,7 @@ test "whatever edits came before, everything is as in a fresh count of the same 
   edits: Edits,
 ) {
   edited = project_after(edits, 10.0)
-  var fresh = Project(Circle(10.0), has_domains: true)
+  var fresh = Project(Circle(10.0), :by_domain)
   for name in edited.tally.stations.keys().reversed() {
     _ = fresh.record(name, :readings(edited.tally.stations[name].reversed()))
   }
@@ -69,7 +69,7 @@ test "whatever edits came before, everything is as in a fresh count of the same 
 
   // Each domain is also as it would be if it were the whole project.
   for domain in analysis.domains {
-    var alone = Project(Circle(10.0))
+    var alone = Project(Circle(10.0), :by_domain)
     for name, readings in edited.tally.stations {
       is_in_domain = name.starts_with("{domain.name}/") or (domain.name == "." and name == "a.txt")
       if is_in_domain { _ = alone.record(name, :readings(readings)) }

@@ -4,6 +4,7 @@ import io
 import sockets
 import ./last_good { LastGood, ProjectId }
 import ./memory
+import ./options { Options }
 import ./output { Output }
 import ./pending { Pending }
 import ./project { Project }
@@ -22,29 +23,13 @@ claim never uses files except [
   Output.mark_stopped,
 ]
 
-// Keeps density grids of the poles in a mapping project's station files.
-data Options {
-  project: cli.File,  // the folder of station files
-  out: cli.File,      // the folder to write to
-  radius: Radius?,    // of the counting circle, which otherwise covers 1% of the net
-  once: Bool,         // count the files and exit, without watching them
-  domains: Bool,      // also give each top folder its own nets, fold axis and joint sets
-  readings: Bool,     // also list every counted reading in readings.txt
-}
-
-Options is cli.Cli {
-  project as "PROJECT", out as "--out FOLDER", radius as "--radius DEGREES"
-}
-
 fn count_once(
   top: Path,
   id: ProjectId,
   edit out: Output,
   edit renames: Renames,
-  circle: Circle,
-  has_domains: Bool,
+  take project: Project,
 ) -> u8 {
-  var project = Project(circle, has_domains)
   for name, found in saves.look_at_all(top, edit renames) {
     if renames.brought_by(name, found) is some(readings) {
       _ = project.set_readings(name, readings)
@@ -72,14 +57,13 @@ fn count_once(
 
 fn run(options: Options) -> u8 {
   // Whatever is written out was counted with the circle that was asked for.
-  claim before Output.save(_, project, _, _) {
-    identical(project.tally.circle(), Circle(options.radius else sphere.one_percent_radius))
+  claim before Output.save(_, saved, _, _) {
+    identical(saved.tally.circle(), Circle(options.radius else sphere.one_percent_radius))
   }
 
   claim before Output.save(out, _, _, _) { (out.listed is not none) == options.readings }
 
   top = options.project.path()
-  circle = Circle(options.radius else sphere.one_percent_radius)
 
   // This comes first, so that a mistyped project leaves no output folder behind.
   id = ProjectId.of(top)
@@ -87,11 +71,10 @@ fn run(options: Options) -> u8 {
   out.check_place_for_list()
   remembered = out.recall(id)
   var renames = Renames(memory.restore(remembered, saves.still_there(top, remembered.keys())))
-  if options.once {
-    return count_once(top, id, edit out, edit renames, circle, options.domains)
-  }
+  project = Project(options.circle(), options.grouping())
+  if options.once { return count_once(top, id, edit out, edit renames, project) }
 
-  watcher.run(top, id, out, renames, circle, options.domains)
+  watcher.run(top, id, out, renames, project)
   0
 }
 

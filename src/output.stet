@@ -117,7 +117,7 @@ pub fn Output.save(edit self, project: Project, take memory: LastGood, status: p
   claim identical(@path, old @path) and identical(@listed, old @listed)
 
   @remember(memory)
-  if project.has_domains { @analyze(project) }
+  if project.grouping is :by_domain { @analyze(project) }
   grids = grids_csv.text(project.tally, @analysis?.domains else [])
   if @listed is none {
     @write(csv_name, grids, durable: false)
@@ -137,7 +137,7 @@ pub fn Output.save(edit self, project: Project, take memory: LastGood, status: p
 }
 
 fn Output.analyze(edit self, project: Project) {
-  proved require project.has_domains
+  proved require project.grouping is :by_domain
 
   had_too_many = @analysis?.has_too_many == true
   @analysis = Analysis(project)

@@ -90,7 +90,7 @@ fn readings(count: Size, kind: Kind, strike: Strike, dip: Dip) -> List<Reading> 
 
 // Two limbs of a fold, one of them with a joint set and the other with a typo.
 fn folded_project() -> Project {
-  var project = Project(Circle(10.0), has_domains: true)
+  var project = Project(Circle(10.0), :by_domain)
   _ = project.record("west/a.txt", :readings(readings(3, :bedding, 210.0, 45.0)))
   _ = project.record("west/a.txt", :problem(typo))
   _ = project.record("<east>/a.txt", :readings(readings(3, :bedding, 330.0, 45.0)))
@@ -138,7 +138,7 @@ test "each domain's nets show its own poles" {
 }
 
 test "over 50 domains, the page says so and gives only the whole project" {
-  var project = Project(Circle(10.0), has_domains: true)
+  var project = Project(Circle(10.0), :by_domain)
   for number in 0..51 {
     _ = project.record("{number}/a.txt", :readings(readings(1, :bedding, 45.0, 30.0)))
   }

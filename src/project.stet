@@ -13,21 +13,23 @@ pub type Finding =
   | not_file(Problem)  // a link, a pipe or a device, which has none to keep
   | no_station
 
+// Whether each domain gets grids and results of its own, as with --domains.
+pub type Grouping = whole_project | by_domain
+
 pub type Project {
   pub readonly tally: Tally,
   pub readonly problems: Map<Text, Problem>,
-  // Whether --domains was given.
-  pub readonly has_domains: Bool,
-  // The joints alone, counted with the default circle, if there are domains and `tally` has
-  // another.
-  second_tally: Tally?,
+  pub readonly grouping: Grouping,
+  // Joint sets are searched for with the default circle. If they're wanted and `tally` has another
+  // circle, the joints are counted again here.
+  joint_set_tally: Tally?,
 }
-  claim if @has_domains {
-    identical((@second_tally else @tally).circle(), Circle(sphere.one_percent_radius))
+  claim if @grouping is :by_domain {
+    identical((@joint_set_tally else @tally).circle(), Circle(sphere.one_percent_radius))
   }
-  claim if @second_tally is some(second) {
+  claim if @joint_set_tally is some(joints) {
     every name: Text {
-      identical(second.stations.get(name), @tally.stations.get(name).map(all => joints_in(all)))
+      identical(joints.stations.get(name), @tally.stations.get(name).map(all => joints_in(all)))
     }
   }
 
@@ -38,19 +40,20 @@ fn joints_in(readings: [Reading]) -> List<Reading> {
 // A domain with fewer readings can be counted in 2 ms, so it isn't worth 66 kB to keep its grids.
 const large_domain = 500
 
-pub fn Project.new(circle: Circle, has_domains: Bool = false) -> Project {
+pub fn Project.new(circle: Circle, grouping: Grouping = :whole_project) -> Project {
   claim identical(result.tally.circle(), circle)
   claim result.tally.stations.is_empty() and result.problems.is_empty()
 
+  has_domains = grouping is :by_domain
   large_size = if has_domains { large_domain } else { none }
   usual = Circle(sphere.one_percent_radius)
-  second_tally = if has_domains and circle != usual { Tally(usual, large_size) } else { none }
-  Project { tally: Tally(circle, large_size), problems: Map(), has_domains, second_tally }
+  joint_set_tally = if has_domains and circle != usual { Tally(usual, large_size) } else { none }
+  Project { tally: Tally(circle, large_size), problems: Map(), grouping, joint_set_tally }
 }
 
 // Where joint sets are searched for. It has each station's joints, counted with the default circle.
-pub fn Project.joint_tally(self) -> read Tally {
-  if @second_tally is some(second) { second } else { @tally }
+pub fn Project.tally_to_search(self) -> read Tally {
+  if @joint_set_tally is some(joints) { joints } else { @tally }
 }
 
 // Returns whether this changed the station's readings or its problem.
@@ -120,7 +123,7 @@ pub fn Project.set_readings(edit self, name: Str, readings: List<Reading>) -> Bo
   is_new = @tally.stations.get(name) != readings
   if is_new {
     @tally.put(name, readings)
-    if edit @second_tally is some(second) { second.put(name, joints_in(readings)) }
+    if edit @joint_set_tally is some(joints) { joints.put(name, joints_in(readings)) }
   }
 
   is_new
@@ -142,7 +145,7 @@ pub fn Project.drop_readings(edit self, name: Str) {
 
 inline fn Project.remove(edit self, name: Str) {
   @tally.remove(name)
-  if edit @second_tally is some(second) { second.remove(name) }
+  if edit @joint_set_tally is some(joints) { joints.remove(name) }
 }
 
 // There's a message for each bad line, and so there may be millions.

@@ -12,7 +12,6 @@ import ./pending { Pending }
 import ./project { Project }
 import ./renames { Renames }
 import ./saves
-import ./sphere { Circle }
 import ./survey
 
 // While paths are settling, changes are gathered for this long at a time. So both halves of a
@@ -57,10 +56,12 @@ pub fn run(
   id: ProjectId,
   take out: Output,
   take renames: Renames,
-  circle: Circle,
-  has_domains: Bool,
+  take project: Project,
 ) {
-  claim before Output.save(_, project, _, _) { identical(project.tally.circle(), circle) }
+  claim before Output.save(_, saved, _, _) {
+    identical(saved.tally.circle(), (old project).tally.circle())
+  }
+
   claim before Output.save(saving, _, _, _) { identical(saving.listed, old out.listed) }
 
   // So no other code can get around the claims on `record`.
@@ -73,16 +74,7 @@ pub fn run(
   // The watch begins before the first look, so that no edit can fall between the two.
   watch = file_watch.watch_tree_filtered(top, [], is_skipped)
   next_renewal = Clock.monotonic() + renew_interval
-  var watcher = Watcher {
-    top,
-    top_stat,
-    id,
-    out,
-    watch,
-    project: Project(circle, has_domains),
-    renames,
-    next_renewal,
-  }
+  var watcher = Watcher { top, top_stat, id, out, watch, project, renames, next_renewal }
 
   // Canceling the task also makes its file calls fail, which isn't worth reporting.
   watcher.follow() catch e {
