@@ -5,9 +5,10 @@ import sockets
 import ./last_good { LastGood, ProjectId }
 import ./memory
 import ./options { Options }
-import ./output { Output }
+import ./output
 import ./pending { Pending }
 import ./project { Project }
+import ./publisher { Publisher }
 import ./renames { Renames }
 import ./saves
 import ./sphere { Circle, Radius }
@@ -16,17 +17,17 @@ import ./watcher
 // The limits allow any change in the output folder, but that may hold the station files too.
 claim never uses files except [
   files.read,
-  Output.open,
-  Output.remember,
-  Output.save,
-  Output.renew_page,
-  Output.mark_stopped,
+  Publisher.open,
+  Publisher.remember,
+  Publisher.publish,
+  Publisher.renew_if_due,
+  Publisher.mark_stopped,
 ]
 
 fn count_once(
   top: Path,
   id: ProjectId,
-  edit out: Output,
+  edit publisher: Publisher,
   edit renames: Renames,
   take project: Project,
 ) -> u8 {
@@ -46,9 +47,9 @@ fn count_once(
   renames.forget_settled(Pending())
   for name, problem in project.problems { output.report_problem(name, problem) }
   memory = LastGood { project: id, stations: memory.to_remember(renames.roster, project.tally) }
-  out.save(project, memory, :not_watching)
+  results = publisher.publish(project, memory, :not_watching)
   Console.print(project.summary())
-  if out.analysis is some(analysis) {
+  if results is some(analysis) {
     for line in analysis.lines() { Console.print(line) }
   }
 
@@ -57,24 +58,26 @@ fn count_once(
 
 fn run(options: Options) -> u8 {
   // Whatever is written out was counted with the circle that was asked for.
-  claim before Output.save(_, saved, _, _) {
+  claim before Publisher.publish(_, saved, _, _) {
     identical(saved.tally.circle(), Circle(options.radius else sphere.one_percent_radius))
   }
 
-  claim before Output.save(out, _, _, _) { (out.listed is not none) == options.readings }
+  claim before Publisher.publish(publisher, _, _, _) { identical(publisher.options, options) }
 
   top = options.project.path()
 
   // This comes first, so that a mistyped project leaves no output folder behind.
   id = ProjectId.of(top)
-  var out = Output.open(options.out.path(), if options.readings { top } else { none })
-  out.check_place_for_list()
-  remembered = out.recall(id)
+  var publisher = Publisher.open(options)
+  publisher.check_place_for_list()
+  remembered = publisher.out.recall(id)
   var renames = Renames(memory.restore(remembered, saves.still_there(top, remembered.keys())))
   project = Project(options.circle(), options.grouping())
-  if options.once { return count_once(top, id, edit out, edit renames, project) }
+  if options.once {
+    return count_once(top, id, edit publisher, edit renames, project)
+  }
 
-  watcher.run(top, id, out, renames, project)
+  watcher.run(top, id, publisher, renames, project)
   0
 }
 

@@ -2009,6 +2009,34 @@ test "a watch says once that it's over 50 domains, and gives them again when it 
   })
 }
 
+test "a watch that's over 50 domains says so again when its output folder is made anew"
+    with scenarios {
+  with_files([], () => {
+    for number in 0..51 { write_file("p/{number}/s.txt", "bedding 045 30\n") }
+    watcher = start_command("p --out o --radius 10 --domains")
+    pause(1s)
+    act(() => io.remove("o/grids.csv"))
+    pause(2s)
+    expect watcher.stderr() == over_50
+    act(() => io.remove_tree("o"))
+    pause(2s)
+    expect watcher.stderr() == over_50.repeat(2)
+  })
+}
+
+test "a page that can't be renewed is reported once, and the count is then saved again"
+    with scenarios {
+  with_watcher(watcher => {
+    act(() => file_details.chmod("o", 0o555))
+    pause(20s)
+    expect watcher.stderr().lines() is [message] and message.ends_with("; trying again")
+    act(() => file_details.chmod("o", 0o755))
+    pause(20s)
+    expect page_age("o") is some(age) and age <= 10s
+    expect watcher.stdout() == "1 station, 1 bedding pole, 0 joint poles\n".repeat(2)
+  })
+}
+
 test "the page has results and domains only with --domains, and keeps them when the watch ends"
     with scenarios {
   option = each("", "--domains")

@@ -7,9 +7,10 @@ import ./first_count { FirstCount }
 import ./last_good { LastGood, ProjectId }
 import ./memory
 import ./moves/strays
-import ./output { Output }
+import ./output
 import ./pending { Pending }
 import ./project { Project }
+import ./publisher { Publisher }
 import ./renames { Renames }
 import ./saves
 import ./survey
@@ -24,14 +25,11 @@ const reread_interval = 1m
 // How often the project folder and the output are checked, and a failed save is tried again.
 const check_interval = 1s
 
-// The page has to be renewed every 10 s, and this leaves time for the step that's in hand.
-const renew_interval = 5s
-
 type Watcher {
   top: Path,
   top_stat: io.Stat,
   id: ProjectId,
-  out: Output,
+  publisher: Publisher,
   watch: TreeWatch,
   project: Project,
   pending: Pending = Pending(),
@@ -43,7 +41,6 @@ type Watcher {
   is_remembered: Bool = false,
   // Kept so that a failure that lasts is reported once.
   save_failure: Text? = none,
-  next_renewal: MonotonicTime,
   // The project as it was last written out.
   shown: ProofOnly<Project?> = proof_only(none),
 }
@@ -54,15 +51,17 @@ type Watcher {
 pub fn run(
   top: Path,
   id: ProjectId,
-  take out: Output,
+  take publisher: Publisher,
   take renames: Renames,
   take project: Project,
 ) {
-  claim before Output.save(_, saved, _, _) {
+  claim before Publisher.publish(_, saved, _, _) {
     identical(saved.tally.circle(), (old project).tally.circle())
   }
 
-  claim before Output.save(saving, _, _, _) { identical(saving.listed, old out.listed) }
+  claim before Publisher.publish(saving, _, _, _) {
+    identical(saving.options, old publisher.options)
+  }
 
   // So no other code can get around the claims on `record`.
   claim never uses Project.record except [Watcher.record]
@@ -73,8 +72,7 @@ pub fn run(
 
   // The watch begins before the first look, so that no edit can fall between the two.
   watch = file_watch.watch_tree_filtered(top, [], is_skipped)
-  next_renewal = Clock.monotonic() + renew_interval
-  var watcher = Watcher { top, top_stat, id, out, watch, project, renames, next_renewal }
+  var watcher = Watcher { top, top_stat, id, publisher, watch, project, renames }
 
   // Canceling the task also makes its file calls fail, which isn't worth reporting.
   watcher.follow() catch e {
@@ -94,11 +92,11 @@ fn Watcher.follow(edit self) {
   var next_reread = Clock.monotonic() + reread_interval
   while not tasks.is_canceled() {
     if @has_lost_top() { fail io.error(@top, :missing) }
-    if @is_saved and not @out.is_as_saved() { @is_saved = false }
+    if @is_saved and not @publisher.is_intact() { @is_saved = false }
     if @is_saved and not @is_remembered { @remember() }
     @end_start_if_due()
     if not @is_saved and @first_count is none { @save() }
-    @renew_if_due()
+    @publisher.renew_if_due()
     if @pending.is_empty() {
       wake_in = min(next_reread - Clock.monotonic(), check_interval)
       _ = tasks.limit_waits(wake_in, () => @receive())
@@ -156,7 +154,7 @@ fn Watcher.refresh(edit self, paths: Set<Text>) {
   // A listing can't show the files that have gone from a folder, so those are asked for by name.
   known = @project.tally.stations.keys() + @project.problems.keys() + @renames.roster.new_names()
   known_below = known.filter(name => survey.any_enclosing(name, path => paths.has(path)))
-  var findings = survey.look_at(copy @top, known_below + paths.keys(), () => @renew_if_due())
+  var findings = survey.look_at(@top, known_below + paths.keys(), () => @publisher.renew_if_due())
   if edit @first_count is some(first) { first.note_look(findings) }
 
   // A file that changed while it was being read may have been caught halfway through a save. It
@@ -180,7 +178,7 @@ fn Watcher.refresh(edit self, paths: Set<Text>) {
   for name, found in findings {
     // A signal can't wait for the end of a long count. Nothing is saved after one.
     if not tasks.yield_now() { return }
-    @renew_if_due()
+    @publisher.renew_if_due()
     @record(name, found)
   }
 
@@ -243,11 +241,14 @@ fn Watcher.drop_moved(edit self, name: Str) {
 
 // A full disk doesn't stop the watch, which would lose the earlier readings of broken files.
 fn Watcher.save(edit self) {
-  claim before Output.save(_, project, _, _) { identical(project, old @project) }
-  claim before Output.save(out, _, _, _) { identical(out.listed, old @out.listed) }
-  claim if @is_saved and not old @is_saved { Output.save returned _ }
+  claim before Publisher.publish(_, project, _, _) { identical(project, old @project) }
+  claim before Publisher.publish(saving, _, _, _) {
+    identical(saving.options, old @publisher.options)
+  }
 
-  @out.save(@project, @memory(), :watching) catch e {
+  claim if @is_saved and not old @is_saved { Publisher.publish returned _ }
+
+  _ = @publisher.publish(@project, @memory(), :watching) catch e {
     if tasks.is_canceled() { fail e }
     message: Text = "stereonet: {e}; trying again"
     if @save_failure != message { io.print_error(message) }
@@ -259,27 +260,19 @@ fn Watcher.save(edit self) {
   @is_saved = true
   @is_remembered = true
   @save_failure = none
-  @next_renewal = Clock.monotonic() + renew_interval
   Console.print(@project.summary())
 }
 
-// A failure here or in a renewal is left to the next save, which reports it if it lasts.
+// A failure here is left to the next save, which reports it if it lasts.
 fn Watcher.remember(edit self) {
-  @out.remember(@memory()) catch _ { @is_saved = false }
+  @publisher.remember(@memory()) catch _ { @is_saved = false }
   @is_remembered = true
-}
-
-// A page that's behind, because the output can't be saved, is left to grow old and say so.
-fn Watcher.renew_if_due(edit self) {
-  if @save_failure is not none or Clock.monotonic() < @next_renewal { return }
-  @next_renewal = Clock.monotonic() + renew_interval
-  @out.renew_page(:watching) catch _ { @is_saved = false }
 }
 
 fn Watcher.memory(self) -> LastGood {
   LastGood { project: @id, stations: memory.to_remember(@renames.roster, @project.tally) }
 }
 
-fn Watcher.mark_stopped(self) {
-  as_cleanup(() => @out.mark_stopped()) catch e { io.print_error("stereonet: {e}") }
+fn Watcher.mark_stopped(edit self) {
+  as_cleanup(() => @publisher.mark_stopped()) catch e { io.print_error("stereonet: {e}") }
 }
