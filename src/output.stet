@@ -1,6 +1,5 @@
 // Saves files in the output folder, and tells whether they're still as they were saved.
 import io
-import printf
 import ./last_good { LastGood, ProjectId, Remembered }
 import ./project { Problem }
 
@@ -96,9 +95,4 @@ pub fn Output.is_in_place(self) -> Bool {
 
 fn Output.is_untouched(self, name: Str) -> Bool {
   @folder.stat(name) is some(stat) and @saved_stats.get(name) == some(some(stat))
-}
-
-pub fn report_problem(name: Str, problem: Problem) {
-  printable = printf.replace_control_chars(name)
-  for at in 0..problem.message_count() { io.print_error(problem.message(printable, at)) }
 }

@@ -74,7 +74,7 @@ pub fn Pending.put_off(edit self, name: Str, now: MonotonicTime) {
   if now < until { @waits[name] = Wait { since: now, save_began: none, until } }
 }
 
-// Call this after each look. A name that has settled may be doubted afresh.
+// A name that has settled may be doubted afresh.
 pub fn Pending.forget_settled(edit self) {
   for name in @doubts.keys() {
     if not @covers(name) { _ = @doubts.swap_remove(name) }

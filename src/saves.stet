@@ -6,7 +6,6 @@ import tasks
 import ./memory
 import ./moves/roster { Roster }
 import ./pending { open_file_time, settle_time }
-import ./renames { Renames }
 import ./survey { Found }
 
 // The same as `survey.still_there`, but a file has to stay missing to be left out.
@@ -39,35 +38,42 @@ fn is_whole(folder: io.Folder, name: Str, found: Found) -> Bool? {
   if now == stat { is_open.map(open => not open) } else { false }
 }
 
-// Looks at the whole project for a single count. Those stations whose saves may be under way share
-// one wait, and are then looked at again.
-pub fn look_at_all(top: Path, edit renames: Renames) -> Map<Text, Found> {
-  var findings = survey.look_at(top, renames.roster.new_names() + [""], () => {})
-  renames.find_unchanged(findings)
-  var later = look_after(open_file_time, top, under_way(top, findings, renames.roster))
-  if later.is_empty() { return findings }
-  gone = later.filter((name, found) => found.stamp is none and findings[name].stamp is not none)
-  for name, found in look_after(settle_time, top, gone.keys()) { later[name] = found }
+// A single count's second look, at the stations whose saves may be under way. They share one wait.
+pub fn look_again(top: Path, first_look: Map<Text, Found>, roster: Roster) -> Map<Text, Found> {
+  var second_look = look_after(open_file_time, top, under_way(top, first_look, roster))
+  if second_look.is_empty() { return second_look }
+
+  // A file that has only now gone missing gets a moment to come back.
+  newly_missing =
+    second_look.filter((name, found) => found.stamp is none and first_look[name].stamp is not none)
+  for name, found in look_after(settle_time, top, newly_missing.keys()) {
+    second_look[name] = found
+  }
 
   // A file that's found again unchanged counts as it was found, and only under that name.
-  stamps = Set.of(findings.filter_map((_, found) => found.stamp))
-  later.retain((_, found) => not (found.stamp is some(known) and stamps.has(known)))
-  renames.find_unchanged(later)
+  first_stamps = Set.of(first_look.filter_map((_, found) => found.stamp))
+  second_look.retain((_, found) => not (found.stamp is some(known) and first_stamps.has(known)))
+  second_look
+}
+
+// What a second look counts as. If another save has begun, there's no more time to wait, so that
+// station stays as it was.
+pub fn stop_waiting(
+  top: Path,
+  take second_look: Map<Text, Found>,
+  roster: Roster,
+) -> Map<Text, Found> {
   folder = io.Folder.open_to_read(top)
-  for name, found in later {
-    // If another save has begun, there's no more time to wait, so the station stays as it was.
+  for name, edit found in second_look {
     is_in_next_save = found.stamp is not none
-      and memory.would_shorten(renames.roster, name, found)
+      and memory.would_shorten(roster, name, found)
       and is_whole(folder, name, found) == false
-    findings[name] = if is_in_next_save
-        and memory.restored(renames.roster, name) is some(readings) {
-      Found { ..found, finding: :readings(readings) }
-    } else {
-      found
+    if is_in_next_save and memory.restored(roster, name) is some(readings) {
+      found.finding = :readings(readings)
     }
   }
 
-  findings
+  second_look
 }
 
 // What's at these names after a wait, if there are any, and not what's below them.
