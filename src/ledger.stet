@@ -36,7 +36,7 @@ pub fn Ledger.new(options: Options, id: ProjectId, remembered: Map<Text, Remembe
   claim if succeeds { identical(result.project.tally.circle(), options.circle()) }
 
   top = options.project.path()
-  roster = memory.restore(remembered, saves.still_there(top, remembered.keys()))
+  roster = memory.restore(remembered, saves.wait_for_files(top, remembered.keys()))
   Ledger { top, id, project: Project(options.circle(), options.grouping()), roster }
 }
 

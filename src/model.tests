@@ -61,7 +61,7 @@ pub fn domains_csv(domains: [(Str, [FieldReading])], radius: F64) -> Text {
   rows.join("\n") + "\n"
 }
 
-// The lines for these readings' joint sets, from the ticket's words.
+// The lines for these readings' joint sets, by the rule in NOTES.md.
 pub fn joint_sets(readings: [Reading], radius: F64) -> List<Text> {
   joints = readings.filter(plane => plane.kind == :joint)
   counts = recount(joints, :joint, radius)

@@ -8,13 +8,13 @@ import ./moves/roster { Roster }
 import ./pending { open_file_time, settle_time }
 import ./survey { Found }
 
-// The same as `survey.still_there`, but a file has to stay missing to be left out.
-pub fn still_there(top: Path, names: [Text]) -> Map<Text, io.Stat?> {
-  var stats = survey.still_there(top, names)
+// The Stats of the files at these names, once any that are missing have had a moment to come back.
+pub fn wait_for_files(top: Path, names: [Text]) -> Map<Text, io.Stat?> {
+  var stats = survey.stats_of_files(top, names)
   missing = names.filter(name => not stats.has(name))
   if missing.is_empty() { return stats }
   _ = tasks.sleep(settle_time)
-  for name, stat in survey.still_there(top, missing) { stats[name] = stat }
+  for name, stat in survey.stats_of_files(top, missing) { stats[name] = stat }
   stats
 }
 

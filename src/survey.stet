@@ -59,15 +59,15 @@ pub fn look_at(top: Path, take names: List<Text>, meanwhile: fn()) -> Map<Text, 
 // Each of these names that's still a file's, with its Stat, or with none if its folder can't be
 // listed. Asking for each by name wouldn't do, since a disk that ignores case would answer for a
 // file under its old spelling too.
-pub fn still_there(top: Path, names: [Text]) -> Map<Text, io.Stat?> {
-  var stats = Map<Text, io.Stat?>(), unlisted = Set<Text>()
+pub fn stats_of_files(top: Path, names: [Text]) -> Map<Text, io.Stat?> {
+  var stats = Map<Text, io.Stat?>(), closed_folders = Set<Text>()
   if names.is_empty() { return stats }
   entries = io.Folder.open_to_read(top).walk(
     "",
     path => not is_hidden(path),
     (path, e) => {
       if e.reason is :canceled { fail e }
-      unlisted.add(path)
+      closed_folders.add(path)
     },
   )
 
@@ -75,7 +75,7 @@ pub fn still_there(top: Path, names: [Text]) -> Map<Text, io.Stat?> {
   for name in names {
     if files.get(name) is some(stat) {
       if stat.kind is :file { stats[name] = stat }
-    } else if any_enclosing(name, path => unlisted.has(path)) {
+    } else if any_enclosing(name, path => closed_folders.has(path)) {
       stats[name] = none
     }
   }
