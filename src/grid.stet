@@ -83,11 +83,3 @@ pub fn remove_from_both(edit one: Grid, edit other: Grid, poles: [Direction]) {
 fn count_covered(circle: Circle, node: Direction, poles: [Direction]) -> Int {
   poles.count(pole => circle.covers(node, pole))
 }
-
-// Only here for its claim: adding poles and then removing them leaves every count as it was.
-pub fn add_then_remove(edit grid: Grid, poles: [Direction]) {
-  claim grid.counts == old grid.counts
-
-  grid.add(poles)
-  grid.remove(poles)
-}

@@ -38,7 +38,9 @@ test "removing poles undoes adding them" (strike: Strike, dip: Dip, radius: sphe
   var grid = Grid(Circle(radius))
   grid.add([sphere.pole(45.0, 30.0)])
   before = grid.counts
-  add_then_remove(edit grid, [sphere.pole(strike, dip), sphere.pole(45.0, 30.0)])
+  poles = [sphere.pole(strike, dip), sphere.pole(45.0, 30.0)]
+  grid.add(poles)
+  grid.remove(poles)
   expect grid.counts == before
 }
 
