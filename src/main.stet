@@ -7,7 +7,7 @@ import ./ledger { Ledger }
 import ./options { Options }
 import ./project { Project }
 import ./publisher { Publisher }
-import ./sphere
+import ./sphere { Circle }
 import ./watcher
 
 // The limits allow any change in the output folder, but that may hold the station files too.
@@ -35,7 +35,7 @@ fn run_once(edit ledger: Ledger, edit publisher: Publisher) -> u8 {
 fn run(options: Options) -> u8 {
   // Whatever is written out was counted with the circle that was asked for.
   claim before Publisher.publish(_, saved, _, _) {
-    identical(saved.tally.circle(), sphere.Circle(options.radius else sphere.one_percent_radius))
+    identical(saved.tally.circle(), Circle(options.radius else sphere.one_percent_radius))
   }
 
   claim before Publisher.publish(publisher, _, _, _) { identical(publisher.options, options) }

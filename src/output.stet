@@ -1,7 +1,6 @@
 // Saves files in the output folder, and tells whether they're still as they were saved.
 import io
 import ./last_good { LastGood, ProjectId, Remembered }
-import ./project { Problem }
 
 const last_good_name = ".last-good"
 
