@@ -9,12 +9,14 @@ import server/scenarios {
   write_file,
 }
 import ./model { FieldReading }
-import ./notebook { Edit, Editor, Gap, pause, rename, save_as }
+import ./scenes/helpers {
+  Condition, Edits, Ending, Meddling, Number, OutputFile, act, bed, end, expect_count,
+  expect_domains, expect_grids, expect_restart, joint, meddle, page_is_live, pole_counts, shut_down,
+  unnoticed, with_watcher,
+}
+import ./scenes/notebook { Editor, Gap, pause, rename, save_as }
 
-const bed = FieldReading { kind: :bedding, strike: 45, dip: 30 }
-const joint = FieldReading { kind: :joint, strike: 120, dip: 85 }
-
-fn with_files(files: [(Str, [u8])], scene: fn()) {
+pub fn with_files(files: [(Str, [u8])], scene: fn()) {
   scenarios.run(main, autostart: false, files: files, scene)
 }
 
@@ -144,24 +146,6 @@ test "a run that can't start exits with 2" with scenarios {
       expect run_command("p --out o --radius={radius}").exit_code == 2
     }
   })
-}
-
-// Runs a scene beside a watcher, whose project starts with one bed in p/a.txt.
-fn with_watcher(scene: fn(HostProcess)) {
-  with_files([("p/a.txt", "bedding 045 30\n")], () => {
-    watcher = start_command("p --out o --radius 10")
-    expect_grids([bed])
-    scene(watcher)
-  })
-}
-
-// Does what a geologist would, on the watcher's machine.
-fn act(steps: fn()) { main_host().run_function(steps) }
-
-// Checks what the output shows after one second.
-fn expect_grids(readings: [FieldReading]) {
-  pause(1s)
-  expect read_file("o/grids.csv") == model.csv(readings, 10.0)
 }
 
 test "files are followed as they're added, edited, renamed and deleted" with scenarios {
@@ -323,11 +307,6 @@ test "the output catches up once it can be written again" with scenarios {
   })
 }
 
-fn page_is_live() -> Bool {
-  html = read_file("o/stereonet.html") else panic("there's no page")
-  not html.contains("isn't being watched")
-}
-
 test "a second copy is refused, and a signal stops the first" with scenarios {
   with_watcher(watcher => {
     expect run_command("p --out o --once")
@@ -368,40 +347,7 @@ test "an output folder that's removed is written again, and kept from a second c
   })
 }
 
-type OutputFile = csv | page | last_good
-
-// What a backup, a cleanup or a checkout may do to the output.
-type Meddling =
-  | remove(OutputFile)
-  | overwrite(OutputFile, Editor)
-  | remove_folder
-  | move_folder
-  | replace_folder_with_copy
-
 type Meddlings = List<Meddling> where it.size <= 3
-
-fn OutputFile.path(self) -> Path {
-  match self {
-    :csv => "o/grids.csv"
-    :page => "o/stereonet.html"
-    :last_good => "o/.last-good"
-  }
-}
-
-fn meddle(meddling: Meddling) {
-  io.remove_tree("old")
-  match meddling {
-    :remove(file) => io.remove(file.path())
-    :overwrite(file, editor) => save_as(editor, file.path(), "last week's")
-    :remove_folder => io.remove_tree("o")
-    :move_folder => rename("o", "old")
-    :replace_folder_with_copy => {
-      rename("o", "old")
-      io.make_folders("o")
-      for name in io.list_names("old") { io.copy_file("old/{name}", "o/{name}") }
-    }
-  }
-}
 
 test "whatever is done to the output, it's soon current and locked again" (meddlings: Meddlings)
     with scenarios {
@@ -623,14 +569,6 @@ test "a folder that can't be read keeps its readings when it's renamed" with sce
     act(() => rename("p/north", "p/south"))
     expect_grids([bed, joint])
   })
-}
-
-// The watcher gets all of these changes at once, as it does when they're quick or it's busy.
-fn unnoticed(watcher: HostProcess, steps: fn()) {
-  watcher.signal(:stop)
-  act(steps)
-  watcher.signal(:cont)
-  pause(30ms)
 }
 
 // Makes p/x appear, where Linux reports nothing until the watcher has caught up.
@@ -942,8 +880,6 @@ test "a typo that's brought in from outside keeps the station's readings" with s
   })
 }
 
-type Edits = List<(Edit, Gap)> where it.size <= 8
-
 test "while two geologists edit at once, the grids end up as a recount of their files" (
   anns: Edits,
   bobs: Edits,
@@ -983,7 +919,6 @@ test "the grids end up the same if the watcher only runs in the gaps between edi
 // yet.
 type Route = direct | by_spare_name | slowly_by_spare_name | to_new_folder
 
-type Number = Int where 0 <= it <= 2
 type Renumberings = List<(Number, Route, Gap)> where it.size <= 4
 
 // Starts a watcher on three stations: a good bed, a joint with a typo, and one that was never good.
@@ -1020,14 +955,6 @@ fn renumber(edit names: List<Text>, moved: Number, route: Route, new_name: Str) 
   if route is :slowly_by_spare_name { pause(1s) }
   if is_indirect { rename("p/spare", notebook.in_project(to)) }
   names[moved] = to
-}
-
-// The number of bedding poles and of joint poles in each count that the watcher has shown.
-fn pole_counts(watcher: HostProcess) -> List<(Int?, Int?)> {
-  watcher.stdout().lines().map(line => {
-    words = line.words().list()
-    (words[2].to_int(), words[5].to_int())
-  })
 }
 
 fn check_renumbering(steps: Renumberings, is_held_up: Bool) {
@@ -1225,8 +1152,6 @@ test "a hard link takes nothing from a station, before or after its typo" with s
   })
 }
 
-type Condition = good | fresh_typo | old_typo
-
 test "files that are swapped in one step keep their readings, unless the second's typo is fresh"
     with scenarios {
   (first, second) = (each(Condition.all), each(Condition.all))
@@ -1250,12 +1175,6 @@ test "files that are swapped in one step keep their readings, unless the second'
   })
 }
 
-// Ends a watcher as the laptop's shutdown does.
-fn shut_down(watcher: HostProcess) {
-  watcher.signal(:term)
-  expect watcher.wait_for_exit(1s) == 143
-}
-
 test "a broken station keeps its readings through a restart" with scenarios {
   with_files([("p/s01.txt", "bedding 045 30\njoint 120 85\n")], () => {
     first = start_command("p --out o --radius 10")
@@ -1269,13 +1188,6 @@ test "a broken station keeps its readings through a restart" with scenarios {
     expect second.stdout() == "1 station, 1 bedding pole, 1 joint pole, 1 file needs attention\n"
     expect second.stderr() == "s01.txt:2: the dip must be a number from 0 to 90\n"
   })
-}
-
-// `mention` is what standard error has to contain.
-fn expect_count(arguments: Str, exit_code: Int, summary: Str, mention: Str = "") {
-  result = run_command("{arguments} --once")
-  expect result.exit_code == exit_code and result.stdout == "{summary}\n"
-  expect if mention == "" { result.stderr == "" } else { result.stderr.contains(mention) }
 }
 
 test "each count with --once remembers for the next, in its own output folder and project"
@@ -1368,28 +1280,6 @@ test "an output folder in the project remembers through other options and refuse
     forgotten = "2 stations, 0 bedding poles, 3 joint poles, 1 file needs attention"
     expect_count("p --out p", 1, forgotten, typo)
   })
-}
-
-type Ending = shut_down | killed | power_cut
-
-fn end(watcher: HostProcess, ending: Ending) {
-  match ending {
-    :shut_down => shut_down(watcher)
-    :killed => watcher.signal(:kill)
-    :power_cut => {
-      main_host().power_loss()
-      main_host().start()
-    }
-  }
-
-  pause(10ms)
-}
-
-// Checks what the next run shows, whether it's a watch or a single count.
-fn expect_restart(readings: [FieldReading]) {
-  once = each("", "--once")
-  _ = start_command("p --out o --radius 10 {once}")
-  expect_grids(readings)
 }
 
 type Version = good(FieldReading) | typo | unreadable | gone
@@ -1723,10 +1613,6 @@ test "a broken backup that's put back keeps the station's readings while the pro
 
     expect_grids([joint])
   })
-}
-
-fn expect_domains(arguments: Str, exit_code: Int, lines: Str, mention: Str = "") {
-  expect_count("p --out net --domains {arguments}", exit_code, lines, mention)
 }
 
 test "with --domains, --once gives results for the project and for each domain" with scenarios {

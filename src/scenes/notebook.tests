@@ -2,7 +2,7 @@
 import io
 import tasks
 import server/scenarios { HostProcess, read_file }
-import ./model { FieldReading }
+import ../model { FieldReading }
 
 pub fn pause(time: Duration) { _ = tasks.sleep(time) }
 
