@@ -10,9 +10,9 @@ import server/scenarios {
 }
 import ./model { FieldReading }
 import ./scenes/helpers {
-  Condition, Edits, Ending, Meddling, Number, OutputFile, act, bed, end, expect_count,
-  expect_domains, expect_grids, expect_restart, joint, meddle, page_is_live, pole_counts, shut_down,
-  unnoticed, with_watcher,
+  Condition, Edits, Ending, Meddling, Mode, Number, OutputFile, act, bed, count_once, end_run,
+  expect_count, expect_domains, expect_grids, expect_restart, joint, meddle, page_is_live,
+  pole_counts, shut_down, start_run, start_watch, unnoticed, with_watcher,
 }
 import ./scenes/notebook { Editor, Gap, pause, rename, save_as }
 
@@ -28,8 +28,7 @@ test "station files are counted throughout the tree, and other files aren't" wit
     ("p/.old/c.txt", "bedding 2 2\n"),
   ]
   with_files(files, () => {
-    expect run_command("p --out o --radius 10 --once")
-      == CommandResult { stdout: "2 stations, 2 bedding poles, 1 joint pole\n" }
+    expect count_once() == CommandResult { stdout: "2 stations, 2 bedding poles, 1 joint pole\n" }
     expect read_file("o/grids.csv") == model.csv([bed, joint, bed], 10.0)
 
     expect run_command("p --out o --once").exit_code == 0
@@ -39,7 +38,7 @@ test "station files are counted throughout the tree, and other files aren't" wit
 
 test "a broken file is reported by line, and the others are counted" with scenarios {
   with_files([("p/a.txt", "bedding 045 30\n"), ("p/n/b.txt", "joint 1 2\njoint 1 95\nx")], () => {
-    expect run_command("p --out o --radius 10 --once") == CommandResult {
+    expect count_once() == CommandResult {
       exit_code: 1,
       stdout: "1 station, 1 bedding pole, 0 joint poles, 1 file needs attention\n",
       stderr: """
@@ -103,7 +102,7 @@ test "what can't be read is reported, and a link isn't followed" with scenarios 
       file_details.chmod("p/n", 0)
     })
 
-    result = run_command("p --out o --radius 10 --once")
+    result = count_once()
     expect result.exit_code == 1
     expect result.stderr.lines() == [
       "b.txt: can't be read: access is denied",
@@ -361,7 +360,7 @@ test "whatever is done to the output, it's soon current and locked again" (meddl
     }
 
     expect page_is_live() and watcher.stderr() == ""
-    end(watcher, :killed)
+    end_run(watcher, :killed)
     act(() => io.save("p/a.txt", "oops"))
     expect_restart([bed])
   })
@@ -507,7 +506,7 @@ test "two broken files that swap names keep their own readings" with scenarios {
 test "renumbering a file that was never good onto a vacated name counts the station once"
     with scenarios {
   with_files([("p/s01.txt", "oops"), ("p/s02.txt", "bedding 045 30\n")], () => {
-    watcher = start_command("p --out o --radius 10")
+    watcher = start_watch()
     expect_grids([bed])
     act(() => {
       rename("p/s02.txt", "p/s03.txt")
@@ -901,7 +900,7 @@ test "while two geologists edit at once, the grids end up as a recount of their 
     expect ann.is_intact() and bob.is_intact()
 
     // Whatever they did, a restart changes nothing.
-    end(watcher, :killed)
+    end_run(watcher, :killed)
     expect_restart([bed] + ann.readings() + bob.readings())
   })
 }
@@ -929,7 +928,7 @@ fn with_three_stations(scene: fn(HostProcess)) {
     ("p/2.txt", "oops"),
   ]
   with_files(files, () => {
-    watcher = start_command("p --out o --radius 10")
+    watcher = start_watch()
     pause(1s)
     act(() => io.save("p/1.txt", "joint 120 850\n"))
     expect_grids([bed, joint])
@@ -1110,7 +1109,7 @@ test "renumbering that's never reported counts each station once" with scenarios
 
 test "renumbering folders counts each station once" with scenarios {
   with_files([("p/1/a.txt", "oops"), ("p/2/a.txt", "bedding 045 30\n")], () => {
-    _ = start_command("p --out o --radius 10")
+    _ = start_watch()
     expect_grids([bed])
     act(() => {
       rename("p/2", "p/3")
@@ -1177,13 +1176,13 @@ test "files that are swapped in one step keep their readings, unless the second'
 
 test "a broken station keeps its readings through a restart" with scenarios {
   with_files([("p/s01.txt", "bedding 045 30\njoint 120 85\n")], () => {
-    first = start_command("p --out o --radius 10")
+    first = start_watch()
     expect_grids([bed, joint])
     write_file("p/s01.txt", "bedding 045 30\njoint 120 850\n")
     expect_grids([bed, joint])
     shut_down(first)
 
-    second = start_command("p --out o --radius 10")
+    second = start_watch()
     expect_grids([bed, joint])
     expect second.stdout() == "1 station, 1 bedding pole, 1 joint pole, 1 file needs attention\n"
     expect second.stderr() == "s01.txt:2: the dip must be a number from 0 to 90\n"
@@ -1334,19 +1333,18 @@ test "over many days, a broken file counts as its last good version and any othe
       match day.run {
         :once => {
           is_broken = diary.files.any((_, version) => version is :typo | :unreadable)
-          expect run_command("p --out o --radius 10 --once").exit_code
-            == if is_broken { 1 } else { 0 }
+          expect count_once().exit_code == if is_broken { 1 } else { 0 }
           diary.expect_look()
         }
         :watch(edits, ending) => {
-          watcher = start_command("p --out o --radius 10")
+          watcher = start_watch()
           diary.expect_look()
           for change in edits {
             diary.write([change])
             diary.expect_look()
           }
 
-          end(watcher, ending)
+          end_run(watcher, ending)
         }
       }
     }
@@ -1355,17 +1353,17 @@ test "over many days, a broken file counts as its last good version and any othe
 
 test "whatever fails during a count, what grids.csv has shown is remembered" with scenarios {
   with_files([("p/a.txt", "bedding 045 30\n"), ("p/b.txt", "bedding 045 30\n")], () => {
-    expect run_command("p --out o --radius 10 --once").exit_code == 0
+    expect count_once().exit_code == 0
     act(() => io.save("p/a.txt", "oops"))
     act(() => io.save("p/b.txt", "joint 120 85"))
-    first = simulate(() => run_command("p --out o --radius 10 --once"))
+    first = simulate(() => count_once())
     newer = "2 stations, 1 bedding pole, 1 joint pole"
     was_shown =
       first.stdout.starts_with(newer) or read_file("o/grids.csv") == model.csv([bed, joint], 10.0)
 
     // This goes by the summary, since a power cut may follow and empty grids.csv.
     act(() => io.save("p/b.txt", "oops"))
-    second = run_command("p --out o --radius 10 --once")
+    second = count_once()
     expect not second.stderr.contains(".last-good")
     expect second.stdout.starts_with(newer)
       or (second.stdout.starts_with("2 stations, 2 bedding poles, 0 joint poles") and not was_shown)
@@ -1379,11 +1377,11 @@ test "a watcher that's ended as it starts forgets nothing" with scenarios {
 
     // An empty file isn't counted for 2 s, so the watcher is ended before its first count.
     act(() => io.save("p/a.txt", ""))
-    second = start_command("p --out o --radius 10")
+    second = start_watch()
     pause(delay)
-    end(second, ending)
+    end_run(second, ending)
     act(() => io.save("p/a.txt", "oops"))
-    _ = start_command("p --out o --radius 10")
+    _ = start_watch()
     expect_grids([bed])
   })
 }
@@ -1402,7 +1400,7 @@ test "a damaged .last-good is reported once and replaced, and none of it is used
 
     write_file("o/.last-good", damaged)
     write_file("p/a.txt", "oops")
-    second = start_command("p --out o --radius 10")
+    second = start_watch()
     pause(2m)
     expect_grids([])
     expect second.stderr() == message + "a.txt:1: expected \"bedding\" or \"joint\"\n"
@@ -1427,7 +1425,7 @@ test "a watch waits for a link named .last-good to go" with scenarios {
   with_files([("p/a.txt", "bedding 045 30\n")], () => {
     act(() => io.make_folders("o"))
     act(() => file_details.make_symlink("../p/a.txt", "o/.last-good"))
-    watcher = start_command("p --out o --radius 10")
+    watcher = start_watch()
     pause(5s)
     expect watcher.stderr().lines() is [message] and message.contains("symbolic link")
     act(() => io.remove("o/.last-good"))
@@ -1464,7 +1462,7 @@ test "renumbering while the program is off counts a station once, and a copy twi
     // This changes no count, but it's the version that has to be recognized.
     act(() => io.save("p/a.txt", "bedding 045 30  # checked"))
     expect_grids([bed])
-    end(first, :killed)
+    end_run(first, :killed)
     act(() => {
       if is_copied { io.copy_file("p/a.txt", "p/b.txt") } else { rename("p/a.txt", "p/b.txt") }
       io.save("p/a.txt", "oops")
@@ -1491,7 +1489,7 @@ test "a broken file that's moved during the first count keeps its readings" with
     act(() => io.save("p/a.txt", "oops"))
     act(() => io.save("p/0.txt", "joint 120 85"))
     main_host().set_disk_fault(:stalled("p/0.txt"))
-    _ = start_command("p --out o --radius 10")
+    _ = start_watch()
     pause(1s)
     act(() => {
       io.make_folders("p/x")
@@ -1824,7 +1822,7 @@ test "a moved station counts only in its new domain, even if it's broken" with s
   (condition, copies) = (each(Condition.all), each(1, 500))
   beds = List.filled(copies, bed)
   with_files([("p/east/a.txt", model.file_text(beds)), ("p/west/b.txt", "joint 120 85\n")], () => {
-    watcher = start_command("p --out o --radius 10 --domains")
+    watcher = start_watch("--domains")
     expect_domain_grids([("east", beds), ("west", [joint])])
     expect watcher.stdout().lines().size == 1
     if condition is not :good { act(() => save_as(:overwrites, "p/east/a.txt", "oops")) }
@@ -1842,7 +1840,7 @@ test "a moved station counts only in its new domain, even if it's broken" with s
     act(() => rename("p/new", "p/zone"))
     expect_domain_grids([("west", [joint]), ("zone", beds)])
     shut_down(watcher)
-    _ = start_command("p --out o --radius 10 --domains")
+    _ = start_watch("--domains")
     expect_domain_grids([("west", [joint]), ("zone", beds)])
   })
 }
@@ -1853,7 +1851,7 @@ test "while two geologists edit at once, each one's domain ends up as a recount 
 ) with scenarios {
   set_time_limit(120s)
   with_files([("p/a.txt", "bedding 045 30\n")], () => {
-    _ = start_command("p --out o --radius 10 --domains")
+    _ = start_watch("--domains")
     pause(1s)
     (ann, bob) = main_host().run_function(() => {
       tasks.all(() => notebook.work("ann", anns, none), () => notebook.work("bob", bobs, none))
@@ -1872,7 +1870,7 @@ test "a watch says once that it's over 50 domains, and gives them again when it 
   with_files([], () => {
     names = List.filled_by(50, number => "d{number.zero_pad(2)}")
     for name in names { write_file("p/{name}/s.txt", "bedding 045 30\n") }
-    watcher = start_command("p --out o --radius 10 --domains")
+    watcher = start_watch("--domains")
     pause(1s)
     act(() => rename("p/d49", "p/e"))
     pause(1s)
@@ -1899,7 +1897,7 @@ test "a watch that's over 50 domains says so again when its output folder is mad
     with scenarios {
   with_files([], () => {
     for number in 0..51 { write_file("p/{number}/s.txt", "bedding 045 30\n") }
-    watcher = start_command("p --out o --radius 10 --domains")
+    watcher = start_watch("--domains")
     pause(1s)
     act(() => io.remove("o/grids.csv"))
     pause(2s)
@@ -2012,11 +2010,11 @@ test "the list keeps every decimal and every repeated reading" with scenarios {
 }
 
 test "the list is refused wherever it would be a station, and no file is written" with scenarios {
-  (out, once) = (each("p", "./p/", "p/n", "p/new/net", "p/.h/../n", "link"), each("", "--once"))
+  (out, mode) = (each("p", "./p/", "p/n", "p/new/net", "p/.h/../n", "link"), each(Mode.all))
   with_files([("p/readings.txt", "joint 1 2"), ("p/n/readings.txt", "joint 3 4")], () => {
     act(() => io.make_folders("p/.h"))
     act(() => file_details.make_symlink("p/n", "link"))
-    result = run_command("p --out {out} --readings {once}")
+    result = run_command("p --out {out} --readings {mode.option}")
     expect result.exit_code == 2 and result.stdout == ""
     expect result.stderr == list_refusal(out) + "\n"
     expect read_file("p/readings.txt") == "joint 1 2"
@@ -2065,7 +2063,7 @@ const listed_bed = "bedding 045 30  # a.txt\n"
 // The same as `with_watcher`, with --readings.
 fn with_listing_watcher(scene: fn(HostProcess)) {
   with_files([("p/a.txt", "bedding 045 30\n")], () => {
-    watcher = start_command("p --out o --radius 10 --readings")
+    watcher = start_watch("--readings")
     expect_list(listed_bed)
     scene(watcher)
   })
@@ -2193,11 +2191,11 @@ test "a list whose folder is moved into the project isn't fed back into itself" 
 }
 
 test "whenever a signal comes, it leaves a list that counts as the grids do" with scenarios {
-  (once, delay) = (each("", "--once"), 1ms * each(0..40))
+  (mode, delay) = (each(Mode.all), 1ms * each(0..40))
   with_files([("p/a.txt", "bedding 045 30\n")], () => {
-    expect run_command("p --out o --radius 10 --readings --once").exit_code == 0
+    expect count_once("--readings").exit_code == 0
     write_file("p/a.txt", "joint 120 85")
-    running = start_command("p --out o --radius 10 --readings {once}")
+    running = start_run(mode, "--readings")
     pause(delay)
     running.signal(:term)
     _ = running.wait_for_exit(1s)
@@ -2262,20 +2260,20 @@ fn unpack(path: Path, text: Str) {
   file_details.set_times(path, time, time)
 }
 
-// Takes the steps with a watch running, or else counts once after them.
-fn count_after(is_watched: Bool, steps: fn()) {
+// Takes the steps, and has them counted. A watch that's running does that by itself.
+fn count_after(mode: Mode, steps: fn()) {
   act(steps)
-  if not is_watched { _ = run_command("p --out o --radius 10 --once") }
+  if mode is :once { _ = count_once() }
 }
 
 test "a station that's unpacked with another's old inode, size and time takes nothing from it"
     with scenarios {
-  is_watched = each(false, true)
+  mode = each(Mode.all)
   with_files([("p/notes.md", "")], () => {
-    if is_watched { _ = start_command("p --out o --radius 10") }
-    count_after(is_watched, () => unpack("p/s01.txt", "bedding 045 30\n"))
+    if mode is :watch { _ = start_watch() }
+    count_after(mode, () => unpack("p/s01.txt", "bedding 045 30\n"))
     expect_grids([bed])
-    count_after(is_watched, () => {
+    count_after(mode, () => {
       save_as(:replaces, "p/s01.txt", "bedding 045 3o\n")
       unpack("p/s02.txt", "bedding 020 30\n")
     })
@@ -2288,14 +2286,14 @@ type Packed = good | broken | gone
 type Delivery = List<(Number, Packed)> where it.size <= 3
 type Deliveries = List<Delivery> where it.size <= 4
 
-fn check_deliveries(deliveries: Deliveries, is_watched: Bool) {
+fn check_deliveries(deliveries: Deliveries, mode: Mode) {
   with_files([("p/notes.md", "")], () => {
-    if is_watched { _ = start_command("p --out o --radius 10") }
+    if mode is :watch { _ = start_watch() }
     var counted = Map<Number, FieldReading>()
     for round, delivery in deliveries {
       // A file's last version is the one that's looked at.
       var versions = Map<Number, (Packed, FieldReading)>()
-      count_after(is_watched, () => {
+      count_after(mode, () => {
         for at, (number, packed) in delivery {
           reading = FieldReading { ..bed, strike: 30 * round + 10 * at }
           text = model.file_text([reading])
@@ -2321,13 +2319,16 @@ fn check_deliveries(deliveries: Deliveries, is_watched: Bool) {
 
 test "whatever files of one size and time come and go, each counts as its own last good version" (
   deliveries: Deliveries,
-  is_watched: Bool,
+  mode: Mode,
 ) with scenarios {
-  check_deliveries(deliveries, is_watched)
+  check_deliveries(deliveries, mode)
 }
 
 test "so does a broken one that has another broken one's old inode" with scenarios {
-  check_deliveries([[(0, :good)], [(0, :broken)], [(0, :broken), (1, :broken)], [(1, :gone)]], true)
+  check_deliveries(
+    [[(0, :good)], [(0, :broken)], [(0, :broken), (1, :broken)], [(1, :gone)]],
+    :watch,
+  )
 }
 
 test "a typo that's just been moved isn't mistaken for a station that has its old inode"
@@ -2350,7 +2351,8 @@ test "an older .last-good, with no checksums, also tells a moved station from an
     with scenarios {
   is_moved = each(false, true)
   with_files([("p/notes.md", "")], () => {
-    count_after(false, () => unpack("p/a.txt", "bedding 045 30\n"))
+    act(() => unpack("p/a.txt", "bedding 045 30\n"))
+    _ = count_once()
     var saved = last_good.decode(read_file_bytes("o/.last-good") else []) else panic("it's damaged")
     if edit saved.stations["a.txt"].file is some(file) { file.checksum = none }
     write_file("o/.last-good", saved.encode())
@@ -2365,12 +2367,12 @@ test "an older .last-good, with no checksums, also tells a moved station from an
 }
 
 // Starts the program this long after the steps begin, and returns once those have ended.
-fn start_during(arguments: Str, delay: Duration, steps: fn()) -> HostProcess {
+fn start_during(mode: Mode, delay: Duration, steps: fn()) -> HostProcess {
   (_, started) = tasks.all(
     () => act(steps),
     () => {
       pause(delay)
-      start_command("p --out o --radius 10 {arguments}")
+      start_run(mode)
     },
   )
 
@@ -2380,7 +2382,7 @@ fn start_during(arguments: Str, delay: Duration, steps: fn()) -> HostProcess {
 test "--once during a save keeps the station's readings, and reports its typo" with scenarios {
   with_files([("p/s01.txt", "bedding 010 30\n")], () => {
     expect_count("p --out o", 0, "1 station, 1 bedding pole, 0 joint poles")
-    first = start_during("--once", 50ms, () => {
+    first = start_during(:once, 50ms, () => {
       file = io.open_to_write("p/s01.txt")
       file.resize(0)
       pause(200ms)
@@ -2395,10 +2397,9 @@ test "--once during a save keeps the station's readings, and reports its typo" w
   })
 }
 
-// None is a save that writes its first line, and the rest a second later.
-fn save_slowly(editor: Editor?, text: Str) {
-  if editor is some(known) { return save_as(known, "p/a.txt", text) }
-  file = io.open_to_write("p/a.txt", durable: false)
+// Writes the first line, and the rest a second later.
+fn save_in_halves(path: Path, text: Str) {
+  file = io.open_to_write(path, durable: false)
   file.resize(0)
   (first, rest) = text.cut('\n')
   file.add("{first}\n")
@@ -2407,21 +2408,28 @@ fn save_slowly(editor: Editor?, text: Str) {
   file.close()
 }
 
-type Saves = List<Editor?> where 1 <= it.size <= 3
+type Save = in_halves | with_editor(Editor)
+type Saves = List<Save> where 1 <= it.size <= 3
 type Tenths = Int where 0 <= it <= 15
 
-fn check_start_during(saves: Saves, tenths: Tenths, option: Str) {
+fn check_start_during(saves: Saves, tenths: Tenths, mode: Mode) {
   with_files([("p/a.txt", "bedding 045 30\njoint 120 85\n")], () => {
-    count_after(false, () => {})
-    started = start_during(option, 100ms * tenths + 20ms, () => {
-      for editor in saves { save_slowly(editor, "bedding 045 30\njoint 120 850\n") }
+    _ = count_once()
+    started = start_during(mode, 100ms * tenths + 20ms, () => {
+      typo = "bedding 045 30\njoint 120 850\n"
+      for save in saves {
+        match save {
+          :in_halves => save_in_halves("p/a.txt", typo)
+          :with_editor(editor) => save_as(editor, "p/a.txt", typo)
+        }
+      }
     })
 
     pause(2s)
     expect_grids([bed, joint])
     expect pole_counts(started).last() == (1, 1)
-    end(started, :killed)
-    count_after(false, () => {})
+    end_run(started, :killed)
+    _ = count_once()
     expect_grids([bed, joint])
   })
 }
@@ -2429,14 +2437,19 @@ fn check_start_during(saves: Saves, tenths: Tenths, option: Str) {
 test "whenever a run starts during short saves of a typo, the station keeps its readings" (
   saves: Saves,
   tenths: Tenths,
-  is_watched: Bool,
+  mode: Mode,
 ) with scenarios {
-  check_start_during(saves, tenths, if is_watched { "" } else { "--once" })
+  check_start_during(saves, tenths, mode)
 }
 
 test "so it does if the file is missing, empty or half written, even a second time" with scenarios {
-  editor: Editor? = each(none, :overwrites_slowly, :moves_aside, :deletes_first)
-  check_start_during(each([editor], [editor, editor]), 0, each("", "--once"))
+  save = each(
+    Save.in_halves,
+    :with_editor(:overwrites_slowly),
+    :with_editor(:moves_aside),
+    :with_editor(:deletes_first),
+  )
+  check_start_during(each([save], [save, save]), 0, each(Mode.all))
 }
 
 type Outcome = stays_empty | removed | shortened | blanked | replaced_by_other
@@ -2444,8 +2457,8 @@ type Outcome = stays_empty | removed | shortened | blanked | replaced_by_other
 test "--once counts an emptied file as what it has become 2 s later" with scenarios {
   outcome = each(Outcome.all)
   with_files([("p/a.txt", "bedding 045 30\nbedding 045 30\n"), ("p/b.txt", "joint 120 85")], () => {
-    count_after(false, () => {})
-    started = start_during("--once", 50ms, () => {
+    _ = count_once()
+    started = start_during(:once, 50ms, () => {
       save_as(:overwrites, "p/a.txt", "")
       pause(1900ms)
       match outcome {
@@ -2467,10 +2480,10 @@ test "--once counts an emptied file as what it has become 2 s later" with scenar
 test "--once doesn't wait for an empty file that has nothing to lose, or for a finished edit"
     with scenarios {
   with_files([("p/a.txt", "bedding 045 30\njoint 120 85\n"), ("p/b.txt", "")], () => {
-    count_after(false, () => {})
+    _ = count_once()
     act(() => save_as(:overwrites, "p/a.txt", "joint 120 85\n"))
     write_file("p/c.txt", "")
-    expect start_command("p --out o --radius 10 --once").wait_for_exit(200ms) == 0
+    expect start_run(:once).wait_for_exit(200ms) == 0
     expect_grids([joint])
   })
 }
@@ -2505,7 +2518,7 @@ fn start_disturbed(steps: fn()) -> HostProcess {
   // With something remembered, the project is listed before it's watched, and p/n after p/a.txt.
   is_listed_first = read_file_bytes("o/.last-good") is not none
   main_host().set_disk_fault(:stalled(if is_listed_first { "p/n" } else { "p/a.txt" }))
-  watcher = start_command("p --out o --radius 10")
+  watcher = start_watch()
   pause(100ms)
   if is_listed_first { main_host().set_disk_fault(:stalled("p/a.txt")) }
   pause(150ms)
@@ -2517,7 +2530,7 @@ fn start_disturbed(steps: fn()) -> HostProcess {
 test "a watch whose project folder is touched as it starts has every station in its first count"
     with scenarios {
   with_files([("p/a.txt", "bedding 045 30\n"), ("p/n/b.txt", "joint 120 85\n")], () => {
-    count_after(false, () => {})
+    _ = count_once()
     watcher = start_disturbed(() => touch("p"))
     for _ in 0..20 {
       pause(50ms)
@@ -2585,9 +2598,7 @@ test "whatever else happens as a watch starts or later, every count has the quie
   has_run_before: Bool,
 ) with scenarios {
   with_quiet_stations(() => {
-    if has_run_before {
-      count_after(false, () => {})
-    }
+    if has_run_before { _ = count_once() }
 
     watcher = start_disturbed(() => disturb(during_first_look))
     act(() => disturb(later))
@@ -2668,7 +2679,7 @@ fn behind_closed_doors(watcher: HostProcess, steps: fn()) {
 test "a station that's renamed in a folder that can't be read is counted once" with scenarios {
   (from, to) = each(("north/day/s01.txt", "north/day/s02.txt"), ("north/day", "north/night"))
   with_files([("p/north/day/s01.txt", "bedding 045 30\n")], () => {
-    watcher = start_command("p --out o --radius 10")
+    watcher = start_watch()
     expect_grids([bed])
     act(() => file_details.chmod(notebook.in_project(from.cut_last('/').0), 0))
     expect_grids([bed])
@@ -2729,7 +2740,7 @@ fn check_closed_folder(steps: ClosedSteps) {
   ]
   readings = [bed, joint, FieldReading { ..bed, strike: 20 }]
   with_files(files, () => {
-    var watcher = start_command("p --out o --radius 10")
+    var watcher = start_watch()
     pause(1s)
     act(() => file_details.chmod("p/n", 0))
     pause(1s)
@@ -2743,8 +2754,8 @@ fn check_closed_folder(steps: ClosedSteps) {
       pause(if step is :wait_for_reread { 1m } else { gap.time })
       if step is :restart {
         expect pole_counts(watcher).all(counts => counts == (2, 1))
-        end(watcher, :killed)
-        watcher = start_command("p --out o --radius 10")
+        end_run(watcher, :killed)
+        watcher = start_watch()
       }
     }
 

@@ -1,7 +1,9 @@
 // What the scenes share. Unless a scene says otherwise, the project is the folder p, the output
 // goes to o, and the radius is 10°.
 import io
-import server/scenarios { HostProcess, main_host, read_file, run_command, start_command }
+import server/scenarios {
+  CommandResult, HostProcess, main_host, read_file, run_command, start_command,
+}
 import ../main { with_files }
 import ../model { FieldReading }
 import ./notebook { Edit, Editor, Gap, pause, rename, save_as }
@@ -27,10 +29,27 @@ pub fn unnoticed(watcher: HostProcess, steps: fn()) {
   pause(30ms)
 }
 
+pub const usual_arguments = "p --out o --radius 10"
+
+pub table Mode | option: Str {
+  once         | "--once"
+  watch        | ""
+}
+
+pub fn start_run(mode: Mode, options: Str = "") -> HostProcess {
+  start_command("{usual_arguments} {mode.option} {options}")
+}
+
+pub fn start_watch(options: Str = "") -> HostProcess { start_run(:watch, options) }
+
+pub fn count_once(options: Str = "") -> CommandResult {
+  run_command("{usual_arguments} --once {options}")
+}
+
 // Runs a scene beside a watcher, whose project starts with one bed in p/a.txt.
 pub fn with_watcher(scene: fn(HostProcess)) {
   with_files([("p/a.txt", "bedding 045 30\n")], () => {
-    watcher = start_command("p --out o --radius 10")
+    watcher = start_watch()
     expect_grids([bed])
     scene(watcher)
   })
@@ -44,7 +63,7 @@ pub fn shut_down(watcher: HostProcess) {
 
 pub type Ending = shut_down | killed | power_cut
 
-pub fn end(watcher: HostProcess, ending: Ending) {
+pub fn end_run(watcher: HostProcess, ending: Ending) {
   match ending {
     :shut_down => shut_down(watcher)
     :killed => watcher.signal(:kill)
@@ -72,8 +91,7 @@ pub fn expect_count(arguments: Str, exit_code: Int, summary: Str, mention: Str =
 
 // Checks what the next run shows, whether it's a watch or a single count.
 pub fn expect_restart(readings: [FieldReading]) {
-  once = each("", "--once")
-  _ = start_command("p --out o --radius 10 {once}")
+  _ = start_run(each(Mode.all))
   expect_grids(readings)
 }
 
