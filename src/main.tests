@@ -611,7 +611,7 @@ test "a typo that's at once moved to a new folder keeps its readings by its name
   })
 }
 
-test "so does a typo that's made just after the move" with scenarios {
+test "a typo that's made just after a move to a new folder keeps its readings" with scenarios {
   editor = each(Editor.all)
   with_unwatched_folder(
     () => {
@@ -622,7 +622,8 @@ test "so does a typo that's made just after the move" with scenarios {
   )
 }
 
-test "so does one that only passes through the new folder" with scenarios {
+test "a typo that only passes through a new folder keeps its readings by its name or its inode"
+    with scenarios {
   (editor, name) = (each(Editor.replaces, :overwrites), each("a.txt", "c.txt"))
   with_unwatched_folder(
     () => {
@@ -652,7 +653,8 @@ test "two fresh typos that move together keep their own readings" with scenarios
   )
 }
 
-test "a new broken file there gets nothing from one that's moved in or deleted" with scenarios {
+test "a broken file that's made in a new folder gets nothing from one that's moved in or deleted"
+    with scenarios {
   with_unwatched_folder(
     () => {
       rename("p/a.txt", "p/x/c.txt")
@@ -905,8 +907,9 @@ test "while two geologists edit at once, the grids end up as a recount of their 
   })
 }
 
-test "the grids end up the same if the watcher only runs in the gaps between edits" (edits: Edits)
-    with scenarios {
+test "the grids end up as a recount if the watcher only runs in the gaps between edits" (
+  edits: Edits,
+) with scenarios {
   with_watcher(watcher => {
     ann = main_host().run_function(() => notebook.work("ann", edits, watcher))
     expect_grids([bed] + ann.readings())
@@ -2324,7 +2327,8 @@ test "whatever files of one size and time come and go, each counts as its own la
   check_deliveries(deliveries, mode)
 }
 
-test "so does a broken one that has another broken one's old inode" with scenarios {
+test "a broken file with another broken one's old inode counts as its own last good version"
+    with scenarios {
   check_deliveries(
     [[(0, :good)], [(0, :broken)], [(0, :broken), (1, :broken)], [(1, :gone)]],
     :watch,
@@ -2347,8 +2351,7 @@ test "a typo that's just been moved isn't mistaken for a station that has its ol
   })
 }
 
-test "an older .last-good, with no checksums, also tells a moved station from another"
-    with scenarios {
+test "an older .last-good, with no checksums, tells a moved station from another" with scenarios {
   is_moved = each(false, true)
   with_files([("p/notes.md", "")], () => {
     act(() => unpack("p/a.txt", "bedding 045 30\n"))
@@ -2442,7 +2445,8 @@ test "whenever a run starts during short saves of a typo, the station keeps its 
   check_start_during(saves, tenths, mode)
 }
 
-test "so it does if the file is missing, empty or half written, even a second time" with scenarios {
+test "a run that finds a file missing, empty or half written, even twice, keeps its readings"
+    with scenarios {
   save = each(
     Save.in_halves,
     :with_editor(:overwrites_slowly),
@@ -2774,6 +2778,7 @@ test "however stations are moved in a closed folder, every count has each readin
   check_closed_folder(steps)
 }
 
-test "so it has if a subfolder is renamed again just as it's looked at" with scenarios {
+test "each reading counts once if a closed subfolder is renamed again just as it's looked at"
+    with scenarios {
   check_closed_folder([(:rename_subfolder, :as_it_settles), (:rename_subfolder, :as_it_settles)])
 }
