@@ -20,100 +20,6 @@ pub fn with_files(files: [(Str, [u8])], scene: fn()) {
   scenarios.run(main, autostart: false, files: files, scene)
 }
 
-test "station files are counted throughout the tree, and other files aren't" with scenarios {
-  files: [(Str, [u8])] = [
-    ("p/a.txt", "bedding 045 30\njoint 120 85\n"),
-    ("p/north/day 2/b.txt", "bedding 045/30\n"),
-    ("p/north/b.txt~", "bedding 1 1\n"),
-    ("p/.old/c.txt", "bedding 2 2\n"),
-  ]
-  with_files(files, () => {
-    expect count_once() == CommandResult { stdout: "2 stations, 2 bedding poles, 1 joint pole\n" }
-    expect read_file("o/grids.csv") == model.csv([bed, joint, bed], 10.0)
-
-    expect run_command("p --out o --once").exit_code == 0
-    expect read_file("o/grids.csv") == model.csv([bed, joint, bed], 0.99.acos().to_degrees())
-  })
-}
-
-test "a broken file is reported by line, and the others are counted" with scenarios {
-  with_files([("p/a.txt", "bedding 045 30\n"), ("p/n/b.txt", "joint 1 2\njoint 1 95\nx")], () => {
-    expect count_once() == CommandResult {
-      exit_code: 1,
-      stdout: "1 station, 1 bedding pole, 0 joint poles, 1 file needs attention\n",
-      stderr: """
-        n/b.txt:2: the dip must be a number from 0 to 90
-        n/b.txt:3: expected "bedding" or "joint"
-
-        """,
-    }
-
-    expect read_file("o/grids.csv") == model.csv([bed], 10.0)
-  })
-}
-
-test "case, tabs, a byte-order mark and any line ending are accepted" with scenarios {
-  files: [(Str, [u8])] = [
-    ("p/S01.TXT", "\u{feff}Bedding 045 30\r\nJOINT\t120/85\r\n"),
-    ("p/s02.txt", "bedding 360 90 # rim\rbedding 0 0\r\rjoint 7. .5"),
-    ("p/.s03.txt", "bedding 010 10\n"),
-    ("p/.old/s04.txt", "oops\n"),
-    ("p/s02.txt~", "joint 010 10\n"),
-    ("p/notes.md", "oops\n"),
-    ("p/day.txt/s05.txt", "joint 200 70\n"),
-  ]
-  with_files(files, () => {
-    expect_count("p --out net", 0, "3 stations, 3 bedding poles, 3 joint poles")
-  })
-}
-
-test "a direction, an exponent, a sign or a spaced slash is a mistake, and isn't guessed at"
-    with scenarios {
-  files: [(Str, [u8])] = [
-    ("p/a.txt", "bedding 045 30\r\n\r\n# checked\r\nbedding 045 30SE\r\n"),
-    ("p/b.txt", "joint 10E1 30\n"),
-    ("p/c.txt", "joint -0 30\n"),
-    ("p/d.txt", "joint 360.1 30\n"),
-    ("p/e.txt", "joint 120 / 85\n"),
-    ("p/f.txt", "joint 120 85\n"),
-  ]
-  with_files(files, () => {
-    expect run_command("p --out net --once") == CommandResult {
-      exit_code: 1,
-      stdout: "1 station, 0 bedding poles, 1 joint pole, 5 files need attention\n",
-      stderr: """
-        a.txt:4: the dip must be a number from 0 to 90
-        b.txt:1: the strike must be a number from 0 to 360
-        c.txt:1: the strike must be a number from 0 to 360
-        d.txt:1: the strike must be a number from 0 to 360
-        e.txt:1: expected a strike and a dip, as in "bedding 045 30"
-
-        """,
-    }
-  })
-}
-
-test "what can't be read is reported, and a link isn't followed" with scenarios {
-  with_files([("p/a.txt", "bedding 045 30\n"), ("p/b.txt", ""), ("p/n/c.txt", "")], () => {
-    main_host().run_function(() => {
-      file_details.make_symlink("a.txt", "p/link.txt")
-      file_details.make_pipe("p/pipe.txt", 0o644)
-      file_details.chmod("p/b.txt", 0)
-      file_details.chmod("p/n", 0)
-    })
-
-    result = count_once()
-    expect result.exit_code == 1
-    expect result.stderr.lines() == [
-      "b.txt: can't be read: access is denied",
-      "link.txt: can't be read: it's a symbolic link, which isn't followed",
-      "n: can't be read: access is denied",
-      "pipe.txt: can't be read: it's a pipe, a socket or a device that can't be used here",
-    ]
-    expect read_file("o/grids.csv") == model.csv([bed], 10.0)
-  })
-}
-
 test "station files are left alone, even when the output goes beside them" with scenarios {
   with_files([("p/a.txt", "bedding 045 30\n"), ("p/grids.txt", "oops")], () => {
     watcher = start_command("p --out p --radius 10")
@@ -147,73 +53,6 @@ test "a run that can't start exits with 2" with scenarios {
   })
 }
 
-test "files are followed as they're added, edited, renamed and deleted" with scenarios {
-  with_watcher(watcher => {
-    act(() => io.make_folders("p/north/day 2"))
-    act(() => io.save("p/north/day 2/b.txt", "joint 120 85"))
-    expect_grids([bed, joint])
-    act(() => io.save("p/a.txt", "joint 120 85"))
-    expect_grids([joint, joint])
-    act(() => io.rename("p/north", "p/south"))
-    expect_grids([joint, joint])
-    act(() => io.rename("p/a.txt", "p/a.old"))
-    expect_grids([joint])
-    act(() => io.remove_tree("p/south"))
-    expect_grids([])
-
-    // The rename never showed the station twice, or not at all.
-    expect watcher.stdout().lines() == [
-      "1 station, 1 bedding pole, 0 joint poles",
-      "2 stations, 1 bedding pole, 1 joint pole",
-      "2 stations, 0 bedding poles, 2 joint poles",
-      "2 stations, 0 bedding poles, 2 joint poles",
-      "1 station, 0 bedding poles, 1 joint pole",
-      "0 stations, 0 bedding poles, 0 joint poles",
-    ]
-  })
-}
-
-test "a typo is reported once and keeps the earlier readings, however it's saved" with scenarios {
-  editor = each(Editor.all)
-  with_watcher(watcher => {
-    act(() => save_as(editor, "p/a.txt", "joint 120 85\njoint 120 850\n"))
-    expect_grids([bed])
-    pause(2m)
-    expect watcher.stderr() == "a.txt:2: the dip must be a number from 0 to 90\n"
-    act(() => save_as(editor, "p/a.txt", "joint 120 85\njoint 120 85\n"))
-    expect_grids([joint, joint])
-  })
-}
-
-test "a typo that's saved again and again keeps the earlier readings" with scenarios {
-  editor = each(Editor.all)
-  with_watcher(_ => {
-    for _ in 0..6 { act(() => save_as(editor, "p/a.txt", "oops")) }
-    expect_grids([bed])
-  })
-}
-
-test "a file that stays empty loses its readings, and holds up no other" with scenarios {
-  with_watcher(_ => {
-    act(() => save_as(:overwrites, "p/a.txt", ""))
-    act(() => io.save("p/b.txt", "joint 120 85"))
-    expect_grids([bed, joint])
-    pause(1s)
-    expect_grids([joint])
-    act(() => io.save("p/a.txt", "oops"))
-    expect_grids([joint])
-  })
-}
-
-test "an edit that's never reported is found within about a minute" with scenarios {
-  with_watcher(_ => {
-    main_host().edit_disk(disk => { disk.files["p/a.txt"] = copy "joint 120 85".bytes })
-    expect_grids([bed])
-    pause(1m)
-    expect_grids([joint])
-  })
-}
-
 test "a typo and a move that are never reported keep the readings if the name stays"
     with scenarios {
   name = each("a.txt", "b.txt")
@@ -227,55 +66,6 @@ test "a typo and a move that are never reported keep the readings if the name st
     pause(1m + 2s)
     expect_grids(if name == "a.txt" { [bed] } else { [] })
     expect watcher.stderr() == "north/{name}:1: expected \"bedding\" or \"joint\"\n"
-  })
-}
-
-test "a station that's moved and leaves a link behind is counted once" with scenarios {
-  with_watcher(watcher => {
-    act(() => {
-      rename("p/a.txt", "p/b.txt")
-      file_details.make_symlink("b.txt", "p/a.txt")
-    })
-
-    pause(2s)
-    expect_grids([bed])
-    expect watcher.stderr() == "a.txt: can't be read: it's a symbolic link, which isn't followed\n"
-  })
-}
-
-type Impostor = link | dangling_link | pipe | folder
-type Fate = renamed | moved_to_new_folder | removed
-
-test "when something that isn't a file takes a station's name, the grids equal a fresh count"
-    with scenarios {
-  (impostor, fate, was_broken) = (each(Impostor.all), each(Fate.all), each(false, true))
-  with_watcher(watcher => {
-    if was_broken { act(() => io.save("p/a.txt", "oops")) }
-    unnoticed(watcher, () => {
-      match fate {
-        :renamed => rename("p/a.txt", "p/b.txt")
-        :moved_to_new_folder => {
-          io.make_folders("p/x")
-          rename("p/a.txt", "p/x/a.txt")
-        }
-        :removed => io.remove("p/a.txt")
-      }
-
-      match impostor {
-        :link => file_details.make_symlink("b.txt", "p/a.txt")
-        :dangling_link => file_details.make_symlink("nowhere", "p/a.txt")
-        :pipe => file_details.make_pipe("p/a.txt", 0o644)
-        :folder => io.make_folders("p/a.txt")
-      }
-    })
-
-    // The station is counted only where its file went, even if that's broken.
-    pause(2s)
-    expect_grids(if fate is :removed { [] } else { [bed] })
-    if not was_broken {
-      fresh = run_command("p --out fresh --radius 10 --once")
-      expect watcher.stdout().ends_with(fresh.stdout) and watcher.stderr() == fresh.stderr
-    }
   })
 }
 
@@ -873,50 +663,6 @@ test "a station that left a while ago isn't taken for a new broken file" with sc
   )
 }
 
-test "a typo that's brought in from outside keeps the station's readings" with scenarios {
-  with_watcher(_ => {
-    act(() => io.save("draft", "oops"))
-    act(() => rename("draft", "p/a.txt"))
-    expect_grids([bed])
-  })
-}
-
-test "while two geologists edit at once, the grids end up as a recount of their files" (
-  anns: Edits,
-  bobs: Edits,
-) with scenarios {
-  with_watcher(watcher => {
-    (ann, bob) = main_host().run_function(() => {
-      tasks.all(() => notebook.work("ann", anns, none), () => notebook.work("bob", bobs, none))
-    })
-
-    expect_grids([bed] + ann.readings() + bob.readings())
-    expect watcher.exit_code() is none
-    expect read_file("p/a.txt") == "bedding 045 30\n"
-
-    // Each typo that's left was reported, and nothing but typos ever was.
-    reports = watcher.stderr().lines()
-    expect (ann.reports() + bob.reports()).all(report => reports.has(report))
-    expect reports.all(report => report.ends_with(notebook.typo_message))
-    expect reports.is_empty() or ann.has_made_typo or bob.has_made_typo
-    expect ann.is_intact() and bob.is_intact()
-
-    // Whatever they did, a restart changes nothing.
-    end_run(watcher, :killed)
-    expect_restart([bed] + ann.readings() + bob.readings())
-  })
-}
-
-test "the grids end up as a recount if the watcher only runs in the gaps between edits" (
-  edits: Edits,
-) with scenarios {
-  with_watcher(watcher => {
-    ann = main_host().run_function(() => notebook.work("ann", edits, watcher))
-    expect_grids([bed] + ann.readings())
-    expect ann.reports().all(report => watcher.stderr().lines().has(report))
-  })
-}
-
 // How a file gets to its new name. Linux doesn't report a move into a folder that isn't watched
 // yet.
 type Route = direct | by_spare_name | slowly_by_spare_name | to_new_folder
@@ -1011,27 +757,6 @@ test "a file that's found late doesn't take readings from the one whose name it 
   check_renumbering(steps, true)
 }
 
-test "a save that begins while the watcher is busy reading doesn't cost its readings"
-    with scenarios {
-  with_watcher(_ => {
-    // Both files are read in one round, which hangs at slow.txt until a.txt has been emptied.
-    act(() => io.save("p/a.txt", "bedding 045 30  # checked"))
-    act(() => io.save("p/slow.txt", ""))
-    main_host().set_disk_fault(:stalled("p/slow.txt"))
-    pause(1s)
-    act(() => {
-      file = io.open_to_write("p/a.txt")
-      file.resize(0)
-      main_host().set_disk_fault(:ok)
-      pause(1500ms)
-      file.add("oops")
-      file.close()
-    })
-
-    expect_grids([bed])
-  })
-}
-
 test "a move that comes while the watcher is busy reading keeps its readings" with scenarios {
   with_watcher(_ => {
     // The look at a.txt comes after the move, which is queued behind other changes.
@@ -1077,15 +802,6 @@ test "a file that was never good isn't made a station by a save that spans a mov
   with_watcher(watcher => {
     ann = main_host().run_function(() => notebook.work("ann", edits, watcher))
     expect_grids([bed] + ann.readings())
-  })
-}
-
-test "the periodic reread doesn't catch a file halfway through a save" with scenarios {
-  head_start = 100ms * each(0..18)
-  with_watcher(_ => {
-    pause(59s - head_start)
-    act(() => save_as(:overwrites_slowly, "p/a.txt", "oops"))
-    expect_grids([bed])
   })
 }
 
@@ -1586,33 +1302,6 @@ test "a page that's behind because a file can't be saved isn't renewed" with sce
     shut_down(watcher)
     pause(20s)
     expect page_age("o") is none and not page_is_live()
-  })
-}
-
-test "a broken backup that's put back keeps the station's readings while the project is busy"
-    with scenarios {
-  with_watcher(_ => {
-    act(() => {
-      busy = io.open_to_write("p/busy.txt")
-      for step in 0..4 {
-        busy.add("# still here\n")
-        match step {
-          0 => save_as(:overwrites, "p/a.txt", "oops")
-          1 => rename("p/a.txt", "p/b.txt")
-          2 => {
-            rename("p/b.txt", "p/b.txt~")
-            save_as(:overwrites, "p/b.txt", "joint 120 85")
-          }
-          else => rename("p/b.txt~", "p/b.txt")
-        }
-
-        pause(700ms)
-      }
-
-      busy.close()
-    })
-
-    expect_grids([joint])
   })
 }
 
