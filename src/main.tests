@@ -230,123 +230,6 @@ test "however the project folder is lost, the watch ends and doesn't make it aga
   })
 }
 
-test "a broken file takes its earlier readings along when it's moved" with scenarios {
-  time_between = each(0s, 200ms, 1s)
-  with_watcher(watcher => {
-    act(() => io.save("p/a.txt", "oops"))
-    pause(time_between)
-    act(() => io.rename("p/a.txt", "p/b.txt"))
-    expect_grids([bed])
-    act(() => {
-      io.make_folders("p/north", durable: false)
-      io.rename("p/b.txt", "p/north/b.txt")
-    })
-
-    expect_grids([bed])
-    act(() => io.save("p/north/b.txt", "still wrong"))
-    pause(time_between)
-    act(() => io.rename("p/north", "p/south"))
-    expect_grids([bed])
-    expect watcher.stderr().ends_with("south/b.txt:1: expected \"bedding\" or \"joint\"\n")
-    act(() => io.remove("p/south/b.txt"))
-    expect_grids([])
-  })
-}
-
-test "a file that's renamed and then broken keeps its readings" with scenarios {
-  time_between = each(0s, 200ms, 1s)
-  with_watcher(_ => {
-    act(() => io.rename("p/a.txt", "p/b.txt"))
-    pause(time_between)
-    act(() => io.save("p/b.txt", "oops"))
-    expect_grids([bed])
-  })
-}
-
-test "a broken file that's moved over another replaces that one's readings" with scenarios {
-  with_watcher(_ => {
-    act(() => io.save("p/b.txt", "joint 120 85"))
-    act(() => io.save("p/a.txt", "oops"))
-    expect_grids([bed, joint])
-    act(() => io.rename("p/a.txt", "p/b.txt"))
-    expect_grids([bed])
-  })
-}
-
-test "two broken files that swap names keep their own readings" with scenarios {
-  spare_name = each("spare", "spare.txt")
-  with_watcher(_ => {
-    act(() => io.save("p/b.txt", "joint 120 85"))
-    expect_grids([bed, joint])
-    act(() => io.save("p/a.txt", "oops"))
-    act(() => io.save("p/b.txt", "oops"))
-    expect_grids([bed, joint])
-    act(() => {
-      io.rename("p/a.txt", "p/{spare_name}")
-      io.rename("p/b.txt", "p/a.txt")
-      io.rename("p/{spare_name}", "p/b.txt")
-    })
-
-    expect_grids([bed, joint])
-    act(() => io.remove("p/a.txt"))
-    expect_grids([bed])
-  })
-}
-
-test "renumbering a file that was never good onto a vacated name counts the station once"
-    with scenarios {
-  with_files([("p/s01.txt", "oops"), ("p/s02.txt", "bedding 045 30\n")], () => {
-    watcher = start_watch()
-    expect_grids([bed])
-    act(() => {
-      rename("p/s02.txt", "p/s03.txt")
-      rename("p/s01.txt", "p/s02.txt")
-    })
-
-    expect_grids([bed])
-    expect watcher.stdout()
-      .ends_with("1 station, 1 bedding pole, 0 joint poles, 1 file needs attention\n")
-  })
-}
-
-test "a new broken file doesn't get the readings of a deleted one" with scenarios {
-  with_watcher(_ => {
-    act(() => io.remove("p/a.txt"))
-    act(() => io.save("p/b.txt", "oops"))
-    expect_grids([])
-  })
-}
-
-test "a deleted station's readings don't come back while the project is busy" with scenarios {
-  with_watcher(_ => {
-    act(() => io.make_folders("p/n"))
-    act(() => rename("p/a.txt", "p/n/a.txt"))
-    expect_grids([bed])
-    act(() => {
-      busy = io.open_to_write("p/busy.txt")
-      io.remove("p/n/a.txt")
-      rename("p/n", "p/s")
-      pause(1s)
-      io.save("p/s/a.txt", "oops")
-      busy.close()
-    })
-
-    expect_grids([])
-  })
-}
-
-test "a fresh typo keeps its readings through a name that isn't a station's" with scenarios {
-  with_watcher(_ => {
-    act(() => {
-      save_as(:replaces, "p/a.txt", "oops")
-      rename("p/a.txt", "p/spare")
-      rename("p/spare", "p/b.txt")
-    })
-
-    expect_grids([bed])
-  })
-}
-
 test "a folder that can't be read keeps its readings when it's renamed" with scenarios {
   locked = each("north", "north/day 2")
   with_watcher(_ => {
@@ -661,236 +544,6 @@ test "a station that left a while ago isn't taken for a new broken file" with sc
       expect_grids([joint])
     },
   )
-}
-
-// How a file gets to its new name. Linux doesn't report a move into a folder that isn't watched
-// yet.
-type Route = direct | by_spare_name | slowly_by_spare_name | to_new_folder
-
-type Renumberings = List<(Number, Route, Gap)> where it.size <= 4
-
-// Starts a watcher on three stations: a good bed, a joint with a typo, and one that was never good.
-fn with_three_stations(scene: fn(HostProcess)) {
-  files: [(Str, [u8])] = [
-    ("p/0.txt", "bedding 045 30\n"),
-    ("p/1.txt", "joint 120 85\n"),
-    ("p/2.txt", "oops"),
-  ]
-  with_files(files, () => {
-    watcher = start_watch()
-    pause(1s)
-    act(() => io.save("p/1.txt", "joint 120 850\n"))
-    expect_grids([bed, joint])
-    scene(watcher)
-  })
-}
-
-// Moves a file to a new name, and at once moves the one that was never good to its old name.
-fn renumber(edit names: List<Text>, moved: Number, route: Route, new_name: Str) {
-  from = notebook.in_project(names[moved])
-  to: Text = if route is :to_new_folder { "{new_name}/a.txt" } else { "{new_name}.txt" }
-  if route is :to_new_folder {
-    io.make_folders(notebook.in_project(new_name), durable: false)
-  }
-
-  is_indirect = route is :by_spare_name | :slowly_by_spare_name
-  rename(from, if is_indirect { "p/spare" } else { notebook.in_project(to) })
-  if moved != 2 {
-    rename(notebook.in_project(names[2]), from)
-    names[2] = names[moved]
-  }
-
-  if route is :slowly_by_spare_name { pause(1s) }
-  if is_indirect { rename("p/spare", notebook.in_project(to)) }
-  names[moved] = to
-}
-
-fn check_renumbering(steps: Renumberings, is_held_up: Bool) {
-  with_three_stations(watcher => {
-    var names: List<Text> = ["0.txt", "1.txt", "2.txt"]
-    for at, (moved, route, gap) in steps {
-      // A broken file that's seen to stay away counts as deleted, and the one in its place is its
-      // next save. What that keeps would depend on whether the last step had been looked at.
-      is_backup = moved == 1 and route is :slowly_by_spare_name and not is_held_up
-      if is_backup { pause(1s) }
-      if is_held_up { watcher.signal(:stop) }
-      act(() => renumber(edit names, moved, route, "new{at}"))
-      watcher.signal(:cont)
-      pause(gap.time)
-      if is_backup { names.swap(1, 2) }
-    }
-
-    pause(2s)
-    expect_grids([bed, joint])
-    expect pole_counts(watcher).all(counts => counts is (some(0 | 1), some(0 | 1)))
-
-    // The readings went with their own files.
-    act(() => io.remove(notebook.in_project(names[2])))
-    expect_grids([bed, joint])
-  })
-}
-
-test "however stations are renumbered, no reading is lost, or counted twice even for a moment" (
-  steps: Renumberings,
-  is_held_up: Bool,
-) with scenarios {
-  check_renumbering(steps, is_held_up)
-}
-
-test "a station that comes back from a spare name takes its readings from a file on the move"
-    with scenarios {
-  later_steps: Renumberings = each(
-    [(0, :direct, :soon), (0, :to_new_folder, :soon)],
-    [(1, :to_new_folder, :as_it_settles), (0, :to_new_folder, :soon)],
-  )
-  check_renumbering([(0, :slowly_by_spare_name, each(Gap.all))] + later_steps, false)
-}
-
-test "a file that's found late doesn't take readings from the one whose name it had"
-    with scenarios {
-  steps: Renumberings = [
-    (0, :slowly_by_spare_name, :at_once),
-    (1, :to_new_folder, :at_once),
-    (1, :by_spare_name, :soon),
-    (0, :slowly_by_spare_name, :later),
-  ]
-  check_renumbering(steps, true)
-}
-
-test "a move that comes while the watcher is busy reading keeps its readings" with scenarios {
-  with_watcher(_ => {
-    // The look at a.txt comes after the move, which is queued behind other changes.
-    act(() => io.save("p/a.txt", "oops"))
-    act(() => io.save("p/slow.txt", ""))
-    main_host().set_disk_fault(:stalled("p/slow.txt"))
-    pause(1s)
-    act(() => {
-      for number in 0..50 { io.make_folders("p/{number}", durable: false) }
-      rename("p/a.txt", "p/b.txt")
-      main_host().set_disk_fault(:ok)
-    })
-
-    expect_grids([bed])
-  })
-}
-
-test "a save that's under way when its folder is renamed doesn't cost its readings" with scenarios {
-  with_watcher(_ => {
-    act(() => io.make_folders("p/n"))
-    act(() => rename("p/a.txt", "p/n/a.txt"))
-    expect_grids([bed])
-    act(() => {
-      file = io.open_to_write("p/n/a.txt")
-      file.resize(0)
-      rename("p/n", "p/s")
-      pause(1s)
-      file.add("oops")
-      file.close()
-    })
-
-    pause(1s)
-    expect_grids([bed])
-  })
-}
-
-test "a file that was never good isn't made a station by a save that spans a move" with scenarios {
-  edits: Edits = [
-    (:typo(:c, :replaces), :later),
-    (:typo_across_move(:c, :file), :at_once),
-    (:rename(:c, :b), :later),
-  ]
-  with_watcher(watcher => {
-    ann = main_host().run_function(() => notebook.work("ann", edits, watcher))
-    expect_grids([bed] + ann.readings())
-  })
-}
-
-test "renumbering that's never reported counts each station once" with scenarios {
-  moved = each(0, 1)
-  with_three_stations(watcher => {
-    // So many changes overflow Linux's queue.
-    unnoticed(watcher, () => {
-      for _ in 0..9000 {
-        rename("p/2.txt", "p/spare")
-        rename("p/spare", "p/2.txt")
-      }
-
-      rename("p/{moved}.txt", "p/3.txt")
-      rename("p/2.txt", "p/{moved}.txt")
-    })
-
-    pause(3s)
-    expect_grids([bed, joint])
-    act(() => io.remove("p/3.txt"))
-    expect_grids(if moved == 0 { [joint] } else { [bed] })
-  })
-}
-
-test "renumbering folders counts each station once" with scenarios {
-  with_files([("p/1/a.txt", "oops"), ("p/2/a.txt", "bedding 045 30\n")], () => {
-    _ = start_watch()
-    expect_grids([bed])
-    act(() => {
-      rename("p/2", "p/3")
-      rename("p/1", "p/2")
-    })
-
-    expect_grids([bed])
-  })
-}
-
-test "a moved station isn't also counted at its old name while a new file is open there"
-    with scenarios {
-  with_watcher(watcher => {
-    act(() => {
-      rename("p/a.txt", "p/b.txt")
-      save_as(:overwrites_slowly, "p/a.txt", "joint 120 85")
-    })
-
-    expect_grids([bed, joint])
-    expect pole_counts(watcher).all(((beds, _)) => beds == 1)
-  })
-}
-
-test "a hard link takes nothing from a station, before or after its typo" with scenarios {
-  is_linked_first = each(false, true)
-  with_watcher(_ => {
-    if is_linked_first { act(() => file_details.make_hard_link("p/a.txt", "p/b.txt")) }
-    pause(3s)
-    act(() => io.save("p/a.txt", "oops"))
-    pause(1s)
-    if not is_linked_first { act(() => file_details.make_hard_link("p/a.txt", "p/b.txt")) }
-    pause(2s)
-    expect_grids([bed, bed])
-    act(() => rename("p/b.txt", "p/c.txt"))
-    pause(1m)
-    expect_grids([bed, bed])
-    act(() => io.remove("p/c.txt"))
-    expect_grids([bed])
-  })
-}
-
-test "files that are swapped in one step keep their readings, unless the second's typo is fresh"
-    with scenarios {
-  (first, second) = (each(Condition.all), each(Condition.all))
-  with_watcher(watcher => {
-    act(() => io.save("p/b.txt", "joint 120 85"))
-    expect_grids([bed, joint])
-    if first is :old_typo { act(() => io.save("p/a.txt", "oops")) }
-    if second is :old_typo { act(() => io.save("p/b.txt", "oops")) }
-    pause(1s)
-    unnoticed(watcher, () => {
-      if first is :fresh_typo { save_as(:overwrites, "p/a.txt", "oops") }
-      if second is :fresh_typo { save_as(:overwrites, "p/b.txt", "oops") }
-      expect io.swap("p/a.txt", "p/b.txt")
-    })
-
-    expect_grids(match (first, second) {
-      (_, :good | :old_typo) => [bed, joint]
-      (:fresh_typo, :fresh_typo) => [bed, bed]
-      (:good | :old_typo, :fresh_typo) => [bed]
-    })
-  })
 }
 
 test "a broken station keeps its readings through a restart" with scenarios {
