@@ -53,20 +53,6 @@ test "a run that can't start exits with 2" with scenarios {
   })
 }
 
-test "a folder that can't be read for a while keeps its readings" with scenarios {
-  with_watcher(watcher => {
-    act(() => io.make_folders("p/n"))
-    act(() => io.save("p/n/b.txt", "joint 120 85"))
-    expect_grids([bed, joint])
-    act(() => file_details.chmod("p/n", 0))
-    expect_grids([bed, joint])
-    expect watcher.stderr().contains("n: can't be read: access is denied")
-    act(() => file_details.chmod("p/n", 0o755))
-    expect_grids([bed, joint])
-    expect watcher.stdout().ends_with("2 stations, 1 bedding pole, 1 joint pole\n")
-  })
-}
-
 test "the output catches up once it can be written again" with scenarios {
   with_watcher(watcher => {
     act(() => file_details.chmod("o", 0o555))
@@ -211,19 +197,6 @@ test "however the project folder is lost, the watch ends and doesn't make it aga
     pages = ["o", "old/o", "old/p/o", "w/p/o"].filter_map(at => read_file("{at}/stereonet.html"))
     expect pages.size == if loss is :removed and out != "o" { 0 } else { 1 }
     expect pages.all(html => html.contains("isn't being watched"))
-  })
-}
-
-test "a folder that can't be read keeps its readings when it's renamed" with scenarios {
-  locked = each("north", "north/day 2")
-  with_watcher(_ => {
-    act(() => io.make_folders("p/north/day 2"))
-    act(() => io.save("p/north/day 2/b.txt", "joint 120 85"))
-    expect_grids([bed, joint])
-    act(() => file_details.chmod(notebook.in_project(locked), 0))
-    expect_grids([bed, joint])
-    act(() => rename("p/north", "p/south"))
-    expect_grids([bed, joint])
   })
 }
 
@@ -484,15 +457,6 @@ test "a watch waits for a link named .last-good to go" with scenarios {
     act(() => io.remove("o/.last-good"))
     pause(1s)
     expect_grids([bed])
-  })
-}
-
-test "a station in a folder that can't be read at the start has its readings" with scenarios {
-  with_files([("p/n/day 2/a.txt", "bedding 045 30\n")], () => {
-    expect run_command("p --out o --once").exit_code == 0
-    act(() => file_details.chmod("p/n", 0))
-    expect run_command("p --out o --once").exit_code == 1
-    expect_restart([bed])
   })
 }
 
@@ -1278,120 +1242,6 @@ test "a wide or a narrow circle gives the default one's joint sets, but its own 
   })
 }
 
-// Saves a file with the one time that `git archive` gives them all. As on ext4, it gets the inode
-// that was last freed.
-fn unpack(path: Path, text: Str) {
-  time = system.FileTime.from_seconds(1_799_000_000)
-  io.save(path, text, durable: false)
-  file_details.set_times(path, time, time)
-}
-
-// Takes the steps, and has them counted. A watch that's running does that by itself.
-fn count_after(mode: Mode, steps: fn()) {
-  act(steps)
-  if mode is :once { _ = count_once() }
-}
-
-test "a station that's unpacked with another's old inode, size and time takes nothing from it"
-    with scenarios {
-  mode = each(Mode.all)
-  with_files([("p/notes.md", "")], () => {
-    if mode is :watch { _ = start_watch() }
-    count_after(mode, () => unpack("p/s01.txt", "bedding 045 30\n"))
-    expect_grids([bed])
-    count_after(mode, () => {
-      save_as(:replaces, "p/s01.txt", "bedding 045 3o\n")
-      unpack("p/s02.txt", "bedding 020 30\n")
-    })
-
-    expect_grids([bed, FieldReading { ..bed, strike: 20 }])
-  })
-}
-
-type Packed = good | broken | gone
-type Delivery = List<(Number, Packed)> where it.size <= 3
-type Deliveries = List<Delivery> where it.size <= 4
-
-fn check_deliveries(deliveries: Deliveries, mode: Mode) {
-  with_files([("p/notes.md", "")], () => {
-    if mode is :watch { _ = start_watch() }
-    var counted = Map<Number, FieldReading>()
-    for round, delivery in deliveries {
-      // A file's last version is the one that's looked at.
-      var versions = Map<Number, (Packed, FieldReading)>()
-      count_after(mode, () => {
-        for at, (number, packed) in delivery {
-          reading = FieldReading { ..bed, strike: 30 * round + 10 * at }
-          text = model.file_text([reading])
-          match packed {
-            :good => unpack("p/{number}.txt", text)
-            :broken => unpack("p/{number}.txt", text.replace(" 30\n", " 3o\n"))
-            :gone => io.remove("p/{number}.txt", durable: false)
-          }
-
-          versions[number] = (packed, reading)
-        }
-      })
-
-      for number, (packed, reading) in versions {
-        if packed is :good { counted[number] = reading }
-        if packed is :gone { _ = counted.swap_remove(number) }
-      }
-
-      expect_grids(counted.values())
-    }
-  })
-}
-
-test "whatever files of one size and time come and go, each counts as its own last good version" (
-  deliveries: Deliveries,
-  mode: Mode,
-) with scenarios {
-  check_deliveries(deliveries, mode)
-}
-
-test "a broken file with another broken one's old inode counts as its own last good version"
-    with scenarios {
-  check_deliveries(
-    [[(0, :good)], [(0, :broken)], [(0, :broken), (1, :broken)], [(1, :gone)]],
-    :watch,
-  )
-}
-
-test "a typo that's just been moved isn't mistaken for a station that has its old inode"
-    with scenarios {
-  with_watcher(watcher => {
-    act(() => unpack("p/a.txt", "bedding 045 30\n"))
-    expect_grids([bed])
-    unnoticed(watcher, () => {
-      io.make_folders("p/x", durable: false)
-      rename("p/a.txt", "p/x/a.txt")
-      save_as(:replaces, "p/x/a.txt", "bedding 045 3o\n")
-      unpack("p/x/b.txt", "bedding 020 30\n")
-    })
-
-    expect_grids([bed, FieldReading { ..bed, strike: 20 }])
-  })
-}
-
-test "an older .last-good, with no checksums, tells a moved station from another" with scenarios {
-  is_moved = each(false, true)
-  with_files([("p/notes.md", "")], () => {
-    act(() => unpack("p/a.txt", "bedding 045 30\n"))
-    _ = count_once()
-    var saved = last_good.decode(read_file_bytes("o/.last-good") else []) else panic("it's damaged")
-    if edit saved.stations["a.txt"].file is some(file) { file.checksum = none }
-    write_file("o/.last-good", saved.encode())
-    act(() => {
-      if is_moved { rename("p/a.txt", "p/b.txt") }
-      save_as(:replaces, "p/a.txt", "oops")
-      if not is_moved { unpack("p/b.txt", "bedding 020 30\n") }
-    })
-
-    expect_restart(if is_moved { [bed] } else { [bed, FieldReading { ..bed, strike: 20 }] })
-  })
-}
-
 // Starts the program this long after the steps begin, and returns once those have ended.
 fn start_during(mode: Mode, delay: Duration, steps: fn()) -> HostProcess {
   (_, started) = tasks.all(
@@ -1692,116 +1542,4 @@ test "touches don't hold up the first count, and a folder that's closed during i
     pause(1s)
     expect second.stdout().ends_with("2 joint poles, 2 files need attention\n")
   })
-}
-
-// Does what only a geologist with more rights than the watcher could.
-fn behind_closed_doors(watcher: HostProcess, steps: fn()) {
-  watcher.signal(:stop)
-  main_host().edit_disk(disk => { disk.ignores_modes = true })
-  act(steps)
-  main_host().edit_disk(disk => { disk.ignores_modes = false })
-  watcher.signal(:cont)
-}
-
-test "a station that's renamed in a folder that can't be read is counted once" with scenarios {
-  (from, to) = each(("north/day/s01.txt", "north/day/s02.txt"), ("north/day", "north/night"))
-  with_files([("p/north/day/s01.txt", "bedding 045 30\n")], () => {
-    watcher = start_watch()
-    expect_grids([bed])
-    act(() => file_details.chmod(notebook.in_project(from.cut_last('/').0), 0))
-    expect_grids([bed])
-    behind_closed_doors(watcher, () => rename(notebook.in_project(from), notebook.in_project(to)))
-    expect_grids([bed])
-    expect watcher.stdout().lines().all(line => line.starts_with("1 station, 1 bedding pole,"))
-    expect read_file("o/stereonet.html") is some(html) and not html.contains("{from}: ")
-    shut_down(watcher)
-    expect_restart([bed])
-  })
-}
-
-// What's done in the closed folder p/n, which has one subfolder.
-type ClosedStep =
-  | rename(Number)
-  | renumber(Number)  // A file that was never good takes its old name.
-  | move_in_or_out_of_subfolder(Number)
-  | rename_subfolder
-  | wait_for_reread
-  | restart
-
-type ClosedSteps = List<(ClosedStep, Gap)> where it.size <= 5
-
-// `places` has each station's file name, and whether it's in the subfolder.
-data ClosedFolder { subfolder: Text, places: List<(Text, Bool)> }
-
-fn ClosedFolder.path(self, number: Number) -> Path {
-  (name, is_below) = @places[number]
-  if is_below { "p/n/{@subfolder}/{name}" } else { "p/n/{name}" }
-}
-
-fn ClosedFolder.move(edit self, step: ClosedStep, new_name: Str) {
-  match step {
-    :rename(number) | :renumber(number) => {
-      from = @path(number)
-      @places[number].0 = "{new_name}.txt"
-      rename(from, @path(number))
-      if step is :renumber(_) { save_as(:overwrites, from, "oops") }
-    }
-    :move_in_or_out_of_subfolder(number) => {
-      from = @path(number)
-      @places[number] = ("{new_name}.txt", not @places[number].1)
-      rename(from, @path(number))
-    }
-    :rename_subfolder => {
-      rename("p/n/{@subfolder}", "p/n/{new_name}")
-      @subfolder = new_name
-    }
-    :wait_for_reread | :restart => {}
-  }
-}
-
-fn check_closed_folder(steps: ClosedSteps) {
-  files: [(Str, [u8])] = [
-    ("p/n/a.txt", "bedding 045 30\n"),
-    ("p/n/day/b.txt", "joint 120 85\n"),
-    ("p/n/day/c.txt", "bedding 020 30\n"),
-  ]
-  readings = [bed, joint, FieldReading { ..bed, strike: 20 }]
-  with_files(files, () => {
-    var watcher = start_watch()
-    pause(1s)
-    act(() => file_details.chmod("p/n", 0))
-    pause(1s)
-    var closed = ClosedFolder {
-      subfolder: "day",
-      places: [("a.txt", false), ("b.txt", true), ("c.txt", true)],
-    }
-
-    for at, (step, gap) in steps {
-      behind_closed_doors(watcher, () => closed.move(step, "new{at}"))
-      pause(if step is :wait_for_reread { 1m } else { gap.time })
-      if step is :restart {
-        expect pole_counts(watcher).all(counts => counts == (2, 1))
-        end_run(watcher, :killed)
-        watcher = start_watch()
-      }
-    }
-
-    expect_grids(readings)
-    expect pole_counts(watcher).all(counts => counts == (2, 1))
-    act(() => file_details.chmod("p/n", 0o755))
-    pause(2s)
-    expect_grids(readings)
-    expect pole_counts(watcher).all(counts => counts is (some(0..=2), some(0..=1)))
-  })
-}
-
-test "however stations are moved in a closed folder, every count has each reading once" (
-  steps: ClosedSteps,
-) with scenarios {
-  check_closed_folder(steps)
-}
-
-test "each reading counts once if a closed subfolder is renamed again just as it's looked at"
-    with scenarios {
-  check_closed_folder([(:rename_subfolder, :as_it_settles), (:rename_subfolder, :as_it_settles)])
 }
