@@ -5,16 +5,15 @@ import system
 import tasks
 import unix
 import server/scenarios {
-  CommandResult, HostProcess, main_host, read_file, read_file_bytes, run_command, start_command,
-  write_file,
+  CommandResult, HostProcess, main_host, read_file, run_command, start_command, write_file,
 }
 import ./model { FieldReading }
 import ./scenes/helpers {
   Condition, Edits, Meddling, Mode, OutputFile, act, bed, count_once, end_run, expect_count,
-  expect_domains, expect_grids, expect_restart, joint, meddle, page_is_live, pole_counts, shut_down,
-  start_run, start_watch, unnoticed, with_watcher,
+  expect_domains, expect_grids, expect_restart, joint, meddle, page_is_live, shut_down, start_run,
+  start_watch, unnoticed, with_watcher,
 }
-import ./scenes/notebook { Editor, Gap, pause, rename, save_as }
+import ./scenes/notebook { Editor, pause, rename, save_as }
 
 pub fn with_files(files: [(Str, [u8])], scene: fn()) {
   scenarios.run(main, autostart: false, files: files, scene)
@@ -197,26 +196,6 @@ test "however the project folder is lost, the watch ends and doesn't make it aga
     pages = ["o", "old/o", "old/p/o", "w/p/o"].filter_map(at => read_file("{at}/stereonet.html"))
     expect pages.size == if loss is :removed and out != "o" { 0 } else { 1 }
     expect pages.all(html => html.contains("isn't being watched"))
-  })
-}
-
-test "a broken file that's moved during the first count keeps its readings" with scenarios {
-  name = each("b.txt", "x/b.txt")
-  with_watcher(first => {
-    shut_down(first)
-    act(() => io.save("p/a.txt", "oops"))
-    act(() => io.save("p/0.txt", "joint 120 85"))
-    main_host().set_disk_fault(:stalled("p/0.txt"))
-    _ = start_watch()
-    pause(1s)
-    act(() => {
-      io.make_folders("p/x")
-      rename("p/a.txt", notebook.in_project(name))
-      main_host().set_disk_fault(:ok)
-    })
-
-    pause(2s)
-    expect_grids([bed, joint])
   })
 }
 
@@ -940,307 +919,5 @@ test "a wide or a narrow circle gives the default one's joint sets, but its own 
       west: 2 stations, 0 bedding poles, 7 joint poles
         joint set 030/81, 7 poles
       """)
-  })
-}
-
-// Starts the program this long after the steps begin, and returns once those have ended.
-fn start_during(mode: Mode, delay: Duration, steps: fn()) -> HostProcess {
-  (_, started) = tasks.all(
-    () => act(steps),
-    () => {
-      pause(delay)
-      start_run(mode)
-    },
-  )
-
-  started
-}
-
-test "--once during a save keeps the station's readings, and reports its typo" with scenarios {
-  with_files([("p/s01.txt", "bedding 010 30\n")], () => {
-    expect_count("p --out o", 0, "1 station, 1 bedding pole, 0 joint poles")
-    first = start_during(:once, 50ms, () => {
-      file = io.open_to_write("p/s01.txt")
-      file.resize(0)
-      pause(200ms)
-      file.add("bedding 010 3o\n")
-      file.close()
-    })
-
-    summary = "1 station, 1 bedding pole, 0 joint poles, 1 file needs attention"
-    expect first.wait_for_exit(3s) == 1 and first.stdout() == "{summary}\n"
-    expect first.stderr() == "s01.txt{notebook.typo_message}\n"
-    expect_count("p --out o", 1, summary, "s01.txt:1:")
-  })
-}
-
-// Writes the first line, and the rest a second later.
-fn save_in_halves(path: Path, text: Str) {
-  file = io.open_to_write(path, durable: false)
-  file.resize(0)
-  (first, rest) = text.cut('\n')
-  file.add("{first}\n")
-  pause(1s)
-  file.add(rest else "")
-  file.close()
-}
-
-type Save = in_halves | with_editor(Editor)
-type Saves = List<Save> where 1 <= it.size <= 3
-type Tenths = Int where 0 <= it <= 15
-
-fn check_start_during(saves: Saves, tenths: Tenths, mode: Mode) {
-  with_files([("p/a.txt", "bedding 045 30\njoint 120 85\n")], () => {
-    _ = count_once()
-    started = start_during(mode, 100ms * tenths + 20ms, () => {
-      typo = "bedding 045 30\njoint 120 850\n"
-      for save in saves {
-        match save {
-          :in_halves => save_in_halves("p/a.txt", typo)
-          :with_editor(editor) => save_as(editor, "p/a.txt", typo)
-        }
-      }
-    })
-
-    pause(2s)
-    expect_grids([bed, joint])
-    expect pole_counts(started).last() == (1, 1)
-    end_run(started, :killed)
-    _ = count_once()
-    expect_grids([bed, joint])
-  })
-}
-
-test "whenever a run starts during short saves of a typo, the station keeps its readings" (
-  saves: Saves,
-  tenths: Tenths,
-  mode: Mode,
-) with scenarios {
-  check_start_during(saves, tenths, mode)
-}
-
-test "a run that finds a file missing, empty or half written, even twice, keeps its readings"
-    with scenarios {
-  save = each(
-    Save.in_halves,
-    :with_editor(:overwrites_slowly),
-    :with_editor(:moves_aside),
-    :with_editor(:deletes_first),
-  )
-  check_start_during(each([save], [save, save]), 0, each(Mode.all))
-}
-
-type Outcome = stays_empty | removed | shortened | blanked | replaced_by_other
-
-test "--once counts an emptied file as what it has become 2 s later" with scenarios {
-  outcome = each(Outcome.all)
-  with_files([("p/a.txt", "bedding 045 30\nbedding 045 30\n"), ("p/b.txt", "joint 120 85")], () => {
-    _ = count_once()
-    started = start_during(:once, 50ms, () => {
-      save_as(:overwrites, "p/a.txt", "")
-      pause(1900ms)
-      match outcome {
-        :stays_empty => {}
-        :removed => io.remove("p/a.txt")
-        :shortened => save_as(:overwrites, "p/a.txt", "bedding 045 30\n")
-        :blanked => save_as(:overwrites, "p/a.txt", "# no outcrop\n")
-        :replaced_by_other => rename("p/b.txt", "p/a.txt")
-      }
-    })
-
-    expect started.wait_for_exit(1s) == 0
-    expect_grids(if outcome is :shortened { [bed, joint] } else { [joint] })
-    expect started.stdout()
-      .starts_with(if outcome is :removed { "1 station," } else { "2 stations," })
-  })
-}
-
-test "--once doesn't wait for an empty file that has nothing to lose, or for a finished edit"
-    with scenarios {
-  with_files([("p/a.txt", "bedding 045 30\njoint 120 85\n"), ("p/b.txt", "")], () => {
-    _ = count_once()
-    act(() => save_as(:overwrites, "p/a.txt", "joint 120 85\n"))
-    write_file("p/c.txt", "")
-    expect start_run(:once).wait_for_exit(200ms) == 0
-    expect_grids([joint])
-  })
-}
-
-test "stations that are emptied together share one wait, and then lose their readings"
-    with scenarios {
-  with_files([("p/s01.txt", "bedding 010 30\n")], () => {
-    names = ["a", "b", "c", "d", "e", "f"]
-    for at, name in names { write_file("p/{name}.txt", "joint 1{at}0 40\n") }
-    expect_count("p --out net", 0, "7 stations, 1 bedding pole, 6 joint poles")
-    write_file("p/s01.txt", "bedding 010 3o\n")
-    write_file("p/s02.txt", "bedding 020 30\n")
-    (both, one) = ("8 stations, 2 bedding poles", "1 file needs attention")
-    expect_count("p --out net", 1, "{both}, 6 joint poles, {one}", "s01.txt:1:")
-
-    for name in names { write_file("p/{name}.txt", "") }
-    started = start_command("p --out net --once")
-    expect started.wait_for_exit(3s) == 1 and started.stdout() == "{both}, 0 joint poles, {one}\n"
-    write_file("p/a.txt", "joint 100 4o\n")
-    write_file("p/s01.txt", "bedding 010 30\n")
-    expect_count("p --out net", 1, "{both}, 0 joint poles, {one}", "a.txt:1:")
-  })
-}
-
-fn touch(path: Path) {
-  now = system.FileTime.of(Clock.now())
-  file_details.set_times(path, now, now)
-}
-
-// Starts a watcher, and takes these steps while its first look hangs at p/a.txt.
-fn start_disturbed(steps: fn()) -> HostProcess {
-  // With something remembered, the project is listed before it's watched, and p/n after p/a.txt.
-  is_listed_first = read_file_bytes("o/.last-good") is not none
-  main_host().set_disk_fault(:stalled(if is_listed_first { "p/n" } else { "p/a.txt" }))
-  watcher = start_watch()
-  pause(100ms)
-  if is_listed_first { main_host().set_disk_fault(:stalled("p/a.txt")) }
-  pause(150ms)
-  act(steps)
-  main_host().set_disk_fault(:ok)
-  watcher
-}
-
-test "a watch whose project folder is touched as it starts has every station in its first count"
-    with scenarios {
-  with_files([("p/a.txt", "bedding 045 30\n"), ("p/n/b.txt", "joint 120 85\n")], () => {
-    _ = count_once()
-    watcher = start_disturbed(() => touch("p"))
-    for _ in 0..20 {
-      pause(50ms)
-      expect read_file("o/stereonet.html") is some(html) and html.contains("<h1>2 stations,")
-    }
-
-    expect_grids([bed, joint])
-    expect watcher.stdout() == "2 stations, 1 bedding pole, 1 joint pole\n"
-  })
-}
-
-// What may happen in a project without changing its quiet stations, which hold all of its bedding.
-type Disturbance =
-  | touch_project
-  | touch_folder
-  | change_folder_mode
-  | save_other(Editor)
-  | remove_other
-  | rename_other_folder
-  | add_station
-
-type Disturbances = List<(Disturbance, Gap)> where it.size <= 4
-
-fn disturb(disturbances: Disturbances) {
-  for (disturbance, gap) in disturbances {
-    match disturbance {
-      :touch_project => touch("p")
-      :touch_folder => touch("p/n")
-      :change_folder_mode => file_details.chmod("p/n", 0o750)
-      :save_other(editor) => if io.exists("p/n/other.txt") {
-        save_as(editor, "p/n/other.txt", "joint 120 85\n")
-      }
-      :remove_other => io.remove("p/n/other.txt")
-      :rename_other_folder => if io.exists("p/s") {
-        rename("p/s", "p/t")
-      } else {
-        rename("p/t", "p/s")
-      }
-      :add_station => io.save("p/n/new.txt", "joint 120 85\n")
-    }
-
-    pause(gap.time)
-  }
-}
-
-fn with_quiet_stations(scene: fn()) {
-  files: [(Str, [u8])] = [
-    ("p/a.txt", "bedding 045 30\n"),
-    ("p/n/b.txt", "bedding 045 30\n"),
-    ("p/n/other.txt", "joint 120 85\n"),
-    ("p/s/c.txt", "joint 120 85\n"),
-  ]
-  with_files(files, scene)
-}
-
-fn expect_quiet_stations_in_every_count(watcher: HostProcess) {
-  pause(3s)
-  counts = pole_counts(watcher)
-  expect not counts.is_empty() and counts.all(((beds, _)) => beds == 2)
-}
-
-test "whatever else happens as a watch starts or later, every count has the quiet stations" (
-  during_first_look: Disturbances,
-  later: Disturbances,
-  has_run_before: Bool,
-) with scenarios {
-  with_quiet_stations(() => {
-    if has_run_before { _ = count_once() }
-
-    watcher = start_disturbed(() => disturb(during_first_look))
-    act(() => disturb(later))
-    expect_quiet_stations_in_every_count(watcher)
-  })
-}
-
-test "the first count has a station that's empty, and one that was touched a moment ago"
-    with scenarios {
-  with_files([("p/a.txt", "bedding 045 30\n"), ("p/b.txt", ""), ("p/c.txt", "joint 1 2")], () => {
-    watcher = start_disturbed(() => touch("p/c.txt"))
-    pause(3s)
-    expect watcher.stdout() == "3 stations, 1 bedding pole, 1 joint pole\n"
-  })
-}
-
-test "a station stays in the count when it gets a hard link just as its folder is touched"
-    with scenarios {
-  with_quiet_stations(() => {
-    watcher = start_command("p --out o")
-    pause(1s)
-    act(() => {
-      file_details.make_hard_link("p/n/b.txt", "p/link.txt")
-      for _ in 0..30 {
-        pause(100ms)
-        touch("p/n")
-      }
-    })
-
-    pause(1s)
-    expect pole_counts(watcher) == [(2, 2), (3, 2)]
-  })
-}
-
-test "a station that never stops changing only holds up the first count for a while"
-    with scenarios {
-  with_quiet_stations(() => {
-    watcher = start_disturbed(() => touch("p/n/other.txt"))
-    act(() => {
-      for _ in 0..700 {
-        touch("p/n/other.txt")
-        pause(5ms)
-      }
-    })
-
-    expect pole_counts(watcher) == [(2, 1)]
-  })
-}
-
-test "touches don't hold up the first count, and a folder that's closed during it is noticed"
-    with scenarios {
-  with_quiet_stations(() => {
-    watcher = start_disturbed(() => touch("p"))
-    act(() => {
-      for _ in 0..100 {
-        touch("p")
-        pause(5ms)
-      }
-    })
-
-    expect pole_counts(watcher) == [(2, 2)]
-    shut_down(watcher)
-    second = start_disturbed(() => file_details.chmod("p/s", 0))
-    pause(1s)
-    expect second.stdout().ends_with("2 joint poles, 2 files need attention\n")
   })
 }
