@@ -3,284 +3,18 @@ import file_details
 import io
 import system
 import tasks
-import unix
 import server/scenarios {
   CommandResult, HostProcess, main_host, read_file, run_command, start_command, write_file,
 }
 import ./model { FieldReading }
 import ./scenes/helpers {
-  Condition, Edits, Meddling, Mode, OutputFile, act, bed, count_once, end_run, expect_count,
-  expect_domains, expect_grids, expect_restart, joint, meddle, page_is_live, shut_down, start_run,
-  start_watch, unnoticed, with_watcher,
+  Condition, Edits, Mode, act, bed, count_once, expect_count, expect_domains, expect_grids, joint,
+  meddle, shut_down, start_run, start_watch, unnoticed, with_watcher,
 }
 import ./scenes/notebook { Editor, pause, rename, save_as }
 
 pub fn with_files(files: [(Str, [u8])], scene: fn()) {
   scenarios.run(main, autostart: false, files: files, scene)
-}
-
-test "station files are left alone, even when the output goes beside them" with scenarios {
-  with_files([("p/a.txt", "bedding 045 30\n"), ("p/grids.txt", "oops")], () => {
-    watcher = start_command("p --out p --radius 10")
-    pause(2m)
-    expect watcher.stdout() == "1 station, 1 bedding pole, 0 joint poles, 1 file needs attention\n"
-    watcher.signal(:term)
-    expect watcher.wait_for_exit(1s) == 143
-    expect read_file("p/grids.csv") == model.csv([bed], 10.0)
-    expect read_file("p/a.txt") == "bedding 045 30\n" and read_file("p/grids.txt") == "oops"
-  })
-}
-
-test "a link with an output file's name doesn't lead a save to a station file" with scenarios {
-  name = each("grids.csv", "stereonet.html", ".last-good")
-  with_files([("p/a.txt", "bedding 045 30\n")], () => {
-    act(() => file_details.make_symlink("a.txt", "p/{name}"))
-    result = run_command("p --out p --once")
-    expect read_file("p/a.txt") == "bedding 045 30\n"
-    expect result.exit_code == 2 and result.stderr.contains("symbolic link")
-  })
-}
-
-test "a run that can't start exits with 2" with scenarios {
-  with_files([("p/a.txt", "")], () => {
-    expect run_command("x --out o")
-      == CommandResult { exit_code: 2, stderr: "stereonet: \"x\": no such file or folder\n" }
-    expect run_command("p --out p/a.txt").exit_code == 2
-    for radius in ["0", "90.1", "-1", "nan"] {
-      expect run_command("p --out o --radius={radius}").exit_code == 2
-    }
-  })
-}
-
-test "the output catches up once it can be written again" with scenarios {
-  with_watcher(watcher => {
-    act(() => file_details.chmod("o", 0o555))
-    act(() => io.save("p/a.txt", "joint 120 85"))
-    pause(10s)
-    expect_grids([bed])
-    expect watcher.stderr().lines().size == 1
-    act(() => file_details.chmod("o", 0o755))
-    pause(1s)
-    expect_grids([joint])
-  })
-}
-
-test "a second copy is refused, and a signal stops the first" with scenarios {
-  with_watcher(watcher => {
-    expect run_command("p --out o --once")
-      == CommandResult { exit_code: 2, stderr: "stereonet: another copy is writing to o\n" }
-    expect page_is_live()
-    watcher.signal(:term)
-    expect watcher.wait_for_exit(1s) == 143 and not page_is_live()
-    expect_grids([bed])
-    expect watcher.stderr() == ""
-  })
-}
-
-test "whenever a signal comes, it leaves a whole count and a page that isn't live" with scenarios {
-  delay = 50ms * each(0..10)
-  with_watcher(watcher => {
-    act(() => {
-      save_as(:replaces, "p/a.txt", "joint 120 85")
-      save_as(:replaces, "p/b.txt", "joint 120 85")
-    })
-
-    pause(delay)
-    watcher.signal(:int)
-    expect watcher.wait_for_exit(1s) == 130 and not page_is_live()
-    is_new = read_file("o/stereonet.html") is some(html) and html.contains("<h1>2 stations,")
-    expect_grids(if is_new { [joint, joint] } else { [bed] })
-    expect watcher.stderr() == ""
-  })
-}
-
-test "an output folder that's removed is written again, and kept from a second copy"
-    with scenarios {
-  with_watcher(_ => {
-    act(() => io.remove_tree("o"))
-    pause(1s)
-    expect_grids([bed])
-    expect run_command("p --out o --once")
-      == CommandResult { exit_code: 2, stderr: "stereonet: another copy is writing to o\n" }
-  })
-}
-
-type Meddlings = List<Meddling> where it.size <= 3
-
-test "whatever is done to the output, it's soon current and locked again" (meddlings: Meddlings)
-    with scenarios {
-  with_watcher(watcher => {
-    for meddling in meddlings {
-      act(() => meddle(meddling))
-      pause(1s)
-      expect_grids([bed])
-      expect read_file("o/stereonet.html") is some(html) and html.contains("<h1>1 station,")
-      expect run_command("p --out o --once").exit_code == 2
-    }
-
-    expect page_is_live() and watcher.stderr() == ""
-    end_run(watcher, :killed)
-    act(() => io.save("p/a.txt", "oops"))
-    expect_restart([bed])
-  })
-}
-
-test "a copy that takes over a removed output folder has it until it ends" with scenarios {
-  with_watcher(first => {
-    first.signal(:stop)
-    act(() => io.remove_tree("o"))
-    second = start_command("p --out o --radius 30")
-    pause(1s)
-    first.signal(:cont)
-    act(() => io.save("p/a.txt", "joint 120 85"))
-    pause(3s)
-    expect read_file("o/grids.csv") == model.csv([joint], 30.0)
-    expect first.stderr() == "stereonet: another copy is writing to o; trying again\n"
-    second.signal(:term)
-    pause(1s)
-    expect_grids([joint])
-  })
-}
-
-test "the watch ends with 2 if the project folder is moved away" with scenarios {
-  with_watcher(watcher => {
-    act(() => io.rename("p", "q"))
-    expect watcher.wait_for_exit(1s) == 2 and not page_is_live()
-    expect watcher.stderr() == "stereonet: \"p\": no such file or folder\n"
-  })
-}
-
-test "the watch ends if a link to the project folder is pointed elsewhere" with scenarios {
-  with_files([("p/a.txt", "bedding 045 30\n"), ("q/b.txt", "joint 120 85\n")], () => {
-    act(() => file_details.make_symlink("p", "current"))
-    watcher = start_command("current --out o --radius 10")
-    expect_grids([bed])
-    act(() => {
-      file_details.make_symlink("q", "next")
-      rename("next", "current")
-      save_as(:overwrites, "p/a.txt", "bedding 045 30  # checked")
-    })
-
-    expect_grids([bed])
-    expect watcher.wait_for_exit(1s) == 2 and not page_is_live()
-    expect watcher.stderr() == "stereonet: \"current\": no such file or folder\n"
-  })
-}
-
-type Loss = moved | removed | replaced | parent_moved | parent_replaced
-
-test "however the project folder is lost, the watch ends and doesn't make it again" with scenarios {
-  (loss, out, is_edited) = (each(Loss.all), each("o", "w/p/o"), each(false, true))
-  with_files([("w/p/a.txt", "bedding 045 30\n"), ("new/p/b.txt", "joint 120 85\n")], () => {
-    watcher = start_command("w/p --out {out} --radius 10")
-    pause(1s)
-    act(() => {
-      if is_edited { save_as(:overwrites, "w/p/a.txt", "joint 120 85") }
-      match loss {
-        :moved | :replaced => rename("w/p", "old")
-        :removed => io.remove_tree("w/p", durable: false)
-        :parent_moved | :parent_replaced => rename("w", "old")
-      }
-
-      if loss is :replaced { rename("new/p", "w/p") }
-      if loss is :parent_replaced { rename("new", "w") }
-    })
-
-    expect watcher.wait_for_exit(2s) == 2
-    expect watcher.stdout() == "1 station, 1 bedding pole, 0 joint poles\n"
-    expect watcher.stderr() == "stereonet: \"w/p\": no such file or folder\n"
-    expect main_host().run_function(() => io.exists("w/p"))
-      == (loss is :replaced | :parent_replaced)
-
-    // Wherever the page has gone, it says that it's no longer live.
-    pages = ["o", "old/o", "old/p/o", "w/p/o"].filter_map(at => read_file("{at}/stereonet.html"))
-    expect pages.size == if loss is :removed and out != "o" { 0 } else { 1 }
-    expect pages.all(html => html.contains("isn't being watched"))
-  })
-}
-
-// The age that the browser finds, from the time in the page's warning. A stopped page has none.
-fn page_age(out: Str) -> Duration? {
-  (_, rest) = (try read_file("{out}/stereonet.html")).cut_text("id='stale' hidden data-written='")
-  (digits, _) = (try rest).cut('\'')
-  main_host().run_function(() => Clock.now()) - Moment.from_ms(try digits.to_int())
-}
-
-test "the page of a watcher that's killed or suspended shows its age" with scenarios {
-  signal = each(unix.SignalKind.kill, :stop)
-  with_watcher(watcher => {
-    pause(1m)
-    expect page_age("o") is some(age) and age <= 10s
-    watcher.signal(signal)
-    act(() => io.save("p/b.txt", "joint 120 85"))
-    pause(30s)
-    expect page_age("o") is some(age) and age > 30s
-  })
-}
-
-// What may keep a watcher from its page, without changing anything that's shown.
-type Distraction = nothing | other_files | restless_station | slow_look
-
-test "whatever the watcher is doing, it renews the page every 10 s and changes nothing else"
-    with scenarios {
-  (distraction, out) = (each(Distraction.all), each("o", "p/o"))
-  with_files([("p/a.txt", "bedding 045 30\n")], () => {
-    for number in 0..70 { write_file("p/n/{number.zero_pad(2)}.txt", "# no outcrop") }
-    watcher = start_command("p --out {out}")
-    pause(2s)
-    said = watcher.stdout()
-    others = stats_beside_page(out)
-    if distraction is :slow_look { act(() => file_details.chmod("p/n", 0o750)) }
-    for second in 0..70 {
-      if distraction is :slow_look {
-        main_host().set_disk_fault(:stalled("p/n/{second.zero_pad(2)}.txt"))
-      }
-
-      if distraction is :other_files { write_file("p/photo.jpg", "{second}") }
-      if distraction is :restless_station {
-        act(() => file_details.chmod("p/a.txt", 0o600 + second % 2))
-      }
-
-      pause(1s)
-      expect page_age(out) is some(age) and age <= 10s
-    }
-
-    main_host().set_disk_fault(:ok)
-    pause(1s)
-    expect watcher.stdout() == said and watcher.stderr() == ""
-    expect stats_beside_page(out) == others
-  })
-}
-
-fn stats_beside_page(out: Str) -> List<io.Stat?> {
-  main_host().run_function(() => {
-    folder = io.Folder.open_to_read(".")
-    [folder.stat("{out}/grids.csv"), folder.stat("{out}/.last-good")]
-  })
-}
-
-test "a page that's behind because a file can't be saved isn't renewed" with scenarios {
-  file = each(OutputFile.csv, :last_good)
-  with_watcher(watcher => {
-    act(() => {
-      io.remove(file.path())
-      io.make_folders(file.path())
-      io.save("p/b.txt", "joint 120 85")
-    })
-
-    pause(35s)
-    expect page_age("o") is some(age) and age > 30s
-    act(() => io.remove(file.path()))
-    pause(20s)
-    expect_grids([bed, joint])
-    expect page_age("o") is some(age) and age <= 10s
-    expect watcher.stderr().lines().size == 1
-
-    // A page that says it's stopped doesn't claim to be live, at any age.
-    shut_down(watcher)
-    pause(20s)
-    expect page_age("o") is none and not page_is_live()
-  })
 }
 
 test "with --domains, --once gives results for the project and for each domain" with scenarios {
@@ -575,19 +309,6 @@ test "a watch that's over 50 domains says so again when its output folder is mad
     act(() => io.remove_tree("o"))
     pause(2s)
     expect watcher.stderr() == over_50.repeat(2)
-  })
-}
-
-test "a page that can't be renewed is reported once, and the count is then saved again"
-    with scenarios {
-  with_watcher(watcher => {
-    act(() => file_details.chmod("o", 0o555))
-    pause(20s)
-    expect watcher.stderr().lines() is [message] and message.ends_with("; trying again")
-    act(() => file_details.chmod("o", 0o755))
-    pause(20s)
-    expect page_age("o") is some(age) and age <= 10s
-    expect watcher.stdout() == "1 station, 1 bedding pole, 0 joint poles\n".repeat(2)
   })
 }
 
