@@ -3,37 +3,21 @@
 set -eu
 . "$(dirname "$0")/helpers.sh"
 
-mkdir p
-(cd p && mkdir $(seq 10 59))
-awk 'BEGIN {
-  for (station = 0; station < 20000; station++) {
-    file = "p/" 10 + station % 50 "/" station ".txt"
-    for (line = 0; line < 10; line++) {
-      print "bedding", (line % 2 ? 200 : 320) + int(rand() * 200) / 10, 35 + int(rand() * 20) > file
-      print "joint", line % 3 * 60 + int(rand() * 300) / 10, 60 + int(rand() * 31) > file
-    }
-    close(file)
-  }
-}'
+write_stations p 20000 "$(seq 10 59)" '
+  for (line = 0; line < 10; line++) {
+    print "bedding", (line % 2 ? 200 : 320) + int(rand() * 200) / 10, 35 + int(rand() * 20) > file
+    print "joint", line % 3 * 60 + int(rand() * 300) / 10, 60 + int(rand() * 31) > file
+  }'
 
 start_watcher net --domains
 wait_for last_said '20,000 stations, 200,000 bedding poles, 200,000 joint poles'
 
-# The quickest edit is judged, since other scripts share the machine.
-expect_quick_edits() {
-  quickest=1000
-  for beds in $(seq 20 29); do
-    began=$(date +%s%3N)
-    yes 'bedding 045 30' | head -n $beds > p/10/0.txt
-    wait_for last_said "20,000 stations, 200,0$((beds - 10)) bedding poles, 199,990 joint poles"
-    took=$(($(date +%s%3N) - began))
-    echo "an edit took $took ms"
-    if [ $took -lt $quickest ]; then quickest=$took; fi
-  done
-  [ $quickest -lt 1000 ]
+write_beds() {
+  yes 'bedding 045 30' | head -n $1 > p/10/0.txt
+  wait_for last_said "20,000 stations, 200,0$(($1 - 10)) bedding poles, 199,990 joint poles"
 }
 
-expect_quick_edits
+expect_quick_edits write_beds $(seq 20 29)
 
 # A domain is renamed, another is merged away, and a 51st comes and goes.
 mv p/11 p/renamed
@@ -70,6 +54,6 @@ expect_watcher_exit 143
 rm said
 start_watcher wide --domains --radius 30
 wait_for last_said '20,000 stations, 200,019 bedding poles, 199,990 joint poles'
-expect_quick_edits
+expect_quick_edits write_beds $(seq 20 29)
 grep -o 'joint set [^<]*poles' printed > usual.sets
 grep -o 'joint set [^<]*poles' wide/stereonet.html | cmp - usual.sets

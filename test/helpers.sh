@@ -36,15 +36,42 @@ expect_watcher_exit() {
   grep -q "isn't being watched" "$out/stereonet.html"
 }
 
-# Makes the folder season, with 5,000 stations of 1,000 joints each.
-write_season() {
-  mkdir season
-  awk 'BEGIN {
-    for (line = 0; line < 1000; line++) text = text "joint " line % 361 " " line % 91 "\n"
-    for (station = 0; station < 5000; station++) {
-      file = "season/" station ".txt"
-      printf "%s", text > file
+# expect_quick_edits EDIT NUMBER...: runs `EDIT NUMBER` for each number, which makes an edit and
+# waits for it to show. The quickest is judged, since other scripts share the machine.
+expect_quick_edits() {
+  edit=$1
+  shift
+  quickest=1000
+  for number in "$@"; do
+    began=$(date +%s%3N)
+    "$edit" "$number"
+    took=$(($(date +%s%3N) - began))
+    echo "an edit took $took ms"
+    if [ $took -lt $quickest ]; then quickest=$took; fi
+  done
+  [ $quickest -lt 1000 ]
+}
+
+# write_stations FOLDER COUNT AREAS CODE [SEED]: deals the stations 0.txt, 1.txt and so on among
+# the subfolders AREAS, which may be ".". CODE is awk that prints one station to `file`.
+write_stations() {
+  for area in $3; do mkdir -p "$1/$area"; done
+  awk -v top="$1" -v count="$2" -v names="$(echo $3)" -v seed="${5:-0}" 'BEGIN {
+    srand(seed)
+    area_count = split(names, areas)
+    for (station = 0; station < count; station++) {
+      file = top "/" areas[station % area_count + 1] "/" station ".txt"
+      '"$4"'
       close(file)
     }
   }'
+}
+
+# Makes the folder season, with 5,000 stations of the same 1,000 joints.
+write_season() {
+  write_stations season 5000 . '
+    if (station == 0) {
+      for (line = 0; line < 1000; line++) text = text "joint " line % 361 " " line % 91 "\n"
+    }
+    printf "%s", text > file'
 }

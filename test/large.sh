@@ -3,38 +3,31 @@
 set -eu
 . "$(dirname "$0")/helpers.sh"
 
-# write_stations FOLDER SEED
-write_stations() {
-  for area in $(seq 0 99); do mkdir -p "$1/$area"; done
-  awk -v top="$1" -v seed="$2" 'BEGIN {
-    srand(seed)
-    for (station = 0; station < 10000; station++) {
-      file = top "/" station % 100 "/" station ".txt"
-      for (line = 0; line < 20; line++) {
-        print (line % 2 ? "joint" : "bedding"), int(rand() * 361), int(rand() * 91) > file
-      }
-      close(file)
-    }
-  }'
+# write_project FOLDER SEED
+write_project() {
+  write_stations "$1" 10000 "$(seq 0 99)" '
+    for (line = 0; line < 20; line++) {
+      print (line % 2 ? "joint" : "bedding"), int(rand() * 361), int(rand() * 91) > file
+    }' "$2"
 }
 
 mkdir p
 start_watcher net
 wait_for last_said '0 stations, 0 bedding poles, 0 joint poles'
 
-write_stations season 1
+write_project season 1
 mv season p/
 wait_for last_said '10,000 stations, 100,000 bedding poles, 100,000 joint poles'
 expect_recount
 
 kill -STOP $watcher
-write_stations p/season 2
+write_project p/season 2
 rm -r p/season/7
 kill -CONT $watcher
 expect_recount
 
 # These edits arrive while it's counting.
-write_stations p/season 3
+write_project p/season 3
 mv p/season p/renamed
 expect_recount
 

@@ -3,30 +3,18 @@
 set -eu
 . "$(dirname "$0")/helpers.sh"
 
-mkdir p
-(cd p && mkdir $(seq 0 99))
-awk 'BEGIN {
-  for (station = 0; station < 20000; station++) {
-    file = "p/" station % 100 "/" station ".txt"
-    for (line = 0; line < 20; line++) print "joint", int(rand() * 3600) / 10, int(rand() * 91) > file
-    close(file)
-  }
-}'
+write_stations p 20000 "$(seq 0 99)" '
+  for (line = 0; line < 20; line++) print "joint", int(rand() * 3600) / 10, int(rand() * 91) > file'
 
 start_watcher net
 wait_for last_said '20,000 stations, 0 bedding poles, 400,000 joint poles'
 
-# The quickest edit is judged, since other scripts share the machine.
-quickest=1000
-for beds in $(seq 2 11); do
-  began=$(date +%s%3N)
-  yes 'bedding 045 30' | head -n $beds > p/0/0.txt
-  wait_for last_said "20,000 stations, $beds bedding poles, 399,980 joint poles"
-  took=$(($(date +%s%3N) - began))
-  echo "an edit took $took ms"
-  if [ $took -lt $quickest ]; then quickest=$took; fi
-done
-[ $quickest -lt 1000 ]
+write_beds() {
+  yes 'bedding 045 30' | head -n $1 > p/0/0.txt
+  wait_for last_said "20,000 stations, $1 bedding poles, 399,980 joint poles"
+}
+
+expect_quick_edits write_beds $(seq 2 11)
 
 kill -KILL $watcher
 wait $watcher 2> /dev/null || true

@@ -3,15 +3,8 @@
 set -eu
 . "$(dirname "$0")/helpers.sh"
 
-mkdir p
-(cd p && mkdir $(seq 0 99))
-awk 'BEGIN {
-  for (station = 0; station < 20000; station++) {
-    file = "p/" station % 100 "/" station ".txt"
-    for (line = 0; line < 20; line++) print "joint", int(rand() * 36000) / 100, int(rand() * 91) > file
-    close(file)
-  }
-}'
+write_stations p 20000 "$(seq 0 99)" '
+  for (line = 0; line < 20; line++) print "joint", int(rand() * 36000) / 100, int(rand() * 91) > file'
 
 # Here the list would be a station.
 status=0
@@ -31,19 +24,14 @@ wait_for last_said '20,000 stations, 0 bedding poles, 400,000 joint poles'
 done) > sizes &
 reader=$!
 
-# The quickest edit is judged, since other scripts share the machine.
-quickest=1000
-for strike in $(seq 10 19); do
-  began=$(date +%s%3N)
-  yes "joint $strike 5" | head -n 20 > p/0/0.txt
-  wait_for grep -qx "joint 0$strike 05  # 0/0.txt" p/.net/readings.txt
-  took=$(($(date +%s%3N) - began))
-  echo "an edit took $took ms"
-  if [ $took -lt $quickest ]; then quickest=$took; fi
-done
+write_strike() {
+  yes "joint $1 5" | head -n 20 > p/0/0.txt
+  wait_for grep -qx "joint 0$1 05  # 0/0.txt" p/.net/readings.txt
+}
+
+expect_quick_edits write_strike $(seq 10 19)
 touch edited
 wait $reader
-[ $quickest -lt 1000 ]
 [ "$(sort -u sizes)" = 400000 ]
 
 # The whole list is what awk makes of the files.

@@ -20,16 +20,8 @@ for beginning in '' 'bedding 010 30'; do
   last_said '1 station, 1 bedding pole, 1 joint pole, 1 file needs attention'
 done
 
-# write_stations TEXT
-write_stations() {
-  awk -v text="$1" 'BEGIN {
-    for (station = 0; station < 20000; station++) {
-      file = "p/" station ".txt"
-      printf "%s", text > file
-      close(file)
-    }
-  }'
-}
+# fill_stations TEXT
+fill_stations() { write_stations p 20000 . "printf \"$1\" > file"; }
 
 # Prints how many milliseconds a count took.
 time_count() {
@@ -41,10 +33,10 @@ time_count() {
 # The first count waits, and the second has nothing to wait for. The least delay is judged, since
 # other scripts share the machine.
 rm p/s01.txt
-write_stations 'joint 120 85\n'
+fill_stations 'joint 120 85\n'
 count
 cp net/.last-good full
-write_stations ''
+fill_stations ''
 for _ in $(seq 10); do
   cp full net/.last-good
   waiting=$(time_count)
